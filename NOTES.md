@@ -1,0 +1,20 @@
+# Notes
+
+## Open questions about the spec
+- **How wide is an "integer input"?** The spec doesn't say. Inputs have 16 bits and sums have 32,
+  and a layer has at most 65,535 inputs, which is the most for which every sum still fits.
+- **What happens between layers?** The spec doesn't say. Each exact sum is shifted right and gets a
+  bias, and is held to 0..32,767 if it feeds another layer. "Each layer's results" is taken to mean
+  the sums before that step.
+- **Is a byte "impossible" if it has a weight beyond the layer's last input?** It's taken to be,
+  since no writer makes one, and it suggests that the width is wrong.
+
+## Rules that must always hold
+1. A layer gives me exactly what plain integer multiplication would, whatever its width.
+2. The weights that I pack read back as I wrote them.
+3. An image that's cut short, has inconsistent dimensions or has an impossible weight byte is
+   refused when I load it, and never crashes the loader. Any image that I packed is accepted.
+4. The weights stay packed in read-only memory. Running a network takes one table and the
+   activations, and nothing more.
+5. The parrot obeys the command that I whistled, and sits still for silence or noise.
+6. A network of about 100,000 weights classifies tens of thousands of whistles in seconds.
