@@ -1,0 +1,109 @@
+// A layer's weights, multiplied while they're still packed.
+//
+// The bytes go group by group: every output's byte for inputs 0 to 4, then every output's byte for
+// inputs 5 to 9, and so on. So each group's table is built once, used for one run of bytes, and
+// then overwritten.
+import cpu/simd
+import ./trits { Table, Trit, group_size }
+
+// A larger limit wouldn't fit an image's 16-bit dimensions, and could overflow a 32-bit sum.
+pub const max_width = 65_535
+
+// A number of inputs or outputs.
+pub type Width = Int where 1 <= it <= max_width
+
+// It borrows its bytes, which stay wherever they are.
+pub type Matrix { pub readonly input_count: Width, pub readonly output_count: Width, bytes: [u8] }
+  where bytes.size == packed_size(input_count, output_count)
+
+pub fn packed_size(input_count: Width, output_count: Width) -> Size {
+  group_count(input_count) * output_count
+}
+
+fn group_count(input_count: Width) -> Width { (input_count + group_size - 1) / group_size }
+
+// Packs a row of weights for each output.
+pub fn pack(input_count: Width, rows: [[Trit]]) -> List<u8> {
+  require 1 <= rows.size <= max_width, rows.all(row => row.size == input_count)
+  claim result.size == packed_size(input_count, rows.size)
+
+  List.filled_by(packed_size(input_count, rows.size), at => {
+    first_input = at / rows.size * group_size
+    trits.pack(rows[at % rows.size][first_input..min(first_input + group_size, input_count)])
+  })
+}
+
+pub fn Matrix.new(input_count: Width, output_count: Width, bytes: [u8]) -> Matrix {
+  require bytes.size == packed_size(input_count, output_count)
+
+  Matrix { input_count, output_count, bytes }
+}
+
+// Returns the position of the first byte that `pack` couldn't have written.
+pub fn Matrix.find_impossible_byte(self) -> Size? {
+  short_group_start = @input_count / group_size * @output_count
+  for at, byte in @bytes {
+    size = if at < short_group_start { group_size } else { @input_count % group_size }
+    if byte >= trits.pattern_count(size) { return at }
+  }
+
+  none
+}
+
+pub fn Matrix.weight(self, output: Size, input: Size) -> Trit {
+  require output < @output_count, input < @input_count
+
+  trits.weight_at(@bytes[input / group_size * @output_count + output], input % group_size)
+}
+
+// Sets each output's sum to the inputs times that output's weights, exactly.
+pub simd fn Matrix.multiply(self, inputs: [i16], edit sums: [i32]) {
+  require inputs.size == @input_count, sums.size == @output_count
+  claim never allocates
+  tested claim if @find_impossible_byte() is none {
+    every output in 0..@output_count {
+      sums[output] == range_list(0, inputs.size).sum(at => @weight(output, at) * inputs[at])
+    }
+  }
+
+  simd.enable_gathers()
+  var table: Table = [0; 256]
+  sums.fill(0)
+  for group in 0..group_count(@input_count) {
+    group_inputs = padded_group(inputs, group * group_size)
+
+    // Zeros add nothing, and they're common in whistles' features and in activations.
+    if group_inputs.all(input => input == 0) { continue }
+
+    trits.fill_table(group_inputs, edit table)
+    add_entries(table, @bytes[group * sums.size..][..sums.size], edit sums)
+  }
+}
+
+// Returns the five inputs from `start` on, with zeros for any that are past the end.
+inline fn padded_group(inputs: [i16], start: Size) -> [i16; group_size] {
+  var group = [i16(0); group_size]
+  for place in 0..group_size {
+    if start + place < inputs.size { group[place] = inputs[start + place] }
+  }
+
+  group
+}
+
+const lanes = 8
+
+// Adds to each sum the table's entry for that output's byte.
+inline fn add_entries(table: Table, bytes: [u8], edit sums: [i32]) {
+  require bytes.size == sums.size
+
+  // The lookups have a loop to themselves, which compiles to one gather instruction.
+  var at: Size = 0
+  while at + lanes <= sums.size {
+    var entries = [i32(0); lanes]
+    for k in 0..lanes { entries[k] = table[bytes[at + k]] }
+    for k in 0..lanes { sums[at + k] += entries[k] }
+    at += lanes
+  }
+
+  for output in at..sums.size { sums[output] += table[bytes[output]] }
+}

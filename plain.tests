@@ -1,0 +1,28 @@
+// The slow and obvious arithmetic that the package has to match, and inputs to try it on. Nothing
+// here calls the package.
+import random
+import ./trits { Trit }
+
+pub fn dot(weights: [Trit], inputs: [Int]) -> Int {
+  var sum = 0
+  for at, weight in weights { sum += Int(weight) * inputs[at] }
+  sum
+}
+
+pub fn any_weights(edit rng: random.Rng, count: Size) -> List<Trit> {
+  List.filled_by(count, _ => Trit(rng.below(3) - 1))
+}
+
+// Zeros are common enough that some whole groups are zero, and some have just one other input.
+pub fn any_inputs(edit rng: random.Rng, count: Size) -> List<i16> {
+  zero_chance = rng.float()
+  List.filled_by(count, _ => {
+    if rng.chance(zero_chance) { return i16(0) }
+    match rng.below(5) {
+      0 => i16(-32_768)
+      1 => i16(32_767)
+      2 => i16(rng.below(21) - 10)
+      else => i16.wrap(rng.next())
+    }
+  })
+}
