@@ -6,15 +6,17 @@
 //
 // Then, for each layer:
 //
-//   u16       its number of inputs, at least 1. After the first layer, it's the last one's outputs
+//   u16       its number of inputs, at least 1. A later layer's must be the previous one's outputs
 //   u16       its number of outputs, at least 1
 //   u8        its shift, from 0 to 31
 //   i16 each  a bias for each output
 //   the rest  its weights, in ceil(inputs / 5) * outputs bytes, laid out as matrix.stet says
-import ./matrix { Width, max_width }
+import ./matrix { Matrix, Width, max_width }
 import ./trits { Trit }
 
 const magic = "TRT1"
+const header_size = 6
+const layer_header_size = 5
 const max_layers = 65_535
 const max_shift = 31
 
@@ -62,4 +64,119 @@ pub fn pack(layers: [PlainLayer]) -> List<u8> fails BadShape {
   }
 
   image
+}
+
+// The cases that hold a number give the offset in the image at which the problem was found.
+pub type BadImage =
+  | wrong_format
+  | cut_short
+  | bad_dimensions(Size)
+  | bad_shift(Size)
+  | impossible_weight(Size)
+  | trailing_bytes(Size)
+
+BadImage is Shown {
+  fn text(self) -> Text {
+    match self {
+      :wrong_format => "the image doesn't begin with {magic}"
+      :cut_short => "the image is cut short"
+      :bad_dimensions(at) => "the dimension at byte {at} is zero, or doesn't fit the layer before"
+      :bad_shift(at) => "the shift at byte {at} is more than {max_shift}"
+      :impossible_weight(at) => "byte {at} isn't a possible weight byte"
+      :trailing_bytes(at) => "there's more data after the last layer, at byte {at}"
+    }
+  }
+}
+
+// An image that `load` has accepted. It borrows the image, and copies none of it.
+pub type Network { image: [u8], pub readonly input_count: Width, pub readonly output_count: Width }
+
+// One layer of a Network, which also borrows the image.
+pub type Layer { pub readonly weights: Matrix, pub readonly shift: Shift, biases: [u8] }
+  where biases.size == 2 * weights.output_count
+
+pub fn Layer.bias(self, output: Size) -> i16 {
+  require output < @weights.output_count
+
+  i16.wrap(@biases.load_le16(2 * output))
+}
+
+fn Layer.size_in_image(self) -> Size {
+  layer_header_size + @biases.size + matrix.packed_size(@weights.input_count, @weights.output_count)
+}
+
+pub fn load(image: [u8]) -> Network fails BadImage {
+  claim never panics
+  claim never allocates
+  claim terminates
+
+  if image.size < header_size + layer_header_size { fail :cut_short }
+  if not image.starts_with(magic) { fail :wrong_format }
+  layer_count = image.load_le16(magic.size)
+  if layer_count == 0 { fail :bad_dimensions(magic.size) }
+
+  input_count = read_width(image, header_size)
+  var width = input_count, at: Size = header_size
+  for _ in 0..layer_count {
+    layer = read_layer(image, at)
+    if layer.weights.input_count != width { fail :bad_dimensions(at) }
+    if layer.weights.find_impossible_byte() is some(offset) {
+      fail :impossible_weight(at + layer_header_size + layer.biases.size + offset)
+    }
+
+    width = layer.weights.output_count
+    at += layer.size_in_image()
+  }
+
+  if at < image.size { fail :trailing_bytes(at) }
+  Network { image, input_count, output_count: width }
+}
+
+fn read_width(image: [u8], at: Size) -> Width fails BadImage {
+  require at + 2 <= image.size
+
+  Width.of(image.load_le16(at)) else fail :bad_dimensions(at)
+}
+
+// Finds a layer's parts without looking at its weights, so it's quick enough to do on every run.
+fn read_layer(image: [u8], at: Size) -> Layer fails BadImage {
+  biases_at = at + layer_header_size
+  if biases_at > image.size { fail :cut_short }
+  input_count = read_width(image, at)
+  output_count = read_width(image, at + 2)
+  shift = Shift.of(image[at + 4]) else fail :bad_shift(at + 4)
+
+  weights_at = biases_at + 2 * output_count
+  end = weights_at + matrix.packed_size(input_count, output_count)
+  if end > image.size { fail :cut_short }
+
+  weights = Matrix.new(input_count, output_count, image[weights_at..end])
+  Layer { weights, shift, biases: image[biases_at..weights_at] }
+}
+
+// Goes through a network's layers, from the first. It reads each one's header from the image again,
+// so that a network needs no list of them in working memory.
+pub type Layers { rest: [u8] }
+
+pub fn Network.layers(self) -> Layers { Layers { rest: @image[header_size..] } }
+
+pub Layers is Iterator {
+  fn next(edit self) -> Layer? {
+    if @rest.is_empty() { return none }
+    layer = read_layer(@rest, 0) catch _ { panic("load has checked every layer") }
+    @rest = @rest[layer.size_in_image()..]
+    layer
+  }
+}
+
+// Returns the layers that were packed. It's for tools, since they take over five times the memory.
+pub fn Network.unpack(self) -> List<PlainLayer> { @layers().map(layer => layer.unpack()) }
+
+fn Layer.unpack(self) -> PlainLayer {
+  neurons = List.filled_by(@weights.output_count, output => Neuron {
+    weights: List.filled_by(@weights.input_count, input => @weights.weight(output, input)),
+    bias: @bias(output),
+  })
+
+  PlainLayer { neurons, shift: @shift }
 }

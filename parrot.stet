@@ -3,17 +3,29 @@
 pub module
 
 import ./image
+import ./matrix
 import ./trits
-
-pub type Shift = image.Shift
 
 // A weight, which is -1, 0 or 1.
 pub type Trit = trits.Trit
 
+// A network as it's written, before it's packed.
 pub type Neuron = image.Neuron
 pub type PlainLayer = image.PlainLayer
+pub type Shift = image.Shift
 pub type BadShape = image.BadShape
 
 // Returns a network's image, for read-only memory. Each layer's neurons need a weight for each
 // neuron of the layer before.
 pub fn pack(layers: [PlainLayer]) -> List<u8> fails BadShape { image.pack(layers) }
+
+// A network that's been loaded, and its parts. They all borrow the image.
+pub type Network = image.Network
+pub type Layers = image.Layers
+pub type Layer = image.Layer
+pub type Matrix = matrix.Matrix
+pub type Width = matrix.Width
+pub type BadImage = image.BadImage
+
+// Checks every byte of an image's structure and weights, and returns the network that it holds.
+pub fn load(bytes: [u8]) -> Network fails BadImage { image.load(bytes) }

@@ -1,6 +1,7 @@
 // The slow and obvious arithmetic that the package has to match, and inputs to try it on. Nothing
 // here calls the package.
 import random
+import ./image { Neuron, PlainLayer }
 import ./trits { Trit }
 
 pub fn dot(weights: [Trit], inputs: [Int]) -> Int {
@@ -24,5 +25,15 @@ pub fn any_inputs(edit rng: random.Rng, count: Size) -> List<i16> {
       2 => i16(rng.below(21) - 10)
       else => i16.wrap(rng.next())
     }
+  })
+}
+
+// Returns a network of one to three layers, each at most 12 wide.
+pub fn any_layers(edit rng: random.Rng) -> List<PlainLayer> {
+  widths = List.filled_by(2 + rng.below(3), _ => 1 + rng.below(12))
+  List.filled_by(widths.size - 1, position => {
+    biases = any_inputs(edit rng, widths[position + 1])
+    neurons = biases.map(bias => Neuron { weights: any_weights(edit rng, widths[position]), bias })
+    PlainLayer { neurons, shift: if rng.chance(0.2) { rng.below(32) } else { rng.below(3) } }
   })
 }
