@@ -101,6 +101,14 @@ pub fn Layer.bias(self, output: Size) -> i16 {
   i16.wrap(@biases.load_le16(2 * output))
 }
 
+// Turns what `weights.multiply` gave into the neurons' values. Those always fit, since the largest
+// sum is 65,535 * 32,768, which is 32,768 short of 2^31.
+pub simd fn Layer.shift_and_add_biases(self, edit sums: [i32]) {
+  require sums.size == @weights.output_count
+
+  for output in 0..sums.size { sums[output] = (sums[output] >> @shift) + @bias(output) }
+}
+
 fn Layer.size_in_image(self) -> Size {
   layer_header_size + @biases.size + matrix.packed_size(@weights.input_count, @weights.output_count)
 }

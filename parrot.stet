@@ -4,6 +4,7 @@ pub module
 
 import ./image
 import ./matrix
+import ./runner
 import ./trits
 
 // A weight, which is -1, 0 or 1.
@@ -29,3 +30,6 @@ pub type BadImage = image.BadImage
 
 // Checks every byte of an image's structure and weights, and returns the network that it holds.
 pub fn load(bytes: [u8]) -> Network fails BadImage { image.load(bytes) }
+
+// `Runner.new(network)` makes a network's working memory, and `run(inputs, edit outputs)` runs it.
+pub type Runner = runner.Runner

@@ -10,6 +10,18 @@ pub fn dot(weights: [Trit], inputs: [Int]) -> Int {
   sum
 }
 
+pub fn run(layers: [PlainLayer], inputs: [i16]) -> List<Int> {
+  var values = inputs.map(input => Int(input))
+  for position, layer in layers {
+    fed = if position == 0 { values } else { values.map(value => min(max(value, 0), 32_767)) }
+    values = layer.neurons.map(
+      neuron => dot(neuron.weights, fed).floor_div(2.pow(layer.shift)) + neuron.bias
+    )
+  }
+
+  values
+}
+
 pub fn any_weights(edit rng: random.Rng, count: Size) -> List<Trit> {
   List.filled_by(count, _ => Trit(rng.below(3) - 1))
 }
