@@ -1,0 +1,54 @@
+import math { tau }
+import random
+
+fn tone(hertz: F64, size: Size, amplitude: F64 = 9000.0) -> List<i16> {
+  List.filled_by(size, at => {
+    wave = amplitude * (tau * hertz * F64(at) / 16_000.0).sin()
+    i16(wave.to_int_clamped(-32_768, 32_767))
+  })
+}
+
+fn silence(size: Size) -> List<i16> { List.filled(size, 0) }
+
+// Returns the band that was heard in each slice, or -1 if none was.
+fn bands_heard(recording: [i16]) -> List<Int> {
+  var grid = [i16(7); feature_count]
+  features(recording, edit grid)
+  List.filled_by(slice_count, slice => {
+    cells = grid[slice * band_count..][..band_count]
+    expect cells.count(cell => cell != 0) <= 1 and cells.all(cell => cell is 0 | 50..=100)
+    cells.find_where(cell => cell > 0) else -1
+  })
+}
+
+test "each semitone has its own band, from a whisper to a clipped shriek" {
+  amplitude = each(40.0, 9000.0, 90_000.0)
+  for band in 0..24 {
+    hertz = 700.0 * F64(2).pow(F64(band) / 12.0)
+    expect bands_heard(tone(hertz, 4096, amplitude)) == List.filled(16, band)
+  }
+}
+
+test "the silence around a tune is left out, and a rest inside it is kept" {
+  tune = tone(1400.0, 7 * 512) + silence(2 * 512) + tone(700.0, 7 * 512)
+  expect bands_heard(silence(each(0, 3000)) + tune + silence(each(0, 9000)))
+    == List.filled(7, 12) + [-1, -1] + List.filled(7, 0)
+}
+
+test "a click doesn't hide a quieter whistle" {
+  var recording = silence(2048) + tone(1400.0, 4096, 2000.0)
+  recording[100] = 32_767
+  expect bands_heard(recording) == List.filled(16, 12)
+}
+
+test "silence, a stuck microphone and tones that are out of range show nothing" {
+  nothing = List.filled(16, -1)
+  expect bands_heard(silence(each(0, 1, 4096))) == nothing
+  expect bands_heard(List.filled(4096, i16(-32_768))) == nothing
+  expect bands_heard(tone(each(50.0, 660.0, 2800.0, 5000.0), 8192)) == nothing
+}
+
+test "any recording gives a proper grid" (seed: u32, size: u16, bits: u8) {
+  var rng = random.new(seed)
+  _ = bands_heard(List.filled_by(size % 4096, _ => i16.wrap(rng.next()) >> (bits % 16)))
+}
