@@ -1,0 +1,123 @@
+// The parrot's own network, which recognizes six whistled commands in any key.
+//
+// It's made from templates, with no training. Each hidden neuron listens for one command, in one
+// key and with one span from its lowest note to its highest. Each output adds up one command's
+// neurons.
+
+pub module
+
+import ./parrot { Neuron, PlainLayer, Runner, Trit }
+import ./pitch { band_count, slice_count }
+
+pub const sample_rate = pitch.sample_rate
+pub const feature_count = pitch.feature_count
+
+// Fills a grid of `feature_count` cells with a recording's tune, for use with a network of your
+// own.
+pub fn features(recording: [i16], edit grid: [i16]) {
+  require grid.size == feature_count
+
+  pitch.features(recording, edit grid)
+}
+
+// A tune has a character for each slice of time. A hex digit is a height, from the tune's lowest
+// note (0) to its highest (f), and a dot is a rest.
+pub table Command | tune: Str {
+  come            | "0123456789abcdef"  // A rise.
+  stay            | "fedcba9876543210"  // A fall.
+  flap            | "13579bdffdb97531"  // Up, and then down.
+  bow             | "eca8642002468ace"  // Down, and then up.
+  chime           | "fffffff..0000000"  // A cuckoo's call.
+  preen           | "258be..37bfc9741"  // A wolf whistle.
+}
+
+const top_height = 15
+
+// In semitones. A whistle whose span is between two of these is close enough to one of them.
+const spans = [6, 9, 12]
+
+// A neuron stays silent unless a whistle gets this percentage of a perfect match.
+const min_match = 55
+
+// The network's image. It's worked out as the program is built, and lies in its read-only data.
+pub const rom: List<u8> = parrot.pack(template_layers()) catch _ { panic("the templates fit") }
+
+fn template_layers() -> List<PlainLayer> {
+  var templates = List<Neuron>(), owners = List<Command>()
+  for command in Command.all {
+    for span in spans {
+      for lowest_band in 0..band_count - span {
+        templates.push(template(command.tune, lowest_band, span))
+        owners.push(command)
+      }
+    }
+  }
+
+  totals =
+    Command.all.map(command => Neuron { weights: owners.map(owner => Trit(Int(owner == command))) })
+
+  [PlainLayer { neurons: templates }, PlainLayer { neurons: totals }]
+}
+
+// Any tone in a rest counts against the template, so those slices keep their weights of -1.
+fn template(tune: Str, lowest_band: Int, span: Int) -> Neuron {
+  var weights: List<Trit> = List.filled(feature_count, -1), note_count = 0
+  for slice in 0..slice_count {
+    (low, high) = heights_passed(tune, slice) else continue
+    note_count += 1
+    low_band = lowest_band + (low * span + top_height / 2) / top_height
+    high_band = lowest_band + (high * span + top_height / 2) / top_height
+    for band in 0..band_count {
+      weights[slice * band_count + band] = weight_for(max(low_band - band, band - high_band))
+    }
+  }
+
+  // A clear tone puts 100 in its cell, so a perfect match is 100 for each note.
+  Neuron { weights, bias: i16(-min_match * note_count) }
+}
+
+// How a tone counts, by the number of bands between it and the tune.
+fn weight_for(distance: Int) -> Trit {
+  if distance <= 1 { 1 } else if distance == 2 { 0 } else { -1 }
+}
+
+// Returns the lowest and highest heights that a tune glides through in a slice, or none in a rest.
+fn heights_passed(tune: Str, slice: Int) -> (Int, Int)? {
+  middle = try height_at(tune, slice)
+  start = (middle + (height_at(tune, slice - 1) else middle)) / 2
+  end = (middle + (height_at(tune, slice + 1) else middle)) / 2
+  (min(middle, min(start, end)), max(middle, max(start, end)))
+}
+
+fn height_at(tune: Str, slice: Int) -> Int? { Int(try (try tune.get(slice)).to_digit(16)) }
+
+// Recognizes commands. It holds the network's working memory, so make one and keep it.
+pub type Listener { runner: Runner }
+
+pub fn Listener.new() -> Listener {
+  Listener { runner: Runner.new(parrot.load(rom) catch _ { panic("the image was just packed") }) }
+}
+
+// Returns the command in a recording of one whistle, or none if it isn't clearly one of them. The
+// samples are at `sample_rate`, and centered on zero.
+pub fn Listener.hear(edit self, recording: [i16]) -> Command? {
+  claim never allocates
+
+  var grid = [i16(0); feature_count], scores = [i32(0); Command.all.size]
+  features(recording, edit grid)
+  @runner.run(grid, edit scores)
+  Command.all[try winner(scores)]
+}
+
+// Returns the position of the score that's above zero and above all the others, if there is one.
+fn winner(scores: [i32]) -> Size? {
+  claim every at in 0..scores.size {
+    (result == at)
+      == (scores[at] > 0
+        and every other in 0..scores.size { other == at or scores[other] < scores[at] })
+  }
+
+  top = try scores.max()
+  if top <= 0 or scores.count(score => score == top) > 1 { return none }
+  scores.find(top)
+}
