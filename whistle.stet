@@ -7,9 +7,13 @@
 pub module
 
 import ./parrot { Neuron, PlainLayer, Runner, Trit }
-import ./pitch { band_count, slice_count }
+import ./pitch
 
 pub const sample_rate = pitch.sample_rate
+
+// A grid of features has a cell for each band of pitch in the first slice of time, and so on.
+pub const slice_count = pitch.slice_count
+pub const band_count = pitch.band_count
 pub const feature_count = pitch.feature_count
 
 // Fills a grid of `feature_count` cells with a recording's tune, for use with a network of your
@@ -36,8 +40,9 @@ const top_height = 15
 // In semitones. A whistle whose span is between two of these is close enough to one of them.
 const spans = [6, 9, 12]
 
-// A neuron stays silent unless a whistle gets this percentage of a perfect match.
-const min_match = 55
+// A neuron stays silent unless a whistle gets this percentage of a perfect match. Much lower,
+// and one held note would pass for a wolf whistle, whose quick glides make its template broad.
+const min_match = 70
 
 // The network's image. It's worked out as the program is built, and lies in its read-only data.
 pub const rom: List<u8> = parrot.pack(template_layers()) catch _ { panic("the templates fit") }

@@ -32,6 +32,10 @@ test heard {
   [0, 12, 0, 12, 0, 12]          => none
 }
 
+test "one held note is never a command, in any key" {
+  for semitones in -7..=18 { expect heard([semitones]) is none }
+}
+
 test winner {
   [0, 5, 2] => 1
   [3, 3, 4] => 2
