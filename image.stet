@@ -103,7 +103,7 @@ pub fn Layer.bias(self, output: Size) -> i16 {
 
 // Turns what `weights.multiply` gave into the neurons' values. Those always fit, since the largest
 // sum is 65,535 * 32,768, which is 32,768 short of 2^31.
-pub simd fn Layer.shift_and_add_biases(self, edit sums: [i32]) {
+pub fn Layer.shift_and_add_biases(self, edit sums: [i32]) {
   require sums.size == @weights.output_count
 
   for output in 0..sums.size { sums[output] = (sums[output] >> @shift) + @bias(output) }
@@ -114,6 +114,7 @@ fn Layer.size_in_image(self) -> Size {
 }
 
 pub fn load(image: [u8]) -> Network fails BadImage {
+  claim succeeds == is_well_formed(image)
   claim never panics
   claim never allocates
   claim terminates
@@ -125,7 +126,9 @@ pub fn load(image: [u8]) -> Network fails BadImage {
 
   input_count = read_width(image, header_size)
   var width = input_count, at: Size = header_size
-  for _ in 0..layer_count {
+  for done in 0..layer_count {
+    invariant is_well_formed(image) == has_layers(image, at, layer_count - done, width)
+
     layer = read_layer(image, at)
     if layer.weights.input_count != width { fail :bad_dimensions(at) }
     if layer.weights.find_impossible_byte() is some(offset) {
@@ -138,6 +141,54 @@ pub fn load(image: [u8]) -> Network fails BadImage {
 
   if at < image.size { fail :trailing_bytes(at) }
   Network { image, input_count, output_count: width }
+}
+
+// The format at the top of this file, said again for the prover. It shares no code with `load`.
+pub spec fn is_well_formed(image: [u8]) -> Bool {
+  image.size >= 8
+    and image[0] == 'T'
+    and image[1] == 'R'
+    and image[2] == 'T'
+    and image[3] == '1'
+    and number_at(image, 4) >= 1
+    and has_layers(image, 6, number_at(image, 4), number_at(image, 6))
+}
+
+// Whether the image ends with just this many layers, of which the first starts at `at` and has
+// `width` inputs.
+spec fn has_layers(image: [u8], at: Int, count: Int, width: Int) -> Bool {
+  decreases count
+
+  if count <= 0 { return at == image.size }
+  if at < 0 or at + 5 > image.size { return false }
+  inputs = number_at(image, at)
+  outputs = number_at(image, at + 2)
+  if inputs != width or inputs < 1 or outputs < 1 or image[at + 4] > 31 { return false }
+
+  weights_at = at + 5 + 2 * outputs
+  end = weights_at + (inputs + 4) / 5 * outputs
+  end <= image.size
+    and matrix.has_possible_bytes(image[weights_at..end], inputs, outputs)
+    and has_layers(image, end, count - 1, outputs)
+}
+
+spec fn number_at(image: [u8], at: Int) -> Int {
+  require 0 <= at, at + 2 <= image.size
+
+  image[at] + 256 * image[at + 1]
+}
+
+// Wherever a good image is cut, what's left can't pass for a smaller network.
+pub proof fn cut_image_is_refused(image: [u8], size: Size) {
+  require is_well_formed(image), size < image.size
+  claim not is_well_formed(image[..size])
+
+  cut_layers_are_refused(image, size, 6, number_at(image, 4), number_at(image, 6))
+}
+
+proof fn cut_layers_are_refused(image: [u8], size: Size, at: Int, count: Int, width: Int) {
+  require has_layers(image, at, count, width), size < image.size
+  claim not has_layers(image[..size], at, count, width)
 }
 
 fn read_width(image: [u8], at: Size) -> Width fails BadImage {
@@ -170,6 +221,8 @@ pub fn Network.layers(self) -> Layers { Layers { rest: @image[header_size..] } }
 
 pub Layers is Iterator {
   fn next(edit self) -> Layer? {
+    claim result is none or @rest.size < old @rest.size
+
     if @rest.is_empty() { return none }
     layer = read_layer(@rest, 0) catch _ { panic("load has checked every layer") }
     @rest = @rest[layer.size_in_image()..]

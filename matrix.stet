@@ -26,6 +26,12 @@ fn group_count(input_count: Width) -> Width { (input_count + group_size - 1) / g
 pub fn pack(input_count: Width, rows: [[Trit]]) -> List<u8> {
   require 1 <= rows.size <= max_width, rows.all(row => row.size == input_count)
   claim result.size == packed_size(input_count, rows.size)
+  claim has_possible_bytes(result, input_count, rows.size)
+  claim every output in 0..rows.size {
+    every input in 0..input_count {
+      Matrix.new(input_count, rows.size, result).weight(output, input) == rows[output][input]
+    }
+  }
 
   List.filled_by(packed_size(input_count, rows.size), at => {
     first_input = at / rows.size * group_size
@@ -41,6 +47,8 @@ pub fn Matrix.new(input_count: Width, output_count: Width, bytes: [u8]) -> Matri
 
 // Returns the position of the first byte that `pack` couldn't have written.
 pub fn Matrix.find_impossible_byte(self) -> Size? {
+  claim (result is none) == has_possible_bytes(@bytes, @input_count, @output_count)
+
   short_group_start = @input_count / group_size * @output_count
   for at, byte in @bytes {
     size = if at < short_group_start { group_size } else { @input_count % group_size }
@@ -48,6 +56,17 @@ pub fn Matrix.find_impossible_byte(self) -> Size? {
   }
 
   none
+}
+
+// Whether each byte is below 3^5, or below 3^n if it's in a last group of only n weights.
+pub spec fn has_possible_bytes(bytes: [u8], input_count: Int, output_count: Int) -> Bool {
+  every at in 0..bytes.size {
+    bytes[at] < if at < input_count / 5 * output_count { 243 } else { power_of_3(input_count % 5) }
+  }
+}
+
+spec fn power_of_3(exponent: Int) -> Int {
+  if exponent <= 0 { 1 } else { 3 * power_of_3(exponent - 1) }
 }
 
 pub fn Matrix.weight(self, output: Size, input: Size) -> Trit {
