@@ -18,3 +18,11 @@
    activations, and nothing more.
 5. The parrot obeys the command that I whistled, and sits still for silence or noise.
 6. A network of about 100,000 weights classifies tens of thousands of whistles in seconds.
+
+## Other rules
+- An image of under 11 bytes is reported as cut short, even if it doesn't begin like an image.
+- A shift rounds down, so -7 shifted by 1 is -4.
+- The parrot ignores a whistle that matches no template well, or that ties between two commands. It
+  would rather miss a command than obey the wrong one.
+- Any sound under a third as loud as a recording's loudest 8 ms counts as silence. So a much louder
+  noise in the same recording hides the whistle.

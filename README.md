@@ -1,2 +1,83 @@
 # parrot
-Ternary neural networks that run straight from read-only memory, five weights to a byte.
+Neural networks whose weights are all -1, 0 or 1, stored five to a byte and run straight from read-only memory. For each group of five inputs, the package builds a table of their 243 signed sums, and looks up each output's weight byte in it. It comes with a network that recognizes six whistled commands.
+
+Add it to a project with `stet add PATH_TO_THIS_FOLDER toys/parrot`.
+
+## A network of your own
+```stet
+import toys/parrot { Neuron, PlainLayer, Runner }
+
+fn main() {
+  rom = parrot.pack([
+    PlainLayer {
+      neurons: [
+        Neuron { weights: [1, 0, 0, 0, -1, 1, 1] },
+        Neuron { weights: [0, -1, 0, 0, 0, 0, -1], bias: 10 },
+      ],
+    },
+  ])
+
+  network = parrot.load(rom)        // Checks the image, and borrows it.
+  var runner = Runner.new(network)  // Allocates the working memory, once.
+  var outputs = [i32(0); 2]
+  runner.run([1, 2, 3, 4, 5, 6, 7], edit outputs)
+  Console.print("{outputs[0]} {outputs[1]}")  // 9 1
+}
+```
+To put an image in read-only memory, make it a `const`, or save it to a file and `embed` that.
+
+| Call | What it does |
+|-|-|
+| `pack(layers)` | Returns the image. It fails with `BadShape` if the layers don't fit together. |
+| `load(image)` | Returns the `Network`. It fails with `BadImage` if the image is cut short, has inconsistent dimensions or an impossible weight byte, or has bytes left over. |
+| `runner.run(inputs, edit outputs)` | Runs every layer. It panics unless the sizes are the network's `input_count` and `output_count`. |
+| `network.layers()` | Goes through the layers. Each has `weights.multiply(inputs, edit sums)`, `weights.weight(output, input)`, `bias(output)` and `shift`. |
+| `network.unpack()` | Returns the layers that were packed. |
+
+Inputs are `i16` and outputs are `i32`. A neuron's value is `(sum >> shift) + bias`, where `sum` is the exact product of its weights and the inputs. A value that feeds another layer is first held between 0 and 32,767. A layer has from 1 to 65,535 inputs and outputs, so no sum can overflow.
+
+Working memory is one table of 1 KB, on the stack, and at most 6 bytes for each neuron of the widest layer. The image's layout is at the top of image.stet. It has no checksum, so damage that leaves a possible image, such as one weight changed to another, isn't noticed.
+
+## The parrot's whistles
+```stet
+import toys/parrot/whistle
+
+fn main() {
+  var listener = whistle.Listener.new()
+  recording = List.filled(whistle.sample_rate, i16(0))  // A second of silence.
+  Console.print(listener.hear(recording)?.name else "ignored")
+}
+```
+`hear` takes a recording of one whistle, at 16 kHz and centered on zero. The whistle can be in any key between about 700 and 2,650 Hz, and should span 5 to 13 semitones.
+
+| Command | Whistle |
+|-|-|
+| `come` | A rise |
+| `stay` | A fall |
+| `flap` | Up, and then down |
+| `bow` | Down, and then up |
+| `chime` | A cuckoo's call: high, a rest, low |
+| `preen` | A wolf whistle |
+
+The recording becomes a grid of 16 slices of time by 24 semitones (`whistle.features`), and 270 templates score it. The network, `whistle.rom`, holds 105,300 weights in 21,682 bytes, and needs about 2.6 KB of working memory, besides the recording and its grid.
+
+## The demo and the benchmark
+    stet build demo/main.stet -o tmp/demo && tmp/demo
+    stet build bench/main.stet -o tmp/bench && tmp/bench
+
+The demo draws each command as the parrot hears it, and then plays it 30,000 made-up whistles and 15,000 other sounds. On one core of a recent Xeon, listening to them takes about 1.1 s. The parrot misses 4 whistles, and never does the wrong thing. It hasn't been tried on real recordings.
+
+The benchmark runs a random network of the same size 50,000 times. That takes about 0.4 s, against 1.3 s for plain multiplication by unpacked weights.
+
+## What's proved
+- `load` accepts exactly the images that follow the format. It refuses inconsistent dimensions and impossible weight bytes, and a good image is refused wherever it's cut short.
+- No input makes `load` panic or run forever.
+- A layer's weights read back from their packed bytes as they were written, at every width, and none of those bytes is impossible. Putting them in an image and finding them there again is only tested.
+- Given the network's scores, the parrot picks a command exactly when that command's score is above zero and above all the others.
+
+The compiler also checks, on this package's own builds, that `load`, `multiply`, `run` and `hear` never allocate.
+
+## What's only tested
+- That `multiply` and `run` equal plain integer arithmetic. They're compared on every small shape, on the widest layer with the largest inputs, and in optimized code on the benchmark's 50,000 runs. Their additions are checked for overflow at run time.
+- That a whole network, with its biases and shifts, packs, loads and reads back, and which reason a refusal gives.
+- The features, how well the parrot hears, the size of the working memory, and the speed.
