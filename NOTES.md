@@ -24,5 +24,5 @@
 - A shift rounds down, so -7 shifted by 1 is -4.
 - The parrot ignores a whistle that matches no template well, or that ties between two commands. It
   would rather miss a command than obey the wrong one.
-- Any sound under a third as loud as a recording's loudest 8 ms counts as silence. So a much louder
-  noise in the same recording hides the whistle.
+- At either end of a recording, sound that's at most a third as loud as its loudest 8 ms is left out.
+  So a much louder noise in the same recording hides the whistle.
