@@ -1,5 +1,6 @@
 import math { tau }
 import random
+import ./plain
 
 fn tone(hertz: F64, size: Size, amplitude: F64 = 9000.0) -> List<i16> {
   List.filled_by(size, at => {
@@ -14,6 +15,7 @@ fn silence(size: Size) -> List<i16> { List.filled(size, 0) }
 fn bands_heard(recording: [i16]) -> List<Int> {
   var grid = [i16(7); feature_count]
   features(recording, edit grid)
+  expect grid[..] == plain.features(recording)
   List.filled_by(slice_count, slice => {
     cells = grid[slice * band_count..][..band_count]
     expect cells.count(cell => cell != 0) <= 1 and cells.all(cell => cell is 0 | 50..=100)
@@ -51,4 +53,9 @@ test "silence, a stuck microphone and tones that are out of range show nothing" 
 test "any recording gives a proper grid" (seed: u32, size: u16, bits: u8) {
   var rng = random.new(seed)
   _ = bands_heard(List.filled_by(size % 4096, _ => i16.wrap(rng.next()) >> (bits % 16)))
+}
+
+test "any sound gives the plain version's grid" (seed: u32) {
+  var rng = random.new(seed)
+  _ = bands_heard(plain.any_sound(edit rng, rng.below(1 << rng.below(14))))
 }

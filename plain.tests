@@ -1,5 +1,6 @@
 // The slow and obvious arithmetic that the package has to match, and inputs to try it on. Nothing
 // here calls the package.
+import math
 import random
 import ./image { Neuron, PlainLayer }
 import ./trits { Trit }
@@ -20,6 +21,73 @@ pub fn run(layers: [PlainLayer], inputs: [i16]) -> List<Int> {
   }
 
   values
+}
+
+// Returns how many of the samples' cycles are steady, and how long those last.
+pub fn steady_cycles(samples: [i16], background: Int) -> (Int, Int) {
+  var starts = List<Int>(), was_low = false
+  for at, sample in samples {
+    if sample < -background { was_low = true }
+    if was_low and sample > background {
+      starts.push(at)
+      was_low = false
+    }
+  }
+
+  var count = 0, time = 0
+  for at in 2..starts.size {
+    length = starts[at] - starts[at - 1]
+    if (length - (starts[at - 1] - starts[at - 2])).abs() <= 2 {
+      count += 1
+      time += length
+    }
+  }
+
+  (count, time)
+}
+
+pub fn features(recording: [i16]) -> List<i16> {
+  var grid = List.filled(16 * 24, i16(0))
+  loudness = List.filled_by(recording.size / 128, block => {
+    recording[block * 128..][..128].sum(sample => Int(sample).abs()) / 128
+  })
+
+  background = (loudness.max() else 0) / 3
+  first = loudness.find_where(level => level > background) else return grid
+  last = loudness.find_last_where(level => level > background) else return grid
+  size = (last + 1 - first) * 128 / 16
+  for slice in 0..16 {
+    (count, time) = steady_cycles(recording[first * 128 + slice * size..][..size], background)
+    clarity = 100 * time / size
+    if clarity < 50 { continue }
+    for band in 0..24 {
+      if lowest_hertz(band) <= F64(16_000 * count / time) < lowest_hertz(band + 1) {
+        grid[slice * 24 + band] = i16(clarity)
+      }
+    }
+  }
+
+  grid
+}
+
+fn lowest_hertz(band: Int) -> F64 { (700.0 * F64(2).pow((F64(band) - 0.5) / 12.0)).round() }
+
+// Joins stretches of square waves, noise and silence, each of any length, pitch and volume.
+pub fn any_sound(edit rng: random.Rng, size: Size) -> List<i16> {
+  var sound = List<i16>()
+  top_volume = 1 << rng.below(17)
+  while sound.size < size {
+    volume = if rng.chance(0.5) { top_volume } else { rng.below(top_volume) }
+    period = 2.0 + rng.float() * if rng.chance(0.8) { 24.0 } else { 200.0 }
+    noise_chance = if rng.chance(0.5) { 0.0 } else { rng.float().powi(3) }
+    for at in 0..min(1 + rng.below(size), size - sound.size) {
+      wave = if (math.tau * F64(at) / period).sin() > 0.0 { volume } else { -volume }
+      sample = if rng.chance(noise_chance) { rng.below(2 * volume + 1) - volume } else { wave }
+      sound.push(i16(sample.clamp(-32_768, 32_767)))
+    }
+  }
+
+  sound
 }
 
 pub fn any_weights(edit rng: random.Rng, count: Size) -> List<Trit> {

@@ -1,4 +1,5 @@
 import system { FakeEnv, FakeLog, FakeStdout }
+import ../plain
 
 fn run_demo(argument: Str) -> (u8, Text) {
   var stdout = FakeStdout.new()
@@ -27,3 +28,13 @@ test "the parrot obeys each command, and ignores the other sounds" {
 }
 
 test "a count that makes no sense is refused" { expect run_demo(each("-1", "many")) == (2, "") }
+
+test "made-up recordings give the plain version's grid" {
+  var rng = random.new(each(0..4))
+  commands = Command.all.map(command => made_up.command(edit rng, command))
+  for recording in commands + Distraction.all.map(kind => made_up.distraction(edit rng, kind)) {
+    var grid = [i16(0); feature_count]
+    whistle.features(recording, edit grid)
+    expect grid[..] == plain.features(recording)
+  }
+}
