@@ -11,6 +11,7 @@
 //   u8        its shift, from 0 to 31
 //   i16 each  a bias for each output
 //   the rest  its weights, in ceil(inputs / 5) * outputs bytes, laid out as matrix.stet says
+import cpu/simd512
 import ./matrix { Matrix, Width, max_width }
 import ./trits { Trit }
 
@@ -101,12 +102,28 @@ pub fn Layer.bias(self, output: Size) -> i16 {
   i16.wrap(@biases.load_le16(2 * output))
 }
 
+const lanes = 16
+
 // Turns what `weights.multiply` gave into the neurons' values. Those always fit, since the largest
 // sum is 65,535 * 32,768, which is 32,768 short of 2^31.
-pub fn Layer.shift_and_add_biases(self, edit sums: [i32]) {
+pub simd fn Layer.shift_and_add_biases(self, edit sums: [i32]) {
   require sums.size == @weights.output_count
 
-  for output in 0..sums.size { sums[output] = (sums[output] >> @shift) + @bias(output) }
+  simd512.enable()
+  var at: Size = 0
+  while at + lanes <= sums.size {
+    bytes = @biases[2 * at..][..2 * lanes]
+    var biases = [i16(0); lanes], values = [i32(0); lanes]
+    for k in 0..lanes {
+      biases[k] = i16.wrap(u16(bytes[2 * k]) | (u16(bytes[2 * k + 1]) << 8))
+    }
+
+    for k in 0..lanes { values[k] = (sums[at + k] >> @shift) + biases[k] }
+    for k in 0..lanes { sums[at + k] = values[k] }
+    at += lanes
+  }
+
+  for output in at..sums.size { sums[output] = (sums[output] >> @shift) + @bias(output) }
 }
 
 fn Layer.size_in_image(self) -> Size {

@@ -1,10 +1,11 @@
 // A layer's weights, multiplied while they're still packed.
 //
 // The bytes go group by group: every output's byte for inputs 0 to 4, then every output's byte for
-// inputs 5 to 9, and so on. So each group's table is built once, used for one run of bytes, and
-// then overwritten.
-import cpu/simd
-import ./trits { Table, Trit, group_size }
+// inputs 5 to 9, and so on. So each group's table is built, used for one run of bytes, and then
+// overwritten.
+import ./gathers
+import ./shuffles
+import ./trits { Trit, group_size }
 
 // A larger limit wouldn't fit an image's 16-bit dimensions, and could overflow a 32-bit sum.
 pub const max_width = 65_535
@@ -76,7 +77,7 @@ pub fn Matrix.weight(self, output: Size, input: Size) -> Trit {
 }
 
 // Sets each output's sum to the inputs times that output's weights, exactly.
-pub simd fn Matrix.multiply(self, inputs: [i16], edit sums: [i32]) {
+pub fn Matrix.multiply(self, inputs: [i16], edit sums: [i32]) {
   require inputs.size == @input_count, sums.size == @output_count
   claim never allocates
   tested claim if @find_impossible_byte() is none {
@@ -85,44 +86,10 @@ pub simd fn Matrix.multiply(self, inputs: [i16], edit sums: [i32]) {
     }
   }
 
-  simd.enable_gathers()
-  var table: Table = [0; 256]
-  sums.fill(0)
-  for group in 0..group_count(@input_count) {
-    group_inputs = padded_group(inputs, group * group_size)
-
-    // Zeros add nothing, and they're common in whistles' features and in activations.
-    if group_inputs.all(input => input == 0) { continue }
-
-    trits.fill_table(group_inputs, edit table)
-    add_entries(table, @bytes[group * sums.size..][..sums.size], edit sums)
+  // A table is quicker to build in memory, but quicker to read from registers.
+  if sums.size <= gathers.max_narrow {
+    gathers.multiply_narrow(@bytes, inputs, edit sums)
+  } else {
+    shuffles.multiply(@bytes, inputs, edit sums)
   }
-}
-
-// Returns the five inputs from `start` on, with zeros for any that are past the end.
-inline fn padded_group(inputs: [i16], start: Size) -> [i16; group_size] {
-  var group = [i16(0); group_size]
-  for place in 0..group_size {
-    if start + place < inputs.size { group[place] = inputs[start + place] }
-  }
-
-  group
-}
-
-const lanes = 8
-
-// Adds to each sum the table's entry for that output's byte.
-inline fn add_entries(table: Table, bytes: [u8], edit sums: [i32]) {
-  require bytes.size == sums.size
-
-  // The lookups have a loop to themselves, which compiles to one gather instruction.
-  var at: Size = 0
-  while at + lanes <= sums.size {
-    var entries = [i32(0); lanes]
-    for k in 0..lanes { entries[k] = table[bytes[at + k]] }
-    for k in 0..lanes { sums[at + k] += entries[k] }
-    at += lanes
-  }
-
-  for output in at..sums.size { sums[output] += table[bytes[output]] }
 }

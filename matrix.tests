@@ -20,11 +20,11 @@ test "the layout and a product, worked by hand" {
   expect sums == [1 - 5 + 6 + 7, -2 - 7]
 }
 
-// These shapes have every size of last group, and every number of outputs left over after a vector.
+// These shapes have every size of last group, and every number of outputs that fits one vector.
 test "every small shape multiplies exactly, and reads back" (seed: u32) {
   var rng = random.new(seed)
   for input_count in 1..=11 {
-    for output_count in 1..=2 * lanes + 1 {
+    for output_count in 1..=gathers.max_narrow + 1 {
       rows = List.filled_by(output_count, _ => plain.any_weights(edit rng, input_count))
       expect_plain_product(rows, plain.any_inputs(edit rng, input_count))
 
@@ -38,6 +38,44 @@ test "every small shape multiplies exactly, and reads back" (seed: u32) {
   }
 }
 
+// These are on each side of the end of a vector, a row and a tile of outputs, and of a chunk and a
+// span of inputs.
+const output_edges = [1, 16, 17, 33, 63, 64, 65, 128, 129, 319, 320, 321, 641]
+const input_edges = [1, 5, 30, 31, 32, 33, 59, 60, 61, 64, 65, 121, 1199, 1200, 1201]
+
+test "any shape multiplies exactly, with inputs of any size" (seed: u32) {
+  var rng = random.new(seed)
+  output_count = output_edges[rng.below(output_edges.size)]
+  input_count = input_edges[rng.below(input_edges.size - if output_count > 65 { 3 } else { 0 })]
+  rows = List.filled_by(output_count, _ => plain.any_weights(edit rng, input_count))
+  shift = rng.below(16)
+  expect_plain_product(rows, plain.any_inputs(edit rng, input_count).map(input => input >> shift))
+}
+
+test "each span has its own number of planes, and adds to every tile" {
+  var rng = random.new(1)
+  rows = List.filled_by(330, _ => plain.any_weights(edit rng, 2403))
+  inputs = List.filled_by(2403, at => i16.wrap(rng.next()) >> [11, 0, 7][at / 1200])
+  expect_plain_product(rows, inputs)
+}
+
+test "whole spans of the largest sums that a plane holds don't overflow" {
+  group: List<i16> = each(
+    [127, 0, 0, 0, 0],
+    [25, 26, 25, 26, 25],
+    [0, 128, 0, 0, 0],
+    [784, 784, 784, 816, 816],
+    [784, 784, 816, 816, 816],
+    [784, 816, 816, 816, 816],
+    [800, 800, 800, 800, 800],
+    [816, 816, 816, 816, 816],
+  )
+
+  sign = i16(each(1, -1))
+  rows = List.filled_by(18, output => List.filled(1205, Trit(output % 3 - 1)))
+  expect_plain_product(rows, List.filled_by(1205, at => sign * group[at % 5]))
+}
+
 test "a layer of 100,000 weights multiplies exactly" {
   var rng = random.new(1)
   rows = List.filled_by(261, _ => plain.any_weights(edit rng, 384))
@@ -45,7 +83,7 @@ test "a layer of 100,000 weights multiplies exactly" {
 }
 
 test "the widest layer doesn't overflow on the largest inputs" {
-  rows = List.filled_by(lanes + 2, output => List.filled(max_width, Trit(output % 2 * 2 - 1)))
+  rows = List.filled_by(each(10, 18), output => List.filled(max_width, Trit(output % 2 * 2 - 1)))
   expect_plain_product(rows, List.filled(max_width, each(i16(-32_768), i16(32_767))))
 }
 

@@ -108,9 +108,9 @@ pub fn any_inputs(edit rng: random.Rng, count: Size) -> List<i16> {
   })
 }
 
-// Returns a network of one to three layers, each at most 12 wide.
-pub fn any_layers(edit rng: random.Rng) -> List<PlainLayer> {
-  widths = List.filled_by(2 + rng.below(3), _ => 1 + rng.below(12))
+// Returns a network of one to three layers.
+pub fn any_layers(edit rng: random.Rng, max_width: Size = 12) -> List<PlainLayer> {
+  widths = List.filled_by(2 + rng.below(3), _ => 1 + rng.below(max_width))
   List.filled_by(widths.size - 1, position => {
     biases = any_inputs(edit rng, widths[position + 1])
     neurons = biases.map(bias => Neuron { weights: any_weights(edit rng, widths[position]), bias })

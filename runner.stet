@@ -1,4 +1,5 @@
 // Runs a network's layers one after another, in the same two buffers.
+import cpu/simd512
 import ./image { Network }
 
 const max_activation = 32_767
@@ -43,7 +44,7 @@ pub fn Runner.run(edit self, inputs: [i16], edit outputs: [i32]) {
     if is_first {
       layer.weights.multiply(inputs, edit @sums[..output_count])
     } else {
-      for at in 0..input_count { @activations[at] = i16(@sums[at].clamp(0, max_activation)) }
+      activate(@sums[..input_count], edit @activations[..input_count])
       layer.weights.multiply(@activations[..input_count], edit @sums[..output_count])
     }
 
@@ -52,4 +53,11 @@ pub fn Runner.run(edit self, inputs: [i16], edit outputs: [i32]) {
   }
 
   outputs.copy_from(@sums[..outputs.size])
+}
+
+simd fn activate(values: [i32], edit activations: [i16]) {
+  require values.size == activations.size
+
+  simd512.enable()
+  for at, value in values { activations[at] = i16(value.clamp(0, max_activation)) }
 }

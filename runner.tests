@@ -34,6 +34,13 @@ test "each run matches plain arithmetic, whatever ran before it" (seed: u32) {
   expect outputs_of(layers, runs) == runs.map(inputs => plain.run(layers, inputs))
 }
 
+test "a network that's wider than a vector matches plain arithmetic" (seed: u32) {
+  var rng = random.new(seed)
+  layers = plain.any_layers(edit rng, max_width: 70)
+  inputs = plain.any_inputs(edit rng, layers[0].neurons[0].weights.size)
+  expect outputs_of(layers, [inputs]) == [plain.run(layers, inputs)]
+}
+
 test "the largest sums leave room for the largest biases" {
   neurons = [
     Neuron { weights: List.filled(65_535, -1), bias: 32_767 },

@@ -58,31 +58,68 @@ pub type GroupSum = i32 where -max_group_sum <= it <= max_group_sum
 // vectors.
 pub type Table = [GroupSum; 256]
 
-// The weight in each of the lowest three places of the bytes 0 to 31.
-const first_weights = weights_in_place(0)
-const second_weights = weights_in_place(1)
-const third_weights = weights_in_place(2)
+// The table is filled a row of this many entries at a time.
+const lanes = 16
 
-type WideTrit = i32 where -1 <= it <= 1
+type ShortTrit = i16 where -1 <= it <= 1
 
-fn weights_in_place(place: Place) -> [WideTrit; 32] {
-  var weights: [WideTrit; 32] = [0; 32]
-  for byte in 0..32 { weights[byte] = weight_at(u8(byte), place) }
-  weights
+// Two neighboring weights of each of 16 bytes. One instruction multiplies them by two inputs, and
+// adds up each byte's two products.
+type PairedWeights = [ShortTrit; 2 * lanes]
+
+// The weights in places 0 and 1, 2 and 3, and 4 alone, for each row of the table.
+const first_weights = paired_weights(0)
+const middle_weights = paired_weights(2)
+const last_weights = paired_weights(4)
+
+fn paired_weights(first_place: Place) -> [PairedWeights; 256 / lanes] {
+  var rows: [PairedWeights; 256 / lanes] = [[0; 2 * lanes]; 256 / lanes]
+  for byte in 0..256 {
+    for place in first_place..min(first_place + 2, group_size) {
+      rows[byte / lanes][byte % lanes * 2 + place % 2] = weight_at(u8(byte), place)
+    }
+  }
+
+  rows
 }
 
-// The table is 9 runs of 27 entries. Every run is the 27 sums of the first three inputs, plus one
-// of the 9 sums of the last two. A run is stored as 32 entries, which is a whole number of vectors,
-// and the next run overwrites the 5 extra ones.
-pub inline fn fill_table(inputs: [i16; group_size], edit table: Table) {
-  var low_sums = [i32(0); 32]
-  for k in 0..32 {
-    low_sums[k] =
-      first_weights[k] * inputs[0] + second_weights[k] * inputs[1] + third_weights[k] * inputs[2]
+type SumOfFour = i32 where -4 * 32_768 <= it <= 4 * 32_768
+
+// Fills the table for the first five of these inputs. The sixth is only read so that they can be
+// loaded in pairs.
+//
+// The table is 3 runs of 81 entries. Every run is the 81 sums of the first four inputs, plus the
+// fifth times 0, 1 or -1.
+pub inline fn fill_table(inputs: [i16], edit table: Table) {
+  require inputs.size == group_size + 1
+
+  var pairs = [[i16(0); 2 * lanes]; 3]
+  for pair in 0..3 {
+    for k in 0..2 * lanes { pairs[pair][k] = inputs[2 * pair + k % 2] }
   }
 
-  for run in 0..9 {
-    high_sum = first_weights[run] * inputs[3] + second_weights[run] * inputs[4]
-    for k in 0..32 { table[27 * run + k] = low_sums[k] + high_sum }
+  // The sums start again after the 81st, so a whole row can be read from any of them.
+  var low: [[SumOfFour; lanes]; 6] = [[0; lanes]; 6]
+  for row in 0..6 {
+    for k in 0..lanes {
+      low[row][k] =
+        add_pair(first_weights[row], pairs[0], k) + add_pair(middle_weights[row], pairs[1], k)
+    }
   }
+
+  for row in 0..256 / lanes {
+    from = row * lanes % 81
+    var sums: [SumOfFour; lanes] = [0; lanes]
+    for k in 0..lanes { sums[k] = low[(from + k) / lanes][(from + k) % lanes] }
+    for k in 0..lanes {
+      last = if (row + 1) * lanes <= 81 { 0 } else { add_pair(last_weights[row], pairs[2], k) }
+      table[row * lanes + k] = sums[k] + last
+    }
+  }
+}
+
+inline fn add_pair(weights: PairedWeights, inputs: [i16; 2 * lanes], k: Size) -> i32 {
+  require k < lanes
+
+  i32(weights[2 * k]) * i32(inputs[2 * k]) + i32(weights[2 * k + 1]) * i32(inputs[2 * k + 1])
 }

@@ -14,8 +14,8 @@ test "every possible byte is the packing of its own weights" {
 }
 
 fn expect_every_signed_sum(inputs: [i16; 5]) {
-  var table: Table = [77; 256]  // Nothing that an earlier group left may show.
-  fill_table(inputs, edit table)
+  var table: Table = [77; 256]                     // Nothing that an earlier group left may show.
+  fill_table(inputs[..] + [i16(999)], edit table)  // Nor may the next group's first input.
   for byte in 0..243 {
     var sum = 0
     for place, input in inputs { sum += Int(weight_at(u8(byte), place)) * input }
