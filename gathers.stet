@@ -30,7 +30,7 @@ pub simd fn multiply_narrow(weights: [u8], inputs: [i16], edit sums: [i32]) {
       groups = masks.clear_first_set_bit(groups)
 
       trits.fill_table(chunk[at..][..group_size + 1], edit table)
-      first_byte = (start + at) / group_size * sums.size
+      first_byte = (start / group_size + at / group_size) * sums.size
       bytes = lanes.Lanes<max_narrow>.load_partial(weights, first_byte, sums.size)
       var entries: [GroupSum; max_narrow] = [0; max_narrow]
       for k in 0..max_narrow { entries[k] = table[bytes[k]] }

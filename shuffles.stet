@@ -17,7 +17,6 @@ const span_size = 20 * chunks.size
 pub simd fn multiply(weights: [u8], inputs: [i16], edit sums: [i32]) {
   simd512.enable()
   stride = sums.size
-  sums.fill(0)
   for start in 0..inputs.size by span_size {
     span = inputs[start..min(start + span_size, inputs.size)]
     plane_count = planes.count_needed(span)
@@ -25,9 +24,9 @@ pub simd fn multiply(weights: [u8], inputs: [i16], edit sums: [i32]) {
       bytes = weights[start / group_size * stride + first..]
       edit tile = sums[first..min(first + tile_size, sums.size)]
       match plane_count {
-        1 => add_span<1>(bytes, stride, span, edit tile)
-        2 => add_span<2>(bytes, stride, span, edit tile)
-        else => add_span<3>(bytes, stride, span, edit tile)
+        1 => add_span<1>(bytes, stride, span, start > 0, edit tile)
+        2 => add_span<2>(bytes, stride, span, start > 0, edit tile)
+        else => add_span<3>(bytes, stride, span, start > 0, edit tile)
       }
     }
   }
@@ -42,8 +41,15 @@ inline fn Totals.add(edit self, entries: Words) {
   for k in 0..32 { @odd[k] +%= entries[k] >> 8 }
 }
 
-// Adds a span's products to a tile's sums. A group's bytes start `stride` after the last one's.
-simd fn add_span<plane_count>(weights: [u8], stride: Size, inputs: [i16], edit sums: [i32]) {
+// Puts a span's products in a tile's sums, or adds them if it's a later span than the first. A
+// group's bytes start `stride` after the last one's.
+simd fn add_span<plane_count>(
+  weights: [u8],
+  stride: Size,
+  inputs: [i16],
+  is_later: Bool,
+  edit sums: [i32],
+) {
   require 1 <= sums.size <= tile_size, inputs.size <= span_size, stride <= 65_535
 
   simd512.enable()
@@ -67,8 +73,9 @@ simd fn add_span<plane_count>(weights: [u8], stride: Size, inputs: [i16], edit s
       var table: [Plane; plane_count] = [[[0; row_size]; 4]; plane_count]
       for plane in 0..plane_count { table[plane] = planes.build(digits[plane][at..][..6]) }
 
-      bytes = weights[(start + at) / group_size * stride..][..sums.size]
-      for row in 0..last_row {
+      bytes = weights[(start / group_size + at / group_size) * stride..][..sums.size]
+      for row in 0..tile_rows - 1 {
+        if row >= last_row { break }
         var indexes: Row = [0; row_size]
         for k in 0..row_size { indexes[k] = bytes[row * row_size + k] }
         for plane in 0..plane_count {
@@ -85,12 +92,14 @@ simd fn add_span<plane_count>(weights: [u8], stride: Size, inputs: [i16], edit s
   }
 
   for row in 0..=last_row {
-    add_row(combine(totals[row], group_count), edit sums[row * row_size..])
+    put_row(combine(totals[row], group_count), is_later, edit sums[row * row_size..])
   }
 }
 
+type RowSums = [[i32; 16]; 4]
+
 // Returns the sums that a row's totals stand for.
-inline fn combine<plane_count>(totals: [Totals; plane_count], group_count: Int) -> [i32; row_size] {
+inline fn combine<plane_count>(totals: [Totals; plane_count], group_count: Int) -> RowSums {
   biases = u16.wrap(group_count * planes.bias)
 
   // Quarter q has the outputs q, q + 4, q + 8 and so on.
@@ -116,18 +125,25 @@ inline fn combine<plane_count>(totals: [Totals; plane_count], group_count: Int) 
     }
   }
 
-  var sums = [i32(0); row_size]
-  for k in 0..row_size { sums[k] = quarters[k % 4][k / 4] }
+  var sums: RowSums = [[0; 16]; 4]
+  for part in 0..4 {
+    for k in 0..16 { sums[part][k] = quarters[k % 4][4 * part + k / 4] }
+  }
+
   sums
 }
 
-// Adds a row to the first 64 sums, or to all of them if there are fewer.
-inline fn add_row(row: [i32; row_size], edit sums: [i32]) {
+// Sets or adds to the first 64 sums, or all of them if there are fewer.
+inline fn put_row(row: RowSums, adds: Bool, edit sums: [i32]) {
   for part in 0..4 {
-    count = min(16, sums.size - 16 * part)
-    if count <= 0 { break }
-    var values = lanes.Lanes<16>.load_partial(sums, 16 * part, count)
-    for k in 0..16 { values[k] += row[16 * part + k] }
-    lanes.store_partial(edit sums, 16 * part, count, values)
+    from = min(16 * part, sums.size)
+    count = min(16, sums.size - from)
+    var values = copy row[part]
+    if adds {
+      earlier = lanes.Lanes<16>.load_partial(sums, from, count)
+      for k in 0..16 { values[k] += earlier[k] }
+    }
+
+    lanes.store_partial(edit sums, from, count, values)
   }
 }
