@@ -68,35 +68,40 @@ fn one_by_one(samples: [i16], size: Size, background: Level) -> Steady {
 // A word for each slice.
 type Words = [u32; slice_count]
 
-// Words are stored one at a time and loaded as a vector, which stalls if they were only just
-// stored. So this many of each slice's are made before any is used.
-const batch_size = 8
+// The words that mark the low and the high samples are stored a slice at a time. Loading them as a
+// vector stalls if they were only just stored, so they wait in a ring for this many steps.
+const marks_delay = 2
+const ring_size = 4
 
-// Each slice has a lane, and they all go a word at a time.
+// Each slice has a lane, and they all go a word at a time. Each step marks one word, finds the
+// starts in an earlier one and times those of the one before that. The three jobs don't wait for
+// each other, so the processor overlaps them.
 simd fn side_by_side(samples: [i16], size: Size, background: Level) -> Steady {
   require word_size <= size <= max_lane_time, samples.size == slice_count * size
 
   simd512.enable()
-  var timer = Timer {}
-  var lows: [Words; batch_size] = [[0; slice_count]; batch_size]
-  var highs: [Words; batch_size] = [[0; slice_count]; batch_size]
-  for batch_start in 0..size by batch_size * word_size {
-    word_count = min(batch_size, (size - batch_start).ceil_div(word_size))
-    for word in 0..word_count {
+  var lows: [Words; ring_size] = [[0; slice_count]; ring_size], highs = copy lows
+  var next_starts = Starts {}, timer = Timer {}
+  word_count = size.ceil_div(word_size)
+  for step in 0..=word_count + marks_delay {
+    if step < word_count {
       // A last word that's short is read from further back, so that it stays inside its slice.
-      at = min(batch_start + word * word_size, size - word_size)
+      at = min(step * word_size, size - word_size)
       for slice in 0..slice_count {
         part = samples[slice * size + at..][..word_size]
-        lows[word][slice] = masks.bitmask_x32(k => part[k] < -background)
-        highs[word][slice] = masks.bitmask_x32(k => part[k] > background)
+        lows[step % ring_size][slice] = masks.bitmask_x32(k => part[k] < -background)
+        highs[step % ring_size][slice] = masks.bitmask_x32(k => part[k] > background)
       }
     }
 
-    for word in 0..word_count {
-      at = batch_start + word * word_size
-      overlap = max(0, at + word_size - size)
-      timer.add(at, without_first(lows[word], overlap), without_first(highs[word], overlap))
+    starts = next_starts
+    word = step - marks_delay
+    if 0 <= word < word_count {
+      overlap = max(0, (word + 1) * word_size - size)
+      next_starts.advance(lows[word % ring_size], highs[word % ring_size], overlap)
     }
+
+    if word > 0 { timer.add(starts, (word - 1) * word_size) }
   }
 
   var steady = Steady {}
@@ -105,65 +110,78 @@ simd fn side_by_side(samples: [i16], size: Size, background: Level) -> Steady {
   steady
 }
 
-inline fn without_first(words: Words, count: Int) -> Words {
-  require 0 <= count < word_size
+type StartCount = Int where 0 <= it <= word_size
 
-  var rest: Words = [0; slice_count]
-  for k in 0..slice_count { rest[k] = words[k] >> count }
-  rest
+// The samples of one word at which cycles start.
+type Starts {
+  bits: Words = [0; slice_count],
+
+  // The most that any slice has.
+  most: StartCount = 0,
+
+  // It's 1 if the wave has been low since it was last high, at the end of the word.
+  was_low: Words = [0; slice_count],
+}
+
+// Moves on to the next word, leaving out as many of its first samples as the last word had too.
+inline fn Starts.advance(edit self, lows: Words, highs: Words, overlap: Int) {
+  require 0 <= overlap < word_size
+
+  // In this sum, a low sample starts a carry, which runs on until a high one stops it. That leaves
+  // the high one's bit set.
+  for k in 0..slice_count {
+    low = (lows[k] >> overlap) | @was_low[k]
+    high = highs[k] >> overlap
+    @bits[k] = (low +% ~high) & high
+    @was_low[k] = if low > high { 1 } else { 0 }
+  }
+
+  var most = u32(0)
+  for k in 0..slice_count { most = max(most, u32(@bits[k].count_ones())) }
+  @most = StartCount(most)
 }
 
 // A slice's first cycle is taken to start this long before the slice. So it's far longer than any
 // real one, and neither it nor the next is steady.
 const long_ago = 2 * max_lane_time
+const max_length = 2 * long_ago
 
 // These are in samples.
 type Start = i32 where -long_ago <= it <= max_lane_time + word_size
-type Length = i32 where -2 * long_ago <= it <= 2 * long_ago
+type Length = i32 where -max_length <= it <= max_length
 
-// What `one_by_one` keeps in its variables, for each slice.
+// Each slice's last cycle, and its steady ones so far.
 type Timer {
-  was_low: Words = [0; slice_count],
   last_start: [Start; slice_count] = [-long_ago; slice_count],
   last_length: [Length; slice_count] = [0; slice_count],
   counts: [i32; slice_count] = [0; slice_count],
   times: [i32; slice_count] = [0; slice_count],
 }
 
-// Takes the next word of each slice, as masks of the samples that are low and that are high.
-inline fn Timer.add(edit self, at: Size, lows: Words, highs: Words) {
+// Times the cycles that start in the word at `at`. Each pass takes one from every slice that has
+// any left.
+inline fn Timer.add(edit self, starts: Starts, at: Size) {
   require at <= max_lane_time
 
-  // In this sum, a low sample starts a carry, which runs on until a high one stops it. That leaves
-  // the high one's bit set.
-  var starts: Words = [0; slice_count]
-  for k in 0..slice_count {
-    low = lows[k] | @was_low[k]
-    starts[k] = (low +% ~highs[k]) & highs[k]
-    @was_low[k] = if low > highs[k] { 1 } else { 0 }
-  }
-
-  // Each pass takes one start from every lane that has any left. A start needs a low sample and a
-  // high one, so at most half of the bits are set.
-  var count = [i32(0); slice_count], time = [i32(0); slice_count]
-  for pass in 0..word_size / 2 {
-    invariant every k in 0..slice_count { -pass * 2 * long_ago <= time[k] <= pass * 2 * long_ago }
+  var left = copy starts.bits, count = [i32(0); slice_count], time = [i32(0); slice_count]
+  for pass in 0..starts.most {
+    // This shows that the sum can't overflow, so it needs no guard.
+    invariant every k in 0..slice_count { -pass * max_length <= time[k] <= pass * max_length }
 
     var steady_length: [Length; slice_count] = [0; slice_count]
     for k in 0..slice_count {
-      has_start = starts[k] != 0
-      start = Start(i32(at) + i32(starts[k].trailing_zeros()))
+      has_start = left[k] != 0
+      start = Start(i32(at) + i32(left[k].trailing_zeros()))
       length: Length = start - @last_start[k]
       is_steady = has_start & ((length - @last_length[k]).abs() <= max_jitter)
       count[k] += if is_steady { 1 } else { 0 }
       steady_length[k] = if is_steady { length } else { 0 }
       @last_length[k] = if has_start { length } else { @last_length[k] }
       @last_start[k] = if has_start { start } else { @last_start[k] }
-      starts[k] &= starts[k] -% 1
+      left[k] &= left[k] -% 1
     }
 
     for k in 0..slice_count { time[k] += steady_length[k] }
-    if masks.bitmask_x16(k => starts[k] != 0) == 0 { break }
   }
 
   for k in 0..slice_count { @counts[k] += count[k] }

@@ -10,7 +10,7 @@ fn expect_plain_cycles(samples: [i16], background: Level) {
   }
 }
 
-// The sizes reach past two batches of words.
+// The sizes go several times around the ring.
 test "any sound has the plain version's cycles" (seed: u32) {
   var rng = random.new(seed)
   samples = plain.any_sound(edit rng, slice_count * rng.below(600))

@@ -66,7 +66,7 @@ const row_size = 32
 
 // In blocks. A recording is seldom in the cache, and waiting for it takes longer than anything
 // else.
-const prefetch_distance = 8
+const prefetch_distance = 16
 
 inline fn prefetch_block(recording: [i16], block: Size) {
   for at in 0..block_size by row_size { recording.prefetch(block * block_size + at) }
