@@ -7,10 +7,47 @@ import cpu/simd512
 import ./chunks
 import ./trits { GroupSum, Table, group_size, max_group_sum }
 
-// The most outputs whose sums fit in one vector.
+// Sets each sum to the inputs times that output's weights, which are laid out as matrix.stet says.
+pub simd fn multiply(weights: [u8], inputs: [i16], edit sums: [i32]) {
+  simd.enable_gathers()
+  var table: Table = [0; 256]
+  sums.fill(0)
+  for start in 0..inputs.size by chunks.size {
+    chunk = chunks.read(inputs, start)
+    var groups = chunks.used_groups(chunk)
+    while groups != 0 {
+      at = masks.first_set_bit(groups)
+      groups = masks.clear_first_set_bit(groups)
+
+      trits.fill_table(chunk[at..][..group_size + 1], edit table)
+      add_entries(table, weights[(start + at) / group_size * sums.size..][..sums.size], edit sums)
+    }
+  }
+}
+
+// This many sums fill a vector of 32 bytes.
+const row_size = 8
+
+// Adds to each sum the table's entry for that output's byte.
+inline fn add_entries(table: Table, bytes: [u8], edit sums: [i32]) {
+  require bytes.size == sums.size
+
+  // The lookups have a loop to themselves, which compiles to one gather instruction.
+  var at: Size = 0
+  while at + row_size <= sums.size {
+    var entries = [i32(0); row_size]
+    for k in 0..row_size { entries[k] = table[bytes[at + k]] }
+    for k in 0..row_size { sums[at + k] += entries[k] }
+    at += row_size
+  }
+
+  for output in at..sums.size { sums[output] += table[bytes[output]] }
+}
+
+// The most outputs whose sums fit in one vector of 64 bytes.
 pub const max_narrow = 16
 
-// Sets each sum to the inputs times that output's weights, which are laid out as matrix.stet says.
+// Does the same for so few outputs that their sums can stay in a register.
 pub simd fn multiply_narrow(weights: [u8], inputs: [i16], edit sums: [i32]) {
   require 1 <= sums.size <= max_narrow
 

@@ -5,10 +5,13 @@ fn pack_rows(rows: [List<Trit>]) -> List<u8> { pack(rows[0].size, rows.map(row =
 
 fn expect_plain_product(rows: [List<Trit>], inputs: [i16]) {
   bytes = pack_rows(rows)
-  var sums = List.filled(rows.size, i32(99))  // What was there before mustn't count.
-  Matrix.new(inputs.size, rows.size, bytes).multiply(inputs, edit sums)
   wide_inputs = inputs.map(input => Int(input))
-  expect sums.map(sum => Int(sum)) == rows.map(row => plain.dot(row, wide_inputs))
+  expected = rows.map(row => plain.dot(row, wide_inputs))
+  for vectors in [VectorWidth.bytes32, VectorWidth.bytes64] {
+    var sums = List.filled(rows.size, i32(99))  // What was there before mustn't count.
+    Matrix.new(inputs.size, rows.size, bytes).multiply(inputs, edit sums, vectors)
+    expect sums.map(sum => Int(sum)) == expected
+  }
 }
 
 test "the layout and a product, worked by hand" {

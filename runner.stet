@@ -1,13 +1,15 @@
 // Runs a network's layers one after another, in the same two buffers.
+import chip { VectorWidth }
 import cpu/simd512
 import ./image { Network }
 
 const max_activation = 32_767
 
-// A network and its working memory. The only other memory that a run needs is one table, which is
-// on the stack.
+// A network and its working memory. The only other memory that a run needs is on the stack: one
+// table, and the running totals of up to 320 outputs.
 pub type Runner {
   network: Network,
+  vectors: VectorWidth,
 
   // The current layer's results. There's room for the widest layer.
   sums: List<i32>,
@@ -16,8 +18,9 @@ pub type Runner {
   activations: List<i16>,
 }
 
-// Allocates all the working memory that the network will ever need.
-pub fn Runner.new(network: Network) -> Runner {
+// Allocates all the working memory that the network will ever need. Pass `Chip.vector_width()`
+// if the processor may not have AVX-512. The results are the same, and only the speed differs.
+pub fn Runner.new(network: Network, vectors: VectorWidth = :bytes64) -> Runner {
   var widest_hidden: Size = 0, width: Size = 0
   for layer in network.layers() {
     widest_hidden = max(widest_hidden, width)
@@ -26,6 +29,7 @@ pub fn Runner.new(network: Network) -> Runner {
 
   Runner {
     network,
+    vectors,
     sums: List.filled(max(widest_hidden, width), 0),
     activations: List.filled(widest_hidden, 0),
   }
@@ -42,10 +46,10 @@ pub fn Runner.run(edit self, inputs: [i16], edit outputs: [i32]) {
     input_count = layer.weights.input_count
     output_count = layer.weights.output_count
     if is_first {
-      layer.weights.multiply(inputs, edit @sums[..output_count])
+      layer.weights.multiply(inputs, edit @sums[..output_count], @vectors)
     } else {
       activate(@sums[..input_count], edit @activations[..input_count])
-      layer.weights.multiply(@activations[..input_count], edit @sums[..output_count])
+      layer.weights.multiply(@activations[..input_count], edit @sums[..output_count], @vectors)
     }
 
     layer.shift_and_add_biases(edit @sums[..output_count])

@@ -3,10 +3,14 @@ import ./image { Neuron, PlainLayer }
 import ./plain
 
 // Returns the outputs of each run, all made by one runner.
-fn outputs_of(layers: [PlainLayer], runs: [List<i16>]) -> List<List<Int>> {
+fn outputs_of(
+  layers: [PlainLayer],
+  runs: [List<i16>],
+  vectors: VectorWidth = :bytes64,
+) -> List<List<Int>> {
   rom = image.pack(layers)
   network = image.load(rom)
-  var runner = Runner.new(network), outputs = List.filled(network.output_count, i32(0))
+  var runner = Runner.new(network, vectors), outputs = List.filled(network.output_count, i32(0))
   runs.map(inputs => {
     runner.run(inputs, edit outputs)
     outputs.map(output => Int(output))
@@ -34,11 +38,11 @@ test "each run matches plain arithmetic, whatever ran before it" (seed: u32) {
   expect outputs_of(layers, runs) == runs.map(inputs => plain.run(layers, inputs))
 }
 
-test "a network that's wider than a vector matches plain arithmetic" (seed: u32) {
+test "a wider network matches plain arithmetic" (seed: u32, vectors: VectorWidth) {
   var rng = random.new(seed)
   layers = plain.any_layers(edit rng, max_width: 70)
   inputs = plain.any_inputs(edit rng, layers[0].neurons[0].weights.size)
-  expect outputs_of(layers, [inputs]) == [plain.run(layers, inputs)]
+  expect outputs_of(layers, [inputs], vectors) == [plain.run(layers, inputs)]
 }
 
 test "the largest sums leave room for the largest biases" {

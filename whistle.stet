@@ -6,6 +6,7 @@
 
 pub module
 
+import chip { VectorWidth }
 import ./parrot { Neuron, PlainLayer, Runner, Trit }
 import ./pitch
 
@@ -99,8 +100,10 @@ fn height_at(tune: Str, slice: Int) -> Int? { Int(try (try tune.get(slice)).to_d
 // Recognizes commands. It holds the network's working memory, so make one and keep it.
 pub type Listener { runner: Runner }
 
-pub fn Listener.new() -> Listener {
-  Listener { runner: Runner.new(parrot.load(rom) catch _ { panic("the image was just packed") }) }
+// The width is the one that `Runner.new` takes.
+pub fn Listener.new(vectors: VectorWidth = :bytes64) -> Listener {
+  network = parrot.load(rom) catch _ { panic("the image was just packed") }
+  Listener { runner: Runner.new(network, vectors) }
 }
 
 // Returns the command in a recording of one whistle, or none if it isn't clearly one of them. The

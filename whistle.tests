@@ -15,8 +15,11 @@ fn play(notes: [Int?]) -> List<i16> {
 }
 
 fn heard(notes: [Int?]) -> Command? {
-  var listener = Listener.new()
-  listener.hear(play(notes))
+  recording = play(notes)
+  var listener = Listener.new(), narrow_listener = Listener.new(:bytes32)
+  command = listener.hear(recording)
+  expect narrow_listener.hear(recording) == command
+  command
 }
 
 test heard {

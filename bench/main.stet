@@ -1,5 +1,6 @@
 // Times a network of 105,300 random weights against plain multiplication, and checks that the two
 // agree. No input is zero, so no group of the first layer is skipped.
+import chip { VectorWidth }
 import parrot { Neuron, PlainLayer, Runner, Trit }
 import random
 
@@ -18,19 +19,15 @@ fn main() -> u8 {
   runs = List.filled_by(run_count, _ => List.filled_by(input_count, _ => i16.wrap(rng.next() | 1)))
 
   rom = parrot.pack(layers)
-  var runner = Runner.new(parrot.load(rom))
-  packed_outputs = time_runs("packed", runs, inputs => {
-    var outputs = List.filled(output_count, i32(0))
-    runner.run(inputs, edit outputs)
-    outputs
-  })
+  packed_outputs = time_packed("packed", rom, runs, :bytes64)
+  narrow_outputs = time_packed("packed, for narrow vectors", rom, runs, :bytes32)
 
   plain_outputs = time_runs("plain", runs, inputs => {
     hidden = plain_values(layers[0], inputs).map(value => i16(value.clamp(0, 32_767)))
     plain_values(layers[1], hidden)
   })
 
-  if packed_outputs != plain_outputs {
+  if packed_outputs != plain_outputs or narrow_outputs != plain_outputs {
     Log.line("the outputs differ")
     return 1
   }
@@ -54,6 +51,15 @@ fn plain_values(layer: PlainLayer, inputs: [i16]) -> List<i32> {
     var sum = 0
     for at, weight in neuron.weights { sum += Int(weight) * inputs[at] }
     i32((sum >> layer.shift) + neuron.bias)
+  })
+}
+
+fn time_packed(name: Str, rom: [u8], runs: [List<i16>], vectors: VectorWidth) -> List<List<i32>> {
+  var runner = Runner.new(parrot.load(rom), vectors)
+  time_runs(name, runs, inputs => {
+    var outputs = List.filled(output_count, i32(0))
+    runner.run(inputs, edit outputs)
+    outputs
   })
 }
 
