@@ -75,8 +75,8 @@ test "whole spans of the largest sums that a plane holds don't overflow" {
   )
 
   sign = i16(each(1, -1))
-  rows = List.filled_by(18, output => List.filled(1205, Trit(output % 3 - 1)))
-  expect_plain_product(rows, List.filled_by(1205, at => sign * group[at % 5]))
+  rows = List.filled_by(18, output => List.filled(2405, Trit(output % 3 - 1)))
+  expect_plain_product(rows, List.filled_by(2405, at => sign * group[at % 5]))
 }
 
 test "a layer of 100,000 weights multiplies exactly" {
