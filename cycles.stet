@@ -2,7 +2,6 @@
 //
 // A cycle starts when the wave rises above the background, having been as far below zero. So noise
 // around a zero crossing doesn't count as extra cycles.
-import hint
 import masks
 import cpu/simd512
 
@@ -30,39 +29,40 @@ pub fn find_steady(samples: [i16], background: Level) -> Steady {
   require samples.size % slice_count == 0
 
   size = samples.size / slice_count
-  if word_size <= size <= max_lane_time {
-    side_by_side(samples, size, background)
-  } else {
-    one_by_one(samples, size, background)
-  }
-}
+  if word_size <= size <= max_lane_time { return side_by_side(samples, size, background) }
 
-// Goes a sample at a time, so it works on slices of any size.
-fn one_by_one(samples: [i16], size: Size, background: Level) -> Steady {
-  hint.no_inline()
   var steady = Steady {}
   for slice in 0..slice_count {
-    var cycle_start: Int? = none, last_length: Int? = none, was_low = false
-    for at, sample in samples[slice * size..][..size] {
-      if sample < -background { was_low = true }
-      if not (was_low and sample > background) { continue }
-
-      if cycle_start is some(start) {
-        length = at - start
-        if last_length is some(last) and (length - last).abs() <= max_jitter {
-          steady.counts[slice] += 1
-          steady.times[slice] += length
-        }
-
-        last_length = length
-      }
-
-      cycle_start = at
-      was_low = false
-    }
+    (count, time) = one_by_one(samples[slice * size..][..size], background)
+    (steady.counts[slice], steady.times[slice]) = (count, time)
   }
 
   steady
+}
+
+// Goes a sample at a time, so it works on a slice of any size. Returns its count and its time.
+fn one_by_one(samples: [i16], background: Level) -> (Int, Int) {
+  var count = 0, time = 0
+  var cycle_start: Int? = none, last_length: Int? = none, was_low = false
+  for at, sample in samples {
+    if sample < -background { was_low = true }
+    if not (was_low and sample > background) { continue }
+
+    if cycle_start is some(start) {
+      length = at - start
+      if last_length is some(last) and (length - last).abs() <= max_jitter {
+        count += 1
+        time += length
+      }
+
+      last_length = length
+    }
+
+    cycle_start = at
+    was_low = false
+  }
+
+  (count, time)
 }
 
 // A word for each slice.

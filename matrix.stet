@@ -3,7 +3,6 @@
 // The bytes go group by group: every output's byte for inputs 0 to 4, then every output's byte for
 // inputs 5 to 9, and so on. So each group's table is built, used for one run of bytes, and then
 // overwritten.
-import chip { VectorWidth }
 import ./gathers
 import ./shuffles
 import ./trits { Trit, group_size }
@@ -77,9 +76,12 @@ pub fn Matrix.weight(self, output: Size, input: Size) -> Trit {
   trits.weight_at(@bytes[input / group_size * @output_count + output], input % group_size)
 }
 
-// Sets each output's sum to the inputs times that output's weights, exactly. The width of the
-// processor's vectors only chooses the quickest way, and any of them works on any processor.
-pub fn Matrix.multiply(self, inputs: [i16], edit sums: [i32], vectors: VectorWidth = :bytes64) {
+// Whether to multiply in the way that's quickest with AVX-512's vectors, or with narrower ones.
+// Both ways work on any processor, and give the same results.
+pub type Vectors = wide | narrow
+
+// Sets each output's sum to the inputs times that output's weights, exactly.
+pub fn Matrix.multiply(self, inputs: [i16], edit sums: [i32], vectors: Vectors = :wide) {
   require inputs.size == @input_count, sums.size == @output_count
   claim never allocates
   tested claim if @find_impossible_byte() is none {
@@ -89,7 +91,7 @@ pub fn Matrix.multiply(self, inputs: [i16], edit sums: [i32], vectors: VectorWid
   }
 
   // A table is quicker to build in memory, but quicker to read from registers that can hold it.
-  if vectors is not :bytes64 {
+  if vectors is :narrow {
     gathers.multiply(@bytes, inputs, edit sums)
   } else if sums.size <= gathers.max_narrow {
     gathers.multiply_narrow(@bytes, inputs, edit sums)

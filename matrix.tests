@@ -7,7 +7,7 @@ fn expect_plain_product(rows: [List<Trit>], inputs: [i16]) {
   bytes = pack_rows(rows)
   wide_inputs = inputs.map(input => Int(input))
   expected = rows.map(row => plain.dot(row, wide_inputs))
-  for vectors in [VectorWidth.bytes32, VectorWidth.bytes64] {
+  for vectors in Vectors.all {
     var sums = List.filled(rows.size, i32(99))  // What was there before mustn't count.
     Matrix.new(inputs.size, rows.size, bytes).multiply(inputs, edit sums, vectors)
     expect sums.map(sum => Int(sum)) == expected

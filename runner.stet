@@ -1,7 +1,7 @@
 // Runs a network's layers one after another, in the same two buffers.
-import chip { VectorWidth }
 import cpu/simd512
 import ./image { Network }
+import ./matrix { Vectors }
 
 const max_activation = 32_767
 
@@ -9,7 +9,7 @@ const max_activation = 32_767
 // table, and the running totals of up to 320 outputs.
 pub type Runner {
   network: Network,
-  vectors: VectorWidth,
+  vectors: Vectors,
 
   // The current layer's results. There's room for the widest layer.
   sums: List<i32>,
@@ -18,9 +18,9 @@ pub type Runner {
   activations: List<i16>,
 }
 
-// Allocates all the working memory that the network will ever need. Pass `Chip.vector_width()`
-// if the processor may not have AVX-512. The results are the same, and only the speed differs.
-pub fn Runner.new(network: Network, vectors: VectorWidth = :bytes64) -> Runner {
+// Allocates all the working memory that the network will ever need. On a processor without
+// AVX-512, passing `:narrow` makes it about three times as fast.
+pub fn Runner.new(network: Network, vectors: Vectors = :wide) -> Runner {
   var widest_hidden: Size = 0, width: Size = 0
   for layer in network.layers() {
     widest_hidden = max(widest_hidden, width)

@@ -6,7 +6,7 @@ import ./plain
 fn outputs_of(
   layers: [PlainLayer],
   runs: [List<i16>],
-  vectors: VectorWidth = :bytes64,
+  vectors: Vectors = :wide,
 ) -> List<List<Int>> {
   rom = image.pack(layers)
   network = image.load(rom)
@@ -38,7 +38,7 @@ test "each run matches plain arithmetic, whatever ran before it" (seed: u32) {
   expect outputs_of(layers, runs) == runs.map(inputs => plain.run(layers, inputs))
 }
 
-test "a wider network matches plain arithmetic" (seed: u32, vectors: VectorWidth) {
+test "a wider network matches plain arithmetic" (seed: u32, vectors: Vectors) {
   var rng = random.new(seed)
   layers = plain.any_layers(edit rng, max_width: 70)
   inputs = plain.any_inputs(edit rng, layers[0].neurons[0].weights.size)

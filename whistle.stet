@@ -6,8 +6,7 @@
 
 pub module
 
-import chip { VectorWidth }
-import ./parrot { Neuron, PlainLayer, Runner, Trit }
+import ./parrot { Neuron, PlainLayer, Runner, Trit, Vectors }
 import ./pitch
 
 pub const sample_rate = pitch.sample_rate
@@ -100,8 +99,8 @@ fn height_at(tune: Str, slice: Int) -> Int? { Int(try (try tune.get(slice)).to_d
 // Recognizes commands. It holds the network's working memory, so make one and keep it.
 pub type Listener { runner: Runner }
 
-// The width is the one that `Runner.new` takes.
-pub fn Listener.new(vectors: VectorWidth = :bytes64) -> Listener {
+// Pass `:narrow` on a processor without AVX-512, as for `Runner.new`.
+pub fn Listener.new(vectors: Vectors = :wide) -> Listener {
   network = parrot.load(rom) catch _ { panic("the image was just packed") }
   Listener { runner: Runner.new(network, vectors) }
 }

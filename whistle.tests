@@ -16,7 +16,7 @@ fn play(notes: [Int?]) -> List<i16> {
 
 fn heard(notes: [Int?]) -> Command? {
   recording = play(notes)
-  var listener = Listener.new(), narrow_listener = Listener.new(:bytes32)
+  var listener = Listener.new(), narrow_listener = Listener.new(:narrow)
   command = listener.hear(recording)
   expect narrow_listener.hear(recording) == command
   command

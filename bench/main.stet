@@ -1,7 +1,6 @@
 // Times a network of 105,300 random weights against plain multiplication, and checks that the two
 // agree. No input is zero, so no group of the first layer is skipped.
-import chip { VectorWidth }
-import parrot { Neuron, PlainLayer, Runner, Trit }
+import parrot { Neuron, PlainLayer, Runner, Trit, Vectors }
 import random
 
 const run_count = 50_000
@@ -19,8 +18,8 @@ fn main() -> u8 {
   runs = List.filled_by(run_count, _ => List.filled_by(input_count, _ => i16.wrap(rng.next() | 1)))
 
   rom = parrot.pack(layers)
-  packed_outputs = time_packed("packed", rom, runs, :bytes64)
-  narrow_outputs = time_packed("packed, for narrow vectors", rom, runs, :bytes32)
+  packed_outputs = time_packed("packed", rom, runs, :wide)
+  narrow_outputs = time_packed("packed, for narrow vectors", rom, runs, :narrow)
 
   plain_outputs = time_runs("plain", runs, inputs => {
     hidden = plain_values(layers[0], inputs).map(value => i16(value.clamp(0, 32_767)))
@@ -54,7 +53,7 @@ fn plain_values(layer: PlainLayer, inputs: [i16]) -> List<i32> {
   })
 }
 
-fn time_packed(name: Str, rom: [u8], runs: [List<i16>], vectors: VectorWidth) -> List<List<i32>> {
+fn time_packed(name: Str, rom: [u8], runs: [List<i16>], vectors: Vectors) -> List<List<i32>> {
   var runner = Runner.new(parrot.load(rom), vectors)
   time_runs(name, runs, inputs => {
     var outputs = List.filled(output_count, i32(0))
