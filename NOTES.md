@@ -8,6 +8,10 @@
   the sums before that step.
 - **Is a byte "impossible" if it has a weight beyond the layer's last input?** It's taken to be,
   since no writer makes one, and it suggests that the width is wrong.
+- **What counts as "one table and the layers' activations"?** Every group that isn't all zeros gets
+  a table of all 243 sums, which its weight bytes index. For speed, that table may be held as up to
+  three planes of bytes, with a layer's unfinished sums in the same form. Those sums, and a copy of
+  the next 64 inputs, are taken to be activations. They take about 2.3 KB for any network.
 
 ## Rules that must always hold
 1. A layer gives me exactly what plain integer multiplication would, whatever its width.
@@ -15,9 +19,10 @@
 3. An image that's cut short, has inconsistent dimensions or has an impossible weight byte is
    refused when I load it, and never crashes the loader. Any image that I packed is accepted.
 4. The weights stay packed in read-only memory. Running a network takes one table and the
-   activations, and nothing more.
+   activations, including unfinished ones, and nothing more.
 5. The parrot obeys the command that I whistled, and sits still for silence or noise.
 6. A network of about 100,000 weights classifies tens of thousands of whistles in seconds.
+7. The answers don't depend on my processor, or on whether I ask for `:wide` or `:narrow`.
 
 ## Other rules
 - An image of under 11 bytes is reported as cut short, even if it doesn't begin like an image.

@@ -30,13 +30,14 @@ To put an image in read-only memory, make it a `const`, or save it to a file and
 |-|-|
 | `pack(layers)` | Returns the image. It fails with `BadShape` if the layers don't fit together. |
 | `load(image)` | Returns the `Network`. It fails with `BadImage` if the image is cut short, has inconsistent dimensions or an impossible weight byte, or has bytes left over. |
+| `Runner.new(network, vectors = :wide)` | Allocates the working memory. Pass `:narrow` on a processor without AVX-512 (see Speed). |
 | `runner.run(inputs, edit outputs)` | Runs every layer. It panics unless the sizes are the network's `input_count` and `output_count`. |
 | `network.layers()` | Goes through the layers. Each has `weights.multiply(inputs, edit sums)`, `weights.weight(output, input)`, `bias(output)` and `shift`. |
 | `network.unpack()` | Returns the layers that were packed. |
 
 Inputs are `i16` and outputs are `i32`. A neuron's value is `(sum >> shift) + bias`, where `sum` is the exact product of its weights and the inputs. A value that feeds another layer is first held between 0 and 32,767. A layer has from 1 to 65,535 inputs and outputs, so no sum can overflow.
 
-Working memory is one table of 1 KB, on the stack, and at most 6 bytes for each neuron of the widest layer. The image's layout is at the top of image.stet. It has no checksum, so damage that leaves a possible image, such as one weight changed to another, isn't noticed.
+Working memory is at most 6 bytes for each neuron of the widest layer, and about 2.5 KB of stack, or 4.5 KB without AVX-512. That holds one table, and the running totals of up to 320 outputs. The image's layout is at the top of image.stet. It has no checksum, so damage that leaves a possible image, such as one weight changed to another, isn't noticed.
 
 ## The parrot's whistles
 ```stet
@@ -59,15 +60,29 @@ fn main() {
 | `chime` | A cuckoo's call: high, a rest, low |
 | `preen` | A wolf whistle |
 
-The recording becomes a grid of 16 slices of time by 24 semitones (`whistle.features`), and 270 templates score it. The network, `whistle.rom`, holds 105,300 weights in 21,682 bytes, and needs about 2.6 KB of working memory, besides the recording and its grid.
+The recording becomes a grid of 16 slices of time by 24 semitones (`whistle.features`), and 270 templates score it. The network, `whistle.rom`, holds 105,300 weights in 21,682 bytes, and needs about 3.3 KB of working memory, besides the recording and its grid.
 
-## The demo and the benchmark
+## Speed
+By default, a group's table is held in vector registers, where one instruction looks up 64 weights (planes.stet). That's quick with AVX-512, and **slow without it**. So if your processor doesn't have it, as most laptops don't, pass `:narrow` to `Runner.new`, `Listener.new` or `multiply`. The table then stays in memory. The results are the same either way.
+
+These are the times for one call, on one core of a recent Xeon. The last two columns are from builds with `--no-avx512`.
+
+| | With AVX-512 | Without it | Without it, `:narrow` |
+|-|-|-|-|
+| Hearing a recording of 0.4 to 1 s | 1.7 µs | 3.8 µs | 3.2 µs |
+| A network of 384 x 270 x 6, on dense inputs | 2.5 µs | 19 µs | 5.8 µs |
+| One of 257 x 256 x 128 x 12 | 2.3 µs | 17 µs | 5.7 µs |
+
+The vector code adds about 400 KB to an x86-64 program, since it has a version for each kind of processor.
+
+## The demo and the benchmarks
     stet build demo/main.stet -o tmp/demo && tmp/demo
     stet build bench/main.stet -o tmp/bench && tmp/bench
+    stet build bench/load.stet -o tmp/load && tmp/load
 
-The demo draws each command as the parrot hears it, and then plays it 30,000 made-up whistles and 15,000 other sounds. On one core of a recent Xeon, listening to them takes about 1.1 s. The parrot misses 4 whistles, and never does the wrong thing. It hasn't been tried on real recordings.
+The demo draws each command as the parrot hears it, and then plays it 30,000 made-up whistles and 15,000 other sounds. Listening to them takes about 0.07 s. The parrot misses 4 whistles, and never does the wrong thing. It hasn't been tried on real recordings.
 
-The benchmark runs a random network of the same size 50,000 times. That takes about 0.4 s, against 1.3 s for plain multiplication by unpacked weights.
+The first benchmark runs a random network of the same size 50,000 times. That takes about 0.15 s, against 0.9 s for plain multiplication by unpacked weights. The second times the calls in the table above, and `tmp/load unusual` times tiny and huge ones.
 
 ## What's proved
 - `load` accepts exactly the images that follow the format. It refuses inconsistent dimensions and impossible weight bytes, and a good image is refused wherever it's cut short.
@@ -78,6 +93,8 @@ The benchmark runs a random network of the same size 50,000 times. That takes ab
 The compiler also checks, on this package's own builds, that `load`, `multiply`, `run` and `hear` never allocate.
 
 ## What's only tested
-- That `multiply` and `run` equal plain integer arithmetic. They're compared on every small shape, on the widest layer with the largest inputs, and in optimized code on the benchmark's 50,000 runs. Their additions are checked for overflow at run time.
+- That `multiply` and `run` equal plain integer arithmetic. They're compared with both `:wide` and `:narrow`: on every small shape, on larger ones with inputs of every size, on the widest layer with the largest inputs, and in optimized code on the benchmark's 50,000 runs. With `:wide`, a layer of over 16 outputs is added up in bytes and 16-bit words that wrap, so no check at run time would notice a sum that didn't fit.
 - That a whole network, with its biases and shifts, packs, loads and reads back, and which reason a refusal gives.
-- The features, how well the parrot hears, the size of the working memory, and the speed.
+- That the features equal those of a plain version, on made-up whistles and generated sounds.
+- That the optimized code, with and without AVX-512, gives the answers that it gave before it was tuned.
+- How well the parrot hears, the size of the runner's buffers, and the speed. The stack was measured by hand.
