@@ -1,6 +1,7 @@
 #!/bin/sh
-# Checks that the optimized code, with and without AVX-512, still gives every answer that it gave
-# before it was tuned. The digests are from that first version.
+# Checks that the optimized code still gives every answer that it gave before it was tuned: with and
+# without AVX-512, and in each build with both :wide and :narrow. The digests are from that first
+# version.
 set -e
 work=$(mktemp -d)
 trap 'rm -r "$work"' EXIT
@@ -23,7 +24,10 @@ END
 
 for flags in "" --no-avx512; do
   stet build bench/load.stet $flags -o "$work/load"
-  "$work/load" > "$work/answers.txt"
-  "$work/load" unusual >> "$work/answers.txt"
-  diff "$work/expected.txt" "$work/answers.txt"
+  for vectors in "" --narrow; do
+    echo "load $flags $vectors"
+    "$work/load" $vectors > "$work/answers.txt"
+    "$work/load" unusual $vectors >> "$work/answers.txt"
+    diff "$work/expected.txt" "$work/answers.txt"
+  done
 done
