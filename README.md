@@ -37,7 +37,7 @@ To put an image in read-only memory, make it a `const`, or save it to a file and
 
 Inputs are `i16` and outputs are `i32`. A neuron's value is `(sum >> shift) + bias`, where `sum` is the exact product of its weights and the inputs. A value that feeds another layer is first held between 0 and 32,767. A layer has from 1 to 65,535 inputs and outputs, so no sum can overflow.
 
-Working memory is at most 6 bytes for each neuron of the widest layer, and about 2.5 KB of stack, or 4.5 KB without AVX-512. That holds one table, and the running totals of up to 320 outputs. The image's layout is at the top of image.stet. It has no checksum, so damage that leaves a possible image, such as one weight changed to another, isn't noticed.
+Working memory is at most 6 bytes for each neuron of the widest layer, and some stack: at most 2.25 KB with `:narrow`, 3.25 KB with `:wide` and AVX-512, and 6 KB on any x86-64 processor (7 KB for `hear`). That holds one table, and the running totals of up to 320 outputs. The image's layout is at the top of image.stet. It has no checksum, so damage that leaves a possible image, such as one weight changed to another, isn't noticed.
 
 ## The parrot's whistles
 ```stet
@@ -60,7 +60,7 @@ fn main() {
 | `chime` | A cuckoo's call: high, a rest, low |
 | `preen` | A wolf whistle |
 
-The recording becomes a grid of 16 slices of time by 24 semitones (`whistle.features`), and 270 templates score it. The network, `whistle.rom`, holds 105,300 weights in 21,682 bytes, and needs about 3.3 KB of working memory, besides the recording and its grid.
+The recording becomes a grid of 16 slices of time by 24 semitones (`whistle.features`), and 270 templates score it. The network, `whistle.rom`, holds 105,300 weights in 21,682 bytes, and needs 1.6 KB of working memory, besides the stack and the recording.
 
 ## Speed
 By default, a group's table is held in vector registers, where one instruction looks up 64 weights (planes.stet). That's quick with AVX-512, and **slow without it**. So if your processor doesn't have it, as most laptops don't, pass `:narrow` to `Runner.new`, `Listener.new` or `multiply`. The table then stays in memory. The results are the same either way.
@@ -82,7 +82,7 @@ The vector code adds about 400 KB to an x86-64 program, since it has a version f
 
 The demo draws each command as the parrot hears it, and then plays it 30,000 made-up whistles and 15,000 other sounds. Listening to them takes about 0.07 s. The parrot misses 4 whistles, and never does the wrong thing. It hasn't been tried on real recordings.
 
-The first benchmark runs a random network of the same size 50,000 times. That takes about 0.15 s, against 0.9 s for plain multiplication by unpacked weights. The second times the calls in the table above, and `tmp/load unusual` times tiny and huge ones.
+The first benchmark runs a random network of the same size 50,000 times. That takes about 0.15 s, against 0.9 s for plain multiplication by unpacked weights. The second times the calls in the table above, and `tmp/load unusual` times tiny and huge ones. Add `--narrow` to time them with `:narrow`.
 
 ## What's proved
 - `load` accepts exactly the images that follow the format. It refuses inconsistent dimensions and impossible weight bytes, and a good image is refused wherever it's cut short.
@@ -96,5 +96,6 @@ The compiler also checks, on this package's own builds, that `load`, `multiply`,
 - That `multiply` and `run` equal plain integer arithmetic. They're compared with both `:wide` and `:narrow`: on every small shape, on larger ones with inputs of every size, on the widest layer with the largest inputs, and in optimized code on the benchmark's 50,000 runs. With `:wide`, a layer of over 16 outputs is added up in bytes and 16-bit words that wrap, so no check at run time would notice a sum that didn't fit.
 - That a whole network, with its biases and shifts, packs, loads and reads back, and which reason a refusal gives.
 - That the features equal those of a plain version, on made-up whistles and generated sounds.
-- That the optimized code, with and without AVX-512, gives the answers that it gave before it was tuned.
-- How well the parrot hears, the size of the runner's buffers, and the speed. The stack was measured by hand.
+- That the optimized code, with and without AVX-512 and with both `:wide` and `:narrow`, gives the answers that it gave before it was tuned.
+- How well the parrot hears, the size of the runner's buffers, and the speed.
+- The stack. test/stack.sh holds the compiler's own bound to the limits above, and measures the smaller figures on the processor that runs it.
