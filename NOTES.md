@@ -29,5 +29,8 @@
 - A shift rounds down, so -7 shifted by 1 is -4.
 - The parrot ignores a whistle that matches no template well, or that ties between two commands. It
   would rather miss a command than obey the wrong one.
-- At either end of a recording, sound that's at most a third as loud as its loudest 8 ms is left out.
-  So a much louder noise in the same recording hides the whistle.
+- At either end of a recording, sound that's at most a third as loud as its loudest 8 ms is left out,
+  unless it's a clear tone. So a much louder noise in the same recording hides the whistle.
+- A clear tone is followed down to about 1/32 of the loudest 8 ms. A quiet one that's as loud at both ends of
+  the recording is taken for a whine in the background, and is left out.
+- A whistle that slowly sinks into the noise, or rises out of it, is ignored, and its grid is empty.

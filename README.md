@@ -49,7 +49,7 @@ fn main() {
   Console.print(listener.hear(recording)?.name else "ignored")
 }
 ```
-`hear` takes a recording of one whistle, at 16 kHz and centered on zero. The whistle can be in any key between about 700 and 2,650 Hz, and should span 5 to 13 semitones.
+`hear` takes a recording of one whistle, at 16 kHz and centered on zero. The whistle can be in any key between about 700 and 2,650 Hz, and should span 5 to 13 semitones. It may swell or fade, down to about a thirtieth of its full volume, if it stays about three times as loud as the noise. One that slowly sinks into the noise is ignored. But if part of a whistle is lost quickly or during a rest, what's left can pass for another command, as half a `flap` does for `come`.
 
 | Command | Whistle |
 |-|-|

@@ -65,6 +65,30 @@ fn one_by_one(samples: [i16], background: Level) -> (Int, Int) {
   (count, time)
 }
 
+// Whether the samples are one clear tone: their cycles fill at least half of them, and every one is
+// steady and has from `shortest` to `longest` samples. Noise is turned down within a few cycles.
+pub fn is_clear_tone(samples: [i16], background: Level, shortest: Size, longest: Size) -> Bool {
+  var first_start: Size? = none, last_start: Size = 0, last_length: Int? = none, was_low = false
+  for at, sample in samples {
+    was_low |= sample < -background
+    if not (was_low & (sample > background)) { continue }
+
+    if first_start is none {
+      first_start = at
+    } else {
+      length = at - last_start
+      if not (shortest <= length <= longest) { return false }
+      if last_length is some(last) and (length - last).abs() > max_jitter { return false }
+      last_length = length
+    }
+
+    last_start = at
+    was_low = false
+  }
+
+  first_start is some(start) and 2 * (last_start - start) >= samples.size
+}
+
 // A word for each slice.
 type Words = [u32; slice_count]
 

@@ -44,3 +44,32 @@ test "the longest cycles are timed, on both sides of the limit of the lanes" {
   expect steady.counts[0] == 1 and steady.times[0] == size - 1 - size / 2
   expect steady.counts[1..].all(count => count == 0)
 }
+
+test "a clear tone is what the plain version says" (seed: u32) {
+  var rng = random.new(seed)
+  for _ in 0..20 {
+    samples = plain.any_sound(edit rng, rng.below(129))
+    level = Level(rng.choice(samples).map(sample => Int(sample).abs() / 2) else 0)
+    expect is_clear_tone(samples, level, 5, 25) == plain.is_clear_tone(samples, level)
+  }
+}
+
+// Takes the length of each cycle, in a block of 60 samples.
+fn is_tone_of(lengths: List<Size>) -> Bool {
+  var samples: List<i16> = [-9, 9]
+  for length in lengths { samples.append(List.filled(length - 1, i16(-9)) + [i16(9)]) }
+  samples.grow_to(60, 0)
+  is_clear_tone(samples, 5, 5, 25)
+}
+
+test is_tone_of {
+  []                    => false
+  [10, 10, 10]          => true
+  [10, 10, 9]           => false
+  [10, 12, 10]          => true
+  [10, 13, 12]          => false
+  [5, 5, 5, 5, 5, 5]    => true
+  [5, 5, 5, 5, 5, 5, 4] => false
+  [25, 25]              => true
+  [25, 26]              => false
+}

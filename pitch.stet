@@ -36,6 +36,34 @@ pub simd fn features(recording: [i16], edit grid: [i16]) {
 
   simd512.enable()
   grid.fill(0)
+  whistle = find_whistle(recording)
+  if whistle.first == whistle.end or whistle.fades_away(recording) { return }
+
+  samples = recording[whistle.first * block_size..whistle.end * block_size]
+  slice_size = samples.size / slice_count
+  steady = cycles.find_steady(samples, whistle.background)
+  for slice in 0..slice_count {
+    clarity = 100 * steady.times[slice] / slice_size
+    if clarity < min_clarity { continue }
+    band = band_of(sample_rate * steady.counts[slice] / steady.times[slice]) else continue
+    grid[slice * band_count + band] = i16(clarity)
+  }
+}
+
+// The blocks from the first that's louder than the background to the last.
+type Stretch { first: Size, end: Size, background: Level }
+
+// A tone this many times quieter than the loudest block is taken to come from something else.
+const max_fade = 32
+
+// In blocks. A note lasts far longer, so there's no need to listen to each block for one.
+const tone_spacing = 8
+
+// In samples. These take in the cycles of every band.
+const shortest_cycle = 5
+const longest_cycle = 25
+
+inline fn find_whistle(recording: [i16]) -> Stretch {
   block_count = recording.size / block_size
   var loudest: Loudness = 0
   for block in 0..block_count {
@@ -43,22 +71,40 @@ pub simd fn features(recording: [i16], edit grid: [i16]) {
     loudest = max(loudest, loudness(recording, block))
   }
 
-  // Anything under a third of the loudest block is background.
-  background = Level(loudest / 3)
-  var first = 0, end = block_count
+  // Anything under a third of the loudest block is background, unless some of it is a clear tone.
+  // Then the whistle swells or fades, and the noise must be well below that tone.
+  var background = Level(loudest / 3)
+  whine = steady_background(recording)
+  lowest = max(loudest / max_fade / 2, if whine < background { whine } else { 0 })
+  for block in 0..block_count by tone_spacing {
+    level = Level(loudness(recording, block) / 2)
+    if not (lowest < level < background) { continue }
+    samples = recording[block * block_size..][..block_size]
+    if cycles.is_clear_tone(samples, level, shortest_cycle, longest_cycle) { background = level }
+  }
+
+  var first: Size = 0, end: Size = block_count
   while first < end and loudness(recording, first) <= background { first += 1 }
   while first < end and loudness(recording, end - 1) <= background { end -= 1 }
-  if first == end { return }
+  Stretch { first, end, background }
+}
 
-  samples = recording[first * block_size..end * block_size]
-  slice_size = samples.size / slice_count
-  steady = cycles.find_steady(samples, background)
-  for slice in 0..slice_count {
-    clarity = 100 * steady.times[slice] / slice_size
-    if clarity < min_clarity { continue }
-    band = band_of(sample_rate * steady.counts[slice] / steady.times[slice]) else continue
-    grid[slice * band_count + band] = i16(clarity)
-  }
+// A recording that's as loud at its end as at its start has noise or a whine throughout, which is
+// no part of the whistle. Returns a loudness that's just above that, or 0 if the ends differ.
+inline fn steady_background(recording: [i16]) -> Int {
+  if recording.size < block_size { return 0 }
+  start = loudness(recording, 0)
+  end = loudness(recording, recording.size / block_size - 1)
+  louder = max(start, end)
+  if 4 * louder <= 5 * min(start, end) { louder + louder / 8 } else { 0 }
+}
+
+// Whether it's barely above the background a twelfth of the way in from either end. Then more of
+// the tune may be hidden, and half of one command can be the whole of another.
+inline fn Stretch.fades_away(self, recording: [i16]) -> Bool {
+  margin = (@end - @first) / 12
+  quieter = min(loudness(recording, @first + margin), loudness(recording, @end - 1 - margin))
+  2 * quieter < 3 * @background
 }
 
 // This many samples fill a vector, or a line of the cache.

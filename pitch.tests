@@ -59,3 +59,15 @@ test "any sound gives the plain version's grid" (seed: u32) {
   var rng = random.new(seed)
   _ = bands_heard(plain.any_sound(edit rng, rng.below(1 << rng.below(14))))
 }
+
+test "a note that's far quieter than the rest is kept, unless it's over 32 times quieter" {
+  loud = silence(1024) + tone(1400.0, 2048, 30_000.0)
+  expect bands_heard(loud + tone(700.0, 2048, 1000.0) + silence(1024))
+    == List.filled(8, 12) + List.filled(8, 0)
+  expect bands_heard(loud + tone(700.0, 2048, 900.0) + silence(1024)) == List.filled(16, 12)
+}
+
+test "a quiet whine on both sides of a whistle is left out" {
+  whine = tone(700.0, 2048, 1000.0)
+  expect bands_heard(whine + tone(1400.0, 4096) + whine) == List.filled(16, 12)
+}

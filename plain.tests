@@ -23,8 +23,7 @@ pub fn run(layers: [PlainLayer], inputs: [i16]) -> List<Int> {
   values
 }
 
-// Returns how many of the samples' cycles are steady, and how long those last.
-pub fn steady_cycles(samples: [i16], background: Int) -> (Int, Int) {
+fn cycle_starts(samples: [i16], background: Int) -> List<Int> {
   var starts = List<Int>(), was_low = false
   for at, sample in samples {
     if sample < -background { was_low = true }
@@ -34,6 +33,12 @@ pub fn steady_cycles(samples: [i16], background: Int) -> (Int, Int) {
     }
   }
 
+  starts
+}
+
+// Returns how many of the samples' cycles are steady, and how long those last.
+pub fn steady_cycles(samples: [i16], background: Int) -> (Int, Int) {
+  starts = cycle_starts(samples, background)
   var count = 0, time = 0
   for at in 2..starts.size {
     length = starts[at] - starts[at - 1]
@@ -46,15 +51,47 @@ pub fn steady_cycles(samples: [i16], background: Int) -> (Int, Int) {
   (count, time)
 }
 
+pub fn is_clear_tone(samples: [i16], background: Int) -> Bool {
+  starts = cycle_starts(samples, background)
+  lengths = List.filled_by(max(starts.size - 1, 0), at => starts[at + 1] - starts[at])
+  (steady_count, _) = steady_cycles(samples, background)
+  starts.size > 0
+    and 2 * lengths.sum() >= samples.size
+    and lengths.all(length => 5 <= length <= 25)
+    and steady_count == max(lengths.size - 1, 0)
+}
+
+// Takes the loudness of each block of the recording.
+fn background_of(recording: [i16], loudness: [Int]) -> Int {
+  loudest = loudness.max() else return 0
+  ends = [loudness[0], loudness[loudness.size - 1]].sorted()
+  has_whine = 4 * ends[1] <= 5 * ends[0] and ends[1] * 9 / 8 < loudest / 3
+  whine = if has_whine { ends[1] * 9 / 8 } else { 0 }
+  var background = loudest / 3
+  for block, level in loudness {
+    counts = block % 8 == 0 and level / 2 > loudest / 64 and level / 2 > whine
+    if counts and is_clear_tone(recording[block * 128..][..128], level / 2) {
+      background = min(background, level / 2)
+    }
+  }
+
+  background
+}
+
 pub fn features(recording: [i16]) -> List<i16> {
   var grid = List.filled(16 * 24, i16(0))
   loudness = List.filled_by(recording.size / 128, block => {
     recording[block * 128..][..128].sum(sample => Int(sample).abs()) / 128
   })
 
-  background = (loudness.max() else 0) / 3
+  background = background_of(recording, loudness)
   first = loudness.find_where(level => level > background) else return grid
   last = loudness.find_last_where(level => level > background) else return grid
+  margin = (last + 1 - first) / 12
+  if [first + margin, last - margin].any(block => 2 * loudness[block] < 3 * background) {
+    return grid
+  }
+
   size = (last + 1 - first) * 128 / 16
   for slice in 0..16 {
     (count, time) = steady_cycles(recording[first * 128 + slice * size..][..size], background)

@@ -1,4 +1,7 @@
 import math { tau }
+import random
+import ./demo/made_up { Distraction, Volumes }
+import ./plain
 
 // Plays each note for the same time. A note is in semitones above 1,000 Hz, and none is a rest.
 fn play(notes: [Int?]) -> List<i16> {
@@ -37,6 +40,69 @@ test heard {
 
 test "one held note is never a command, in any key" {
   for semitones in -7..=18 { expect heard([semitones]) is none }
+}
+
+// Plays each note as `play` does, but with a volume that goes evenly in decibels from `start` to
+// `end`.
+fn heard_fading(notes: [Int?], start: F64, end: F64) -> Command? {
+  var recording = play(notes), listener = Listener.new()
+  size = F64(recording.size)
+  for at, edit sample in recording {
+    sample =
+      i16((F64(sample) * start * (end / start).pow(F64(at) / size)).to_int_clamped(-9000, 9000))
+  }
+
+  listener.hear(recording)
+}
+
+test "half of a fading flap or bow isn't taken for a rise or a fall" {
+  (start, end) = each((1.0, 0.125), (0.125, 1.0))
+  expect heard_fading([0, 2, 4, 6, 8, 6, 4, 2, 0], start, end) == :flap
+  expect heard_fading([8, 6, 4, 2, 0, 2, 4, 6, 8], start, end) == :bow
+}
+
+// The volumes of a whistle that fades, swells, does both, or dips.
+fn changing_volumes(quietest: F64, noise: F64) -> List<Volumes> {
+  [
+    Volumes { middle: quietest.sqrt(), end: quietest, noise },
+    Volumes { start: quietest, middle: quietest.sqrt(), noise },
+    Volumes { start: quietest, end: quietest, noise },
+    Volumes { middle: quietest, noise },
+  ]
+}
+
+// Plays five made-up whistles of each command and one of each other sound, none of which may get
+// the wrong answer. Returns how many of the whistles were ignored.
+fn count_missed(volumes: Volumes) -> Int {
+  var listener = Listener.new(), rng = random.new(1), missed = 0
+  for kind in Distraction.all {
+    recording = made_up.distraction(edit rng, kind, volumes)
+    expect listener.hear(recording) is none
+
+    var grid = [i16(0); feature_count]
+    features(recording, edit grid)
+    expect grid[..] == plain.features(recording)
+  }
+
+  for command in Command.all {
+    for _ in 0..5 {
+      answer = listener.hear(made_up.command(edit rng, command, volumes))
+      if answer is none { missed += 1 } else { expect answer == command }
+    }
+  }
+
+  missed
+}
+
+test "a whistle is obeyed however its volume changes, while it stays clear of the noise" {
+  set_time_limit(120s)
+  quietest = 1.0 / each(3.0, 8.0, 25.0)
+  for volumes in changing_volumes(quietest, 0.3 * quietest) { expect count_missed(volumes) == 0 }
+}
+
+test "a whistle that fades into the noise is missed, rather than taken for another" {
+  set_time_limit(120s)
+  for volumes in changing_volumes(0.125, 0.3) { expect 0 < count_missed(volumes) < 30 }
 }
 
 test winner {

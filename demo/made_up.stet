@@ -21,14 +21,27 @@ fn glides(command: Command) -> List<Glide> {
   }
 }
 
-pub fn command(edit rng: random.Rng, command: Command) -> List<i16> {
-  record(edit rng, glides(command))
+// A whistle's volume at its start, its middle and its end, and the most that the noise around it
+// may have. They're fractions of its full volume, and it goes between them evenly in decibels.
+pub data Volumes { start: F64 = 1.0, middle: F64 = 1.0, end: F64 = 1.0, noise: F64 = 0.3 }
+
+fn Volumes.at(self, time: F64) -> F64 {
+  edge = if time < 0.5 { @start } else { @end }
+  @middle * (edge / @middle).pow((2.0 * time - 1.0).abs())
+}
+
+pub fn command(edit rng: random.Rng, command: Command, volumes: Volumes = Volumes {}) -> List<i16> {
+  record(edit rng, glides(command), volumes)
 }
 
 // Sounds that the parrot should ignore.
 pub type Distraction = hiss | one_note | trill
 
-pub fn distraction(edit rng: random.Rng, kind: Distraction) -> List<i16> {
+pub fn distraction(
+  edit rng: random.Rng,
+  kind: Distraction,
+  volumes: Volumes = Volumes {},
+) -> List<i16> {
   tune: List<Glide> = match kind {
     :hiss => []
     :one_note => [glide(0.0, 1.0, 0.5, 0.5)]
@@ -36,7 +49,7 @@ pub fn distraction(edit rng: random.Rng, kind: Distraction) -> List<i16> {
       List.filled_by(8, at => glide(F64(at) / 8.0, F64(at + 1) / 8.0, F64(at % 2), F64(at % 2)))
   }
 
-  record(edit rng, tune)
+  record(edit rng, tune, volumes)
 }
 
 // The pitch is worked out once for this many samples.
@@ -48,7 +61,11 @@ const sine =
 
 fn between(edit rng: random.Rng, low: F64, high: F64) -> F64 { low + (high - low) * rng.float() }
 
-fn record(edit rng: random.Rng, tune: [Glide]) -> List<i16> {
+fn scaled(volume: Int, factor: F64) -> Int {
+  (F64(volume) * factor).to_int() else panic("it's finite")
+}
+
+fn record(edit rng: random.Rng, tune: [Glide], volumes: Volumes) -> List<i16> {
   // Pitches are in semitones above 700 Hz.
   span = between(edit rng, 5.0, 13.0)
   key = between(edit rng, 0.0, 23.0 - span)
@@ -62,7 +79,7 @@ fn record(edit rng: random.Rng, tune: [Glide]) -> List<i16> {
   step_count = lead + length + rng.below(50)
 
   volume = rng.between(1000, 20_000)
-  noise_volume = volume * rng.below(30) / 100
+  noise_volume = scaled(volume * rng.below(30) / 100, volumes.noise / 0.3)
 
   var recording = List.filled(step_count * step_size, i16(0)), phase = u32(0)
   for step in 0..step_count {
@@ -74,7 +91,7 @@ fn record(edit rng: random.Rng, tune: [Glide]) -> List<i16> {
       semitones = key + span * height + wobble * (tau * wobble_cycles * time).sin()
       cycles_per_sample = 700.0 * (semitones / 12.0).exp2() / F64(sample_rate)
       phase_step = u32((cycles_per_sample * F64(1 << 32)).to_int() else panic("it's finite"))
-      tone_volume = volume
+      tone_volume = scaled(volume, volumes.at(elapsed))
     }
 
     // Each random number makes the noise for eight samples.
