@@ -48,14 +48,33 @@ pub fn weight_at(byte: u8, place: Place) -> Trit {
   }
 }
 
+// A number times the weight in one place of a byte.
+pub spec fn weighted(byte: u8, place: Place, number: Int) -> Int {
+  weight = weight_at(byte, place)
+  if weight == 0 { 0 } else if weight == 1 { number } else { -number }
+}
+
+// Five numbers, each times its weight in the byte.
+pub spec fn signed_sum(byte: u8, a: Int, b: Int, c: Int, d: Int, e: Int) -> Int {
+  opaque
+
+  claim result.abs() <= a.abs() + b.abs() + c.abs() + d.abs() + e.abs()
+  claim if byte == 0 { result == 0 }
+
+  weighted(byte, 0, a)
+    + weighted(byte, 1, b)
+    + weighted(byte, 2, c)
+    + weighted(byte, 3, d)
+    + weighted(byte, 4, e)
+}
+
 // The largest magnitude of a signed sum of five inputs.
 pub const max_group_sum = group_size * 32_768
 
 pub type GroupSum = i32 where -max_group_sum <= it <= max_group_sum
 
 // Entry b is the sum of a group's inputs, each times its weight in the byte b. Only the first 243
-// entries mean anything. The rest let any byte be an index, and let `fill_table` store whole
-// vectors.
+// bytes are possible. The rest let any byte be an index, and let `fill_table` store whole vectors.
 pub type Table = [GroupSum; 256]
 
 // The table is filled a row of this many entries at a time.
@@ -92,26 +111,49 @@ type SumOfFour = i32 where -4 * 32_768 <= it <= 4 * 32_768
 // fifth times 0, 1 or -1.
 pub inline fn fill_table(inputs: [i16], edit table: Table) {
   require inputs.size == group_size + 1
+  claim every byte in 0..256 {
+    table[byte] == signed_sum(u8(byte), inputs[0], inputs[1], inputs[2], inputs[3], inputs[4])
+  }
 
   var pairs = [[i16(0); 2 * lanes]; 3]
   for pair in 0..3 {
     for k in 0..2 * lanes { pairs[pair][k] = inputs[2 * pair + k % 2] }
   }
 
+  prove every pair in 0..3 {
+    every k in 0..lanes {
+      pairs[pair][2 * k] == inputs[2 * pair] and pairs[pair][2 * k + 1] == inputs[2 * pair + 1]
+    }
+  }
+
   // The sums start again after the 81st, so a whole row can be read from any of them.
   var low: [[SumOfFour; lanes]; 6] = [[0; lanes]; 6]
   for row in 0..6 {
+    invariant every at in 0..row * lanes { low[at / lanes][at % lanes] == sum_of_four(at, inputs) }
+
     for k in 0..lanes {
+      invariant every at in 0..row * lanes + k {
+        low[at / lanes][at % lanes] == sum_of_four(at, inputs)
+      }
+
+      proof weights_are_paired(row, k)
       low[row][k] =
         add_pair(first_weights[row], pairs[0], k) + add_pair(middle_weights[row], pairs[1], k)
     }
   }
 
   for row in 0..256 / lanes {
+    invariant every byte in 0..row * lanes { table[byte] == sum_of_five(byte, inputs) }
+
     from = row * lanes % 81
     var sums: [SumOfFour; lanes] = [0; lanes]
     for k in 0..lanes { sums[k] = low[(from + k) / lanes][(from + k) % lanes] }
+    prove every k in 0..lanes { sums[k] == sum_of_four(from + k, inputs) }
     for k in 0..lanes {
+      invariant every byte in 0..row * lanes + k { table[byte] == sum_of_five(byte, inputs) }
+
+      proof weights_are_paired(row, k)
+      proof sums_repeat(row, k, inputs)
       last = if (row + 1) * lanes <= 81 { 0 } else { add_pair(last_weights[row], pairs[2], k) }
       table[row * lanes + k] = sums[k] + last
     }
@@ -122,4 +164,39 @@ inline fn add_pair(weights: PairedWeights, inputs: [i16; 2 * lanes], k: Size) ->
   require k < lanes
 
   i32(weights[2 * k]) * i32(inputs[2 * k]) + i32(weights[2 * k + 1]) * i32(inputs[2 * k + 1])
+}
+
+spec fn sum_of_four(byte: Int, inputs: [i16]) -> Int {
+  require 0 <= byte < 256, inputs.size >= group_size
+
+  signed_sum(u8(byte), inputs[0], inputs[1], inputs[2], inputs[3], 0)
+}
+
+spec fn sum_of_five(byte: Int, inputs: [i16]) -> Int {
+  require 0 <= byte < 256, inputs.size >= group_size
+
+  signed_sum(u8(byte), inputs[0], inputs[1], inputs[2], inputs[3], inputs[4])
+}
+
+// What the constant tables hold.
+proof fn weights_are_paired(row: Int, k: Int) {
+  require 0 <= row < 256 / lanes, 0 <= k < lanes
+
+  spec byte = u8(row * lanes + k)
+  claim first_weights[row][2 * k] == weight_at(byte, 0)
+  claim first_weights[row][2 * k + 1] == weight_at(byte, 1)
+  claim middle_weights[row][2 * k] == weight_at(byte, 2)
+  claim middle_weights[row][2 * k + 1] == weight_at(byte, 3)
+  claim last_weights[row][2 * k] == weight_at(byte, 4)
+  claim last_weights[row][2 * k + 1] == 0
+}
+
+// An entry is the one at the same place in the first run of 81, plus its share of the fifth input.
+proof fn sums_repeat(row: Int, k: Int, inputs: [i16]) {
+  require 0 <= row < 256 / lanes, 0 <= k < lanes, inputs.size >= group_size
+
+  spec byte = row * lanes + k
+  claim sum_of_five(byte, inputs)
+    == sum_of_four(row * lanes % 81 + k, inputs) + weight_at(u8(byte), 4) * inputs[4]
+  claim if byte < 81 { weight_at(u8(byte), 4) == 0 }
 }
