@@ -4,6 +4,7 @@
 // inputs 5 to 9, and so on. So each group's table is built, used for one run of bytes, and then
 // overwritten.
 import ./gathers
+import ./model
 import ./shuffles
 import ./trits { Trit, group_size }
 
@@ -84,10 +85,15 @@ pub type Vectors = wide | narrow
 pub fn Matrix.multiply(self, inputs: [i16], edit sums: [i32], vectors: Vectors = :wide) {
   require inputs.size == @input_count, sums.size == @output_count
   claim never allocates
-  tested claim if @find_impossible_byte() is none {
-    every output in 0..@output_count {
-      sums[output] == range_list(0, inputs.size).sum(at => @weight(output, at) * inputs[at])
-    }
+  claim never panics
+  claim terminates
+  claim every output in 0..@output_count { sums[output] == @plain_sum(inputs, output) }
+
+  prove every output in 0..@output_count {
+    model.product(@bytes, @output_count, inputs, output, model.groups_in(inputs))
+      == @plain_sum(inputs, output)
+  } by {
+    product_is_plain(self, inputs, output, model.groups_in(inputs))
   }
 
   // A table is quicker to build in memory, but quicker to read from registers that can hold it.
@@ -97,5 +103,51 @@ pub fn Matrix.multiply(self, inputs: [i16], edit sums: [i32], vectors: Vectors =
     gathers.multiply_narrow(@bytes, inputs, edit sums)
   } else {
     shuffles.multiply(@bytes, inputs, edit sums)
+  }
+}
+
+// Plain multiplication: each input times the output's weight for it, all added up.
+pub spec fn Matrix.plain_sum(self, inputs: [i16], output: Size) -> Int {
+  require output < @output_count, inputs.size <= @input_count
+
+  range_list(0, inputs.size).sum(at => @weight(output, at) * inputs[at])
+}
+
+// Going a group at a time gives the same sum as going an input at a time.
+proof fn product_is_plain(matrix: Matrix, inputs: [i16], output: Size, groups: Size) {
+  require output < matrix.output_count,
+    inputs.size == matrix.input_count,
+    groups <= model.groups_in(inputs)
+  decreases groups
+  claim model.product(matrix.bytes, matrix.output_count, inputs, output, groups)
+    == sum_before(matrix, inputs, output, 5 * groups)
+
+  if groups > 0 {
+    product_is_plain(matrix, inputs, output, groups - 1)
+    add_input(matrix, inputs, output, groups - 1, 0)
+    add_input(matrix, inputs, output, groups - 1, 1)
+    add_input(matrix, inputs, output, groups - 1, 2)
+    add_input(matrix, inputs, output, groups - 1, 3)
+    add_input(matrix, inputs, output, groups - 1, 4)
+  }
+}
+
+spec fn sum_before(matrix: Matrix, inputs: [i16], output: Size, end: Size) -> Int {
+  require output < matrix.output_count, inputs.size == matrix.input_count
+
+  range_list(0, min(end, inputs.size)).sum(at => matrix.weight(output, at) * inputs[at])
+}
+
+proof fn add_input(matrix: Matrix, inputs: [i16], output: Size, group: Size, place: trits.Place) {
+  require output < matrix.output_count, inputs.size == matrix.input_count, 5 * group < inputs.size
+
+  spec at = 5 * group + place
+  spec byte = model.byte_for(matrix.bytes, matrix.output_count, group, output)
+  claim sum_before(matrix, inputs, output, at + 1)
+    == sum_before(matrix, inputs, output, at)
+      + trits.weighted(byte, place, model.padded(inputs, at))
+
+  if at < inputs.size {
+    prove matrix.weight(output, at) == trits.weight_at(byte, place)
   }
 }

@@ -103,3 +103,11 @@ test "a byte is impossible exactly when it has more digits than its group has we
     }
   }
 }
+
+test "even an impossible byte gives the same sums both ways" {
+  bytes = List.filled_by(256, byte => u8(byte))
+  matrix = Matrix.new(5, 256, bytes)
+  var sums = [i32(0); 256]
+  matrix.multiply([1, 10, 100, 1000, 10_000], edit sums, each(Vectors.all))
+  for byte in 243..256 { expect sums[byte] == sums[byte - 243] }
+}

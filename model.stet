@@ -19,6 +19,15 @@ pub spec fn group_sum(byte: u8, inputs: [i16], at: Int) -> Int {
   )
 }
 
+// What the magnitudes of those five add up to.
+pub spec fn group_total(inputs: [i16], at: Int) -> Int {
+  Int(padded(inputs, at)).abs()
+    + Int(padded(inputs, at + 1)).abs()
+    + Int(padded(inputs, at + 2)).abs()
+    + Int(padded(inputs, at + 3)).abs()
+    + Int(padded(inputs, at + 4)).abs()
+}
+
 // An output's byte for a group, where each group's bytes start `stride` after the last one's.
 pub spec fn byte_for(weights: [u8], stride: Int, group: Int, output: Int) -> u8 {
   at = group * stride + output
@@ -77,3 +86,5 @@ pub spec fn is_layer(weights: [u8], inputs: [i16], output_count: Int) -> Bool {
     and 1 <= output_count <= 65_535
     and has_every_group(weights, output_count, inputs, output_count)
 }
+
+pub spec fn fits(sum: Int) -> Bool { -(1 << 31) <= sum < 1 << 31 }

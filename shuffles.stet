@@ -3,8 +3,11 @@ import lanes
 import masks
 import cpu/simd512
 import ./chunks
-import ./planes { Plane, Row, Words, row_size }
+import ./model { are_products, group_sum, groups_in, product }
+import ./planes { Plane, Row, Words, digits_of, entry, row_size }
 import ./trits { group_size }
+
+part proofs/shuffles
 
 // The outputs are taken a tile at a time, so that their totals take under 2 KB of the stack.
 const tile_rows = 5
@@ -18,20 +21,69 @@ const span_size = 20 * chunks.size
 
 // Sets each sum to the inputs times that output's weights, which are laid out as matrix.stet says.
 pub simd fn multiply(weights: [u8], inputs: [i16], edit sums: [i32]) {
+  proved require model.is_layer(weights, inputs, sums.size)
+  claim are_products(sums, weights, inputs, groups_in(inputs))
+  claim never panics
+
   simd512.enable()
   stride = sums.size
+  spec var done = 0
   for start in 0..inputs.size by span_size {
+    invariant 5 * done == min(start, 5 * groups_in(inputs)) and start % 5 == 0
+    invariant start == 0 or are_products(sums, weights, inputs, done)
+
     span = inputs[start..min(start + span_size, inputs.size)]
     plane_count = planes.count_needed(span)
+    spec next = done + groups_in(span)
+    spec var filled = 0
     for first in 0..sums.size by tile_size {
+      invariant filled == first
+      invariant every output in 0..min(first, stride) {
+        sums[output] == product(weights, stride, inputs, output, next)
+      }
+
+      invariant start == 0 or every output in first..stride {
+        sums[output] == product(weights, stride, inputs, output, done)
+      }
+
+      end = min(first + tile_size, sums.size)
+      proof tile_is_inside(weights, stride, inputs, start, first, end)
       bytes = weights[start / group_size * stride + first..]
-      edit tile = sums[first..min(first + tile_size, sums.size)]
+      prove every output in 0..end - first {
+        product(weights, stride, inputs, first + output, next)
+          == product(weights, stride, inputs, first + output, done)
+            + product(bytes, stride, span, output, groups_in(span))
+      } by {
+        span_continues(weights, stride, inputs, done, first, output, groups_in(span))
+      }
+
+      spec before = sums
+      prove start == 0 or every output in 0..end - first {
+        sums[first + output] == product(weights, stride, inputs, first + output, done)
+      }
+
+      edit tile = sums[first..end]
       match plane_count {
         1 => add_span<1>(bytes, stride, span, start > 0, edit tile)
         2 => add_span<2>(bytes, stride, span, start > 0, edit tile)
         else => add_span<3>(bytes, stride, span, start > 0, edit tile)
       }
+
+      prove every output in 0..end - first {
+        sums[first + output] == product(weights, stride, inputs, first + output, next)
+      }
+
+      prove every output in first..end {
+        sums[output] == product(weights, stride, inputs, output, next)
+      } by {
+        prove sums[first + (output - first)]
+          == product(weights, stride, inputs, first + (output - first), next)
+      }
+
+      spec filled += tile_size
     }
+
+    spec done = next
   }
 }
 
@@ -39,7 +91,22 @@ pub simd fn multiply(weights: [u8], inputs: [i16], edit sums: [i32]) {
 // would take shuffles, so `both` adds up pairs of bytes as they come, and `odd` tells them apart.
 type Totals { both: Words = [0; 32], odd: Words = [0; 32] }
 
+// The total for the row's output k.
+spec fn Totals.lane(self, k: Int) -> Int {
+  require 0 <= k < row_size
+
+  if k % 2 == 0 {
+    (Int(@both[k / 2]) - 256 * Int(@odd[k / 2])).floor_mod(65_536)
+  } else {
+    @odd[k / 2]
+  }
+}
+
 inline fn Totals.add(edit self, entries: Words) {
+  claim every k in 0..row_size {
+    @lane(k) == ((old self).lane(k) + planes.byte_at(entries, k)) % 65_536
+  }
+
   for k in 0..32 { @both[k] +%= entries[k] }
   for k in 0..32 { @odd[k] +%= entries[k] >> 8 }
 }
@@ -54,29 +121,57 @@ simd fn add_span<plane_count>(
   edit sums: [i32],
 ) {
   require 1 <= sums.size <= tile_size, inputs.size <= span_size, stride <= 65_535
+  proved require sums.size <= stride and model.has_every_group(weights, stride, inputs, sums.size)
+  proved require planes.is_enough(inputs, plane_count)
+  proved require not is_later or every output in 0..sums.size {
+    model.fits(sums[output] + product(weights, stride, inputs, output, groups_in(inputs)))
+  }
+
+  claim every output in 0..sums.size {
+    sums[output]
+      == product(weights, stride, inputs, output, groups_in(inputs))
+        + if is_later { (old sums)[output] } else { 0 }
+  }
+
+  claim never panics
 
   simd512.enable()
   var totals = [[Totals {}; plane_count]; tile_rows], digits = [[i16(0); 64]; plane_count]
   var group_count = 0
-  last_row = (sums.size - 1) / row_size
+  spec var covered = 0
   for start in 0..inputs.size by chunks.size {
-    chunk = chunks.read(inputs, start)
-    for plane in 0..plane_count {
-      for k in 0..64 {
-        digits[plane][k] = planes.digit(chunk[k], plane, plane_count)
-      }
-    }
+    invariant 5 * covered == start and 0 <= group_count <= covered
+    invariant are_totals(totals, weights, stride, inputs, sums.size, covered, group_count)
 
+    chunk = chunks.read(inputs, start)
+    write_digits(chunk, edit digits)
     var groups = chunks.used_groups(chunk)
-    group_count += groups.count_ones()
+    spec var done = covered
+    proof chunks.all_are_left(inputs, start)
     while groups != 0 {
+      invariant chunks.are_left(groups, inputs, start, done) and 0 <= group_count <= done
+      invariant are_totals(totals, weights, stride, inputs, sums.size, done, group_count)
+
+      proof chunks.take_first(groups, inputs, start, done)
       at = masks.first_set_bit(groups)
       groups = masks.clear_first_set_bit(groups)
+      group = start / group_size + at / group_size
+      proof totals_skip_silence(
+        totals, weights, stride, inputs, sums.size, done, group, group_count,
+      )
 
       var table: [Plane; plane_count] = [[[0; row_size]; 4]; plane_count]
-      for plane in 0..plane_count { table[plane] = planes.build(digits[plane][at..][..6]) }
+      for plane in 0..plane_count {
+        invariant every built in 0..plane {
+          is_plane(table[built], digits_of(inputs, built, plane_count), group)
+        }
 
-      first_byte = (start / group_size + at / group_size) * stride
+        proof group_has_digits(digits[plane][at..][..6], inputs, plane, plane_count, group)
+        table[plane] = planes.build(digits[plane][at..][..6])
+      }
+
+      proof model.group_is_inside(weights, stride, inputs, sums.size, group)
+      first_byte = group * stride
       bytes = weights[first_byte..][..sums.size]
 
       // The processor can't foresee the jumps through a layer that's wider than a tile.
@@ -86,26 +181,118 @@ simd fn add_span<plane_count>(
         }
       }
 
-      // The count is a constant so that the loop is unrolled, which is 4% quicker.
-      for row in 0..tile_rows - 1 {
-        if row >= last_row { break }
-        var indexes: Row = [0; row_size]
-        for k in 0..row_size { indexes[k] = bytes[row * row_size + k] }
-        for plane in 0..plane_count {
-          totals[row][plane].add(planes.look_up(table[plane], indexes))
-        }
-      }
+      spec before = totals
+      add_group(table, bytes, edit totals)
+      proof totals_take_group(
+        before, totals, table, bytes, weights, stride, inputs, group, group_count,
+      )
+      group_count += 1
+      spec done = group + 1
+    }
 
-      indexes =
-        lanes.Lanes<64>.load_partial(bytes, last_row * row_size, sums.size - last_row * row_size)
-      for plane in 0..plane_count {
-        totals[last_row][plane].add(planes.look_up(table[plane], indexes))
-      }
+    spec covered += chunks.group_count
+    proof chunks.none_are_left(groups, inputs, start, done)
+    proof totals_skip_silence(
+      totals, weights, stride, inputs, sums.size, done, covered, group_count,
+    )
+  }
+
+  proof totals_skip_silence(
+    totals,
+    weights,
+    stride,
+    inputs,
+    sums.size,
+    groups_in(inputs),
+    covered,
+    group_count,
+  )
+  for row in 0..(sums.size + row_size - 1) / row_size {
+    invariant every output in 0..sums.size {
+      sums[output]
+        == if output >= row * row_size {
+          (old sums)[output]
+        } else {
+          product(weights, stride, inputs, output, groups_in(inputs))
+            + if is_later { (old sums)[output] } else { 0 }
+        }
+    }
+
+    row_sums = combine(totals[row], group_count)
+    prove every k in 0..min(row_size, sums.size - row * row_size) {
+      row_sums[k / 16][k % 16]
+        == product(weights, stride, inputs, row * row_size + k, groups_in(inputs))
+    } by {
+      totals_give_product(totals, weights, stride, inputs, sums.size, group_count, row, k)
+    }
+
+    put_row(row_sums, is_later, edit sums[row * row_size..])
+  }
+}
+
+inline fn write_digits<plane_count>(chunk: chunks.Chunk, edit digits: [[i16; 64]; plane_count]) {
+  claim every plane in 0..plane_count {
+    every k in 0..64 {
+      digits[plane][k] == planes.digit_of(chunk[k], plane, plane_count)
     }
   }
 
-  for row in 0..=last_row {
-    put_row(combine(totals[row], group_count), is_later, edit sums[row * row_size..])
+  for plane in 0..plane_count {
+    for k in 0..64 {
+      digits[plane][k] = planes.digit(chunk[k], plane, plane_count)
+    }
+  }
+}
+
+// Adds to each output's totals the table's entry for its byte.
+inline fn add_group<plane_count>(
+  table: [Plane; plane_count],
+  bytes: [u8],
+  edit totals: [[Totals; plane_count]; tile_rows],
+) {
+  require 1 <= bytes.size <= tile_size
+  claim has_added(old totals, totals, table, bytes, bytes.size)
+
+  // The count is a constant so that the loop is unrolled, which is 4% quicker.
+  last_row = (bytes.size - 1) / row_size
+  for row in 0..tile_rows - 1 {
+    invariant row <= last_row and has_added(old totals, totals, table, bytes, row * row_size)
+    invariant every later in row..tile_rows { totals[later] == (old totals)[later] }
+
+    if row >= last_row { break }
+    var indexes: Row = [0; row_size]
+    for k in 0..row_size { indexes[k] = bytes[row * row_size + k] }
+    add_row(table, indexes, edit totals[row])
+  }
+
+  indexes =
+    lanes.Lanes<64>.load_partial(bytes, last_row * row_size, bytes.size - last_row * row_size)
+  add_row(table, indexes, edit totals[last_row])
+}
+
+inline fn add_row<plane_count>(
+  table: [Plane; plane_count],
+  bytes: Row,
+  edit totals: [Totals; plane_count],
+) {
+  claim every plane in 0..plane_count {
+    every k in 0..row_size {
+      totals[plane].lane(k)
+        == ((old totals)[plane].lane(k) + entry(table[plane], bytes[k])) % 65_536
+    }
+  }
+
+  for plane in 0..plane_count {
+    invariant every added in 0..plane {
+      every k in 0..row_size {
+        totals[added].lane(k)
+          == ((old totals)[added].lane(k) + entry(table[added], bytes[k])) % 65_536
+      }
+    }
+
+    invariant every later in plane..plane_count { totals[later] == (old totals)[later] }
+
+    totals[plane].add(planes.look_up(table[plane], bytes))
   }
 }
 
@@ -113,19 +300,45 @@ type RowSums = [[i32; 16]; 4]
 
 // Returns the sums that a row's totals stand for.
 inline fn combine<plane_count>(totals: [Totals; plane_count], group_count: Int) -> RowSums {
+  proved require 0 <= group_count <= 240
+  claim every k in 0..row_size {
+    result[k / 16][k % 16] == sum_of_planes(totals, group_count, k, plane_count)
+  }
+
   biases = u16.wrap(group_count * planes.bias)
 
   // Quarter q has the outputs q, q + 4, q + 8 and so on.
   var quarters = [[i32(0); 16]; 4]
   for plane in 0..plane_count {
+    invariant every q in 0..4 {
+      every k in 0..16 {
+        quarters[q][k] == sum_of_planes(totals, group_count, 4 * k + q, plane)
+      }
+    }
+
     var even = [i16(0); 32], odd = [i16(0); 32]
     for k in 0..32 {
       even[k] = i16.wrap(totals[plane].both[k] -% (totals[plane].odd[k] <<% 8) -% biases)
       odd[k] = i16.wrap(totals[plane].odd[k] -% biases)
     }
 
+    prove every k in 0..32 { even[k] == plane_sum(totals[plane], group_count, 2 * k) }
+    prove every k in 0..32 { odd[k] == plane_sum(totals[plane], group_count, 2 * k + 1) }
+    spec before = quarters
     scale = i32(planes.scales[plane])
     for half in 0..2 {
+      invariant every q in 0..4 {
+        every k in 0..16 {
+          quarters[q][k]
+            == before[q][k]
+              + if q < 2 * half {
+                scale * if q % 2 == 0 { even[2 * k + q / 2] } else { odd[2 * k + q / 2] }
+              } else {
+                0
+              }
+        }
+      }
+
       first = if half == 0 { scale } else { 0 }
       second = scale - first
       for k in 0..16 {
@@ -138,6 +351,18 @@ inline fn combine<plane_count>(totals: [Totals; plane_count], group_count: Int) 
     }
   }
 
+  prove every k in 0..row_size {
+    quarters[k % 4][k / 4] == sum_of_planes(totals, group_count, k, plane_count)
+  } by {
+    prove 4 * (k / 4) + k % 4 == k
+  }
+
+  interleave(quarters)
+}
+
+inline fn interleave(quarters: [[i32; 16]; 4]) -> RowSums {
+  claim every k in 0..row_size { result[k / 16][k % 16] == quarters[k % 4][k / 4] }
+
   var sums: RowSums = [[0; 16]; 4]
   for part in 0..4 {
     for k in 0..16 { sums[part][k] = quarters[k % 4][4 * part + k / 4] }
@@ -148,7 +373,29 @@ inline fn combine<plane_count>(totals: [Totals; plane_count], group_count: Int) 
 
 // Sets or adds to the first 64 sums, or all of them if there are fewer.
 inline fn put_row(row: RowSums, adds: Bool, edit sums: [i32]) {
+  proved require not adds
+    or every k in 0..min(row_size, sums.size) { model.fits(sums[k] + row[k / 16][k % 16]) }
+  claim every k in 0..sums.size {
+    sums[k]
+      == if k >= row_size {
+        (old sums)[k]
+      } else {
+        row[k / 16][k % 16] + if adds { (old sums)[k] } else { 0 }
+      }
+  }
+
+  claim never panics
+
   for part in 0..4 {
+    invariant every k in 0..sums.size {
+      sums[k]
+        == if k >= 16 * part {
+          (old sums)[k]
+        } else {
+          row[k / 16][k % 16] + if adds { (old sums)[k] } else { 0 }
+        }
+    }
+
     from = min(16 * part, sums.size)
     count = min(16, sums.size - from)
     var values = copy row[part]
