@@ -13,7 +13,10 @@
 //   the rest  its weights, in ceil(inputs / 5) * outputs bytes, laid out as matrix.stet says
 import cpu/simd512
 import ./matrix { Matrix, Width, max_width }
+import ./model
 import ./trits { Trit }
+
+part proofs/image
 
 const magic = "TRT1"
 const header_size = 6
@@ -91,10 +94,19 @@ BadImage is Shown {
 
 // An image that `load` has accepted. It borrows the image, and copies none of it.
 pub type Network { image: [u8], pub readonly input_count: Width, pub readonly output_count: Width }
+  claim is_well_formed(@image) and @input_count == number_at(@image, 6)
+  claim @output_count == last_width(@image, 6, number_at(@image, 4), @input_count)
+
+// The layers that its image holds.
+pub spec fn Network.contents(self) -> [PlainLayer] { contents_of(@image) }
 
 // One layer of a Network, which also borrows the image.
 pub type Layer { pub readonly weights: Matrix, pub readonly shift: Shift, biases: [u8] }
   where biases.size == 2 * weights.output_count
+
+pub spec fn Layer.contents(self) -> PlainLayer {
+  plain_layer(@weights.input_count, @weights.output_count, @shift, @biases, @weights.packed())
+}
 
 pub fn Layer.bias(self, output: Size) -> i16 {
   require output < @weights.output_count
@@ -132,6 +144,7 @@ fn Layer.size_in_image(self) -> Size {
 
 pub fn load(image: [u8]) -> Network fails BadImage {
   claim succeeds == is_well_formed(image)
+  claim if succeeds { result.contents() == contents_of(image) }
   claim never panics
   claim never allocates
   claim terminates
@@ -145,6 +158,8 @@ pub fn load(image: [u8]) -> Network fails BadImage {
   var width = input_count, at: Size = header_size
   for done in 0..layer_count {
     invariant is_well_formed(image) == has_layers(image, at, layer_count - done, width)
+    invariant last_width(image, 6, layer_count, input_count)
+      == last_width(image, at, layer_count - done, width)
 
     layer = read_layer(image, at)
     if layer.weights.input_count != width { fail :bad_dimensions(at) }
@@ -189,6 +204,77 @@ spec fn has_layers(image: [u8], at: Int, count: Int, width: Int) -> Bool {
     and has_layers(image, end, count - 1, outputs)
 }
 
+// The layers that a well-formed image holds.
+pub spec fn contents_of(image: [u8]) -> [PlainLayer] {
+  if image.size < 6 { [] } else { layers_at(image, 6, number_at(image, 4)) }
+}
+
+spec fn layers_at(image: [u8], at: Int, count: Int) -> [PlainLayer] {
+  decreases count
+
+  if count <= 0 or not has_layer(image, at) { return [] }
+  [layer_at(image, at)] + layers_at(image, layer_end(image, at), count - 1)
+}
+
+// Whether there's a whole layer here.
+spec fn has_layer(image: [u8], at: Int) -> Bool {
+  0 <= at <= image.size - 5
+    and number_at(image, at) >= 1
+    and number_at(image, at + 2) >= 1
+    and image[at + 4] <= 31
+    and layer_end(image, at) <= image.size
+}
+
+spec fn layer_end(image: [u8], at: Int) -> Int {
+  require 0 <= at <= image.size - 5
+
+  at + 5 + 2 * number_at(image, at + 2) + (number_at(image, at) + 4) / 5 * number_at(image, at + 2)
+}
+
+spec fn layer_at(image: [u8], at: Int) -> PlainLayer {
+  require has_layer(image, at)
+
+  inputs = number_at(image, at)
+  outputs = number_at(image, at + 2)
+  weights_at = at + 5 + 2 * outputs
+  plain_layer(
+    inputs,
+    outputs,
+    image[at + 4],
+    image[at + 5..weights_at],
+    image[weights_at..layer_end(image, at)],
+  )
+}
+
+spec fn plain_layer(
+  inputs: Width,
+  outputs: Width,
+  shift: Shift,
+  biases: [u8],
+  weights: [u8],
+) -> PlainLayer {
+  opaque
+
+  require biases.size == 2 * outputs
+  claim result.shift == shift and result.neurons.size == outputs
+  claim every output in 0..outputs {
+    neuron = result.neurons[output]
+    neuron.bias == i16.wrap(number_at(biases, 2 * output))
+      and neuron.weights.size == inputs
+      and every input in 0..inputs {
+        neuron.weights[input] == model.stored_weight(weights, outputs, output, input)
+      }
+  }
+
+  neurons = range_list(0, outputs).map(output => Neuron {
+    weights: range_list(0, inputs)
+      .map(input => model.stored_weight(weights, outputs, output, input)),
+    bias: i16.wrap(number_at(biases, 2 * output)),
+  })
+
+  PlainLayer { neurons, shift }
+}
+
 spec fn number_at(image: [u8], at: Int) -> Int {
   require 0 <= at, at + 2 <= image.size
 
@@ -216,6 +302,11 @@ fn read_width(image: [u8], at: Size) -> Width fails BadImage {
 
 // Finds a layer's parts without looking at its weights, so it's quick enough to do on every run.
 fn read_layer(image: [u8], at: Size) -> Layer fails BadImage {
+  claim succeeds == has_layer(image, at)
+  claim if succeeds {
+    result.contents() == layer_at(image, at) and at + result.size_in_image() == layer_end(image, at)
+  }
+
   biases_at = at + layer_header_size
   if biases_at > image.size { fail :cut_short }
   input_count = read_width(image, at)
@@ -232,25 +323,56 @@ fn read_layer(image: [u8], at: Size) -> Layer fails BadImage {
 
 // Goes through a network's layers, from the first. It reads each one's header from the image again,
 // so that a network needs no list of them in working memory.
-pub type Layers { rest: [u8] }
+pub type Layers { image: [u8], at: Size, count: Size }
+  claim has_layers(
+    @image,
+    @at,
+    @count,
+    if @count > 0 and @at + 2 <= @image.size { number_at(@image, @at) } else { 0 },
+  )
 
-pub fn Network.layers(self) -> Layers { Layers { rest: @image[header_size..] } }
+pub spec fn Layers.to_come(self) -> [PlainLayer] { layers_at(@image, @at, @count) }
+
+pub fn Network.layers(self) -> Layers {
+  claim result.to_come() == @contents()
+
+  Layers { image: @image, at: header_size, count: @image.load_le16(magic.size) }
+}
 
 pub Layers is Iterator {
   fn next(edit self) -> Layer? {
-    claim result is none or @rest.size < old @rest.size
+    claim never panics
+    claim if result is some(layer) {
+      (old self).to_come() == [layer.contents()] + @to_come() and @count < old @count
+    } else {
+      (old self).to_come().size == 0
+    }
 
-    if @rest.is_empty() { return none }
-    layer = read_layer(@rest, 0) catch _ { panic("load has checked every layer") }
-    @rest = @rest[layer.size_in_image()..]
+    if @count == 0 { return none }
+    layer = read_layer(@image, @at) catch _ { panic("load has checked every layer") }
+    @at += layer.size_in_image()
+    @count -= 1
     layer
   }
 }
 
 // Returns the layers that were packed. It's for tools, since they take over five times the memory.
-pub fn Network.unpack(self) -> List<PlainLayer> { @layers().map(layer => layer.unpack()) }
+pub fn Network.unpack(self) -> List<PlainLayer> {
+  claim result == @contents()
+
+  var layers = List<PlainLayer>()
+  for layer in @layers() {
+    invariant layers + _rest.to_come() == @contents()
+
+    layers.push(layer.unpack())
+  }
+
+  layers
+}
 
 fn Layer.unpack(self) -> PlainLayer {
+  claim result == @contents()
+
   neurons = List.filled_by(@weights.output_count, output => Neuron {
     weights: List.filled_by(@weights.input_count, input => @weights.weight(output, input)),
     bias: @bias(output),

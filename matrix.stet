@@ -47,6 +47,8 @@ pub fn Matrix.new(input_count: Width, output_count: Width, bytes: [u8]) -> Matri
   Matrix { input_count, output_count, bytes }
 }
 
+pub spec fn Matrix.packed(self) -> [u8] { @bytes }
+
 // Returns the position of the first byte that `pack` couldn't have written.
 pub fn Matrix.find_impossible_byte(self) -> Size? {
   claim (result is none) == has_possible_bytes(@bytes, @input_count, @output_count)
@@ -73,6 +75,7 @@ spec fn power_of_3(exponent: Int) -> Int {
 
 pub fn Matrix.weight(self, output: Size, input: Size) -> Trit {
   require output < @output_count, input < @input_count
+  claim result == model.stored_weight(@bytes, @output_count, output, input)
 
   trits.weight_at(@bytes[input / group_size * @output_count + output], input % group_size)
 }

@@ -34,6 +34,12 @@ pub spec fn byte_for(weights: [u8], stride: Int, group: Int, output: Int) -> u8 
   if 0 <= at < weights.size { weights[at] } else { 0 }
 }
 
+pub spec fn stored_weight(weights: [u8], stride: Int, output: Int, input: Int) -> trits.Trit {
+  require input >= 0
+
+  trits.weight_at(byte_for(weights, stride, input / 5, output), input % 5)
+}
+
 // An output's sum over the first `groups` groups of inputs.
 pub spec fn product(weights: [u8], stride: Int, inputs: [i16], output: Int, groups: Int) -> Int {
   decreases groups
