@@ -47,6 +47,10 @@ BadShape is Shown {
 }
 
 pub fn pack(layers: [PlainLayer]) -> List<u8> fails BadShape {
+  claim succeeds == fit_together(layers)
+  claim if succeeds { is_well_formed(result) and contents_of(result) == layers }
+  claim never panics
+
   if not (1 <= layers.size <= max_layers) { fail :bad_layer_count }
 
   var image = copy magic.bytes
@@ -55,19 +59,69 @@ pub fn pack(layers: [PlainLayer]) -> List<u8> fails BadShape {
   first_neuron = layers[0].neurons.first() else fail :bad_width(0)
   var input_count = Width.of(first_neuron.weights.size) else fail :bad_width(0)
   for position, layer in layers {
-    output_count = Width.of(layer.neurons.size) else fail :bad_width(position)
-    rows = layer.neurons.map(neuron => neuron.weights[..])
-    if not rows.all(row => row.size == input_count) { fail :wrong_weight_count(position) }
+    invariant input_count == width_before(layers, position)
+    invariant every earlier in 0..position { takes(layers[earlier], width_before(layers, earlier)) }
+    invariant has_header(image, layers.size) and has_packed(image, image.size, layers, position)
 
-    image.put_le16(u16(input_count))
-    image.put_le16(u16(output_count))
-    image.push(u8(layer.shift))
-    for neuron in layer.neurons { image.put_le16(u16.wrap(neuron.bias)) }
-    image.append(matrix.pack(input_count, rows))
+    output_count = Width.of(layer.neurons.size) else fail :bad_width(position)
+    if not layer.neurons.all(neuron => neuron.weights.size == input_count) {
+      fail :wrong_weight_count(position)
+    }
+
+    spec before = image
+    put_layer(layer, input_count, edit image)
+    proof packed_layers_stay(before, image, before.size, layers, position)
     input_count = output_count
   }
 
+  proof packed_layers_read_back(image, image.size, layers, layers.size)
   image
+}
+
+// Whether the format can describe these layers, and each takes what the one before it gives.
+pub spec fn fit_together(layers: [PlainLayer]) -> Bool {
+  1 <= layers.size <= 65_535
+    and every at in 0..layers.size { takes(layers[at], width_before(layers, at)) }
+}
+
+spec fn takes(layer: PlainLayer, input_count: Int) -> Bool {
+  1 <= input_count <= 65_535
+    and 1 <= layer.neurons.size <= 65_535
+    and every neuron in layer.neurons { neuron.weights.size == input_count }
+}
+
+// How many inputs the layer at this position is given.
+spec fn width_before(layers: [PlainLayer], position: Int) -> Int {
+  require 0 <= position <= layers.size, layers.size >= 1
+
+  if position > 0 { return layers[position - 1].neurons.size }
+  if layers[0].neurons.size == 0 { 0 } else { layers[0].neurons[0].weights.size }
+}
+
+fn put_layer(layer: PlainLayer, input_count: Width, edit image: List<u8>) {
+  proved require takes(layer, input_count)
+  claim (old image).is_prefix_of(image)
+  claim is_packed_at(image, old image.size, image.size, layer, input_count)
+
+  image.put_le16(u16(input_count))
+  image.put_le16(u16(layer.neurons.size))
+  image.push(u8(layer.shift))
+  spec header = image
+  for output, neuron in layer.neurons {
+    invariant image.size == header.size + 2 * output and header.is_prefix_of(image)
+    invariant every done in 0..output {
+      i16.wrap(number_at(image, header.size + 2 * done)) == layer.neurons[done].bias
+    }
+
+    image.put_le16(u16.wrap(neuron.bias))
+  }
+
+  spec weights_at = image.size
+  weights = matrix.pack(input_count, layer.neurons.map(neuron => neuron.weights[..]))
+  spec packed = weights
+  image.append(weights)
+  prove image[weights_at..] == packed
+  proof parts_make_layer(layer, input_count, image[header.size..weights_at], packed)
 }
 
 // The cases that hold a number give the offset in the image at which the problem was found.
@@ -359,6 +413,7 @@ pub Layers is Iterator {
 // Returns the layers that were packed. It's for tools, since they take over five times the memory.
 pub fn Network.unpack(self) -> List<PlainLayer> {
   claim result == @contents()
+  claim never panics
 
   var layers = List<PlainLayer>()
   for layer in @layers() {

@@ -35,6 +35,12 @@ pub fn pack(input_count: Width, rows: [[Trit]]) -> List<u8> {
     }
   }
 
+  claim every output in 0..rows.size {
+    every input in 0..input_count {
+      model.stored_weight(result, rows.size, output, input) == rows[output][input]
+    }
+  }
+
   List.filled_by(packed_size(input_count, rows.size), at => {
     first_input = at / rows.size * group_size
     trits.pack(rows[at % rows.size][first_input..min(first_input + group_size, input_count)])

@@ -18,7 +18,14 @@ pub type BadShape = image.BadShape
 
 // Returns a network's image, for read-only memory. Each layer's neurons need a weight for each
 // neuron of the layer before.
-pub fn pack(layers: [PlainLayer]) -> List<u8> fails BadShape { image.pack(layers) }
+pub fn pack(layers: [PlainLayer]) -> List<u8> fails BadShape {
+  claim succeeds == image.fit_together(layers)
+
+  // Every image that's packed is accepted, and reads back as it was written.
+  claim if succeeds { load(result).unpack() == layers }
+
+  image.pack(layers)
+}
 
 // A network that's been loaded, and its parts. They all borrow the image.
 pub type Network = image.Network

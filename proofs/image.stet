@@ -8,3 +8,106 @@ spec fn last_width(image: [u8], at: Int, count: Int, width: Int) -> Int {
   if count <= 0 or not has_layer(image, at) { return width }
   last_width(image, layer_end(image, at), count - 1, number_at(image, at + 2))
 }
+
+spec fn has_header(image: [u8], layer_count: Int) -> Bool {
+  image.size >= 6
+    and image[0] == 'T'
+    and image[1] == 'R'
+    and image[2] == 'T'
+    and image[3] == '1'
+    and number_at(image, 4) == layer_count
+}
+
+// Whether the bytes from `at` to `end` are this layer's, and none of them is impossible.
+spec fn is_packed_at(image: [u8], at: Int, end: Int, layer: PlainLayer, input_count: Int) -> Bool {
+  has_layer(image, at)
+    and layer_end(image, at) == end
+    and number_at(image, at) == input_count
+    and number_at(image, at + 2) == layer.neurons.size
+    and layer_at(image, at) == layer
+    and matrix.has_possible_bytes(
+      image[at + 5 + 2 * layer.neurons.size..end],
+      input_count,
+      layer.neurons.size,
+    )
+}
+
+// Where a layer starts, if it ends at `end`.
+spec fn layer_start(end: Int, layers: [PlainLayer], position: Int) -> Int {
+  require 0 <= position < layers.size
+
+  outputs = layers[position].neurons.size
+  end - 5 - 2 * outputs - (width_before(layers, position) + 4) / 5 * outputs
+}
+
+// Whether the image has the first `count` layers between its header and `end`.
+spec fn has_packed(image: [u8], end: Int, layers: [PlainLayer], count: Int) -> Bool {
+  require count <= layers.size
+  decreases count
+
+  if count <= 0 { return end == 6 }
+  at = layer_start(end, layers, count - 1)
+  is_packed_at(image, at, end, layers[count - 1], width_before(layers, count - 1))
+    and has_packed(image, at, layers, count - 1)
+}
+
+proof fn parts_make_layer(layer: PlainLayer, input_count: Width, biases: [u8], weights: [u8]) {
+  require takes(layer, input_count), biases.size == 2 * layer.neurons.size
+  require every output in 0..layer.neurons.size {
+    i16.wrap(number_at(biases, 2 * output)) == layer.neurons[output].bias
+  }
+
+  require every output in 0..layer.neurons.size {
+    every input in 0..input_count {
+      model.stored_weight(weights, layer.neurons.size, output, input)
+        == layer.neurons[output].weights[input]
+    }
+  }
+
+  claim plain_layer(input_count, layer.neurons.size, layer.shift, biases, weights) == layer
+}
+
+proof fn packed_layer_stays(
+  image: [u8],
+  longer: [u8],
+  at: Int,
+  end: Int,
+  layer: PlainLayer,
+  input_count: Int,
+) {
+  require image.is_prefix_of(longer), is_packed_at(image, at, end, layer, input_count)
+  claim is_packed_at(longer, at, end, layer, input_count)
+
+  weights_at = at + 5 + 2 * layer.neurons.size
+  prove number_at(longer, at) == input_count and number_at(longer, at + 2) == layer.neurons.size
+  prove longer[at + 5..weights_at] == image[at + 5..weights_at]
+  prove longer[weights_at..end] == image[weights_at..end]
+}
+
+proof fn packed_layers_stay(image: [u8], longer: [u8], end: Int, layers: [PlainLayer], count: Int) {
+  require count <= layers.size, image.is_prefix_of(longer), has_packed(image, end, layers, count)
+  decreases count
+  claim has_packed(longer, end, layers, count)
+
+  if count > 0 {
+    at = layer_start(end, layers, count - 1)
+    packed_layer_stays(image, longer, at, end, layers[count - 1], width_before(layers, count - 1))
+    packed_layers_stay(image, longer, at, layers, count - 1)
+  }
+}
+
+// Packing adds layers at the end, and reading takes them from the front. This moves the point where
+// the two descriptions meet back to the header, a layer at a time.
+proof fn packed_layers_read_back(image: [u8], at: Int, layers: [PlainLayer], count: Size) {
+  require 1 <= layers.size, count <= layers.size, has_packed(image, at, layers, count)
+  require has_layers(image, at, layers.size - count, width_before(layers, count))
+  require layers_at(image, at, layers.size - count) == layers[count..]
+  decreases count
+  claim has_layers(image, 6, layers.size, width_before(layers, 0))
+  claim layers_at(image, 6, layers.size) == layers
+
+  if count > 0 {
+    prove layers[count - 1..] == [layers[count - 1]] + layers[count..]
+    packed_layers_read_back(image, layer_start(at, layers, count - 1), layers, count - 1)
+  }
+}
