@@ -152,13 +152,32 @@ pub type Network { image: [u8], pub readonly input_count: Width, pub readonly ou
   claim @output_count == last_width(@image, 6, number_at(@image, 4), @input_count)
 
 // The layers that its image holds.
-pub spec fn Network.contents(self) -> [PlainLayer] { contents_of(@image) }
+pub spec fn Network.contents(self) -> [PlainLayer] {
+  claim result.size >= 1 and are_chained(result, @input_count)
+  claim result[result.size - 1].neurons.size == @output_count
+
+  proof layers_are_chained(@image, 6, number_at(@image, 4), @input_count)
+
+  contents_of(@image)
+}
+
+// Whether each layer takes what the one before it gives, and the first takes `width` inputs.
+pub spec fn are_chained(layers: [PlainLayer], width: Int) -> Bool {
+  every at in 0..layers.size {
+    layers[at].neurons.size >= 1
+      and layers[at].neurons[0].weights.size
+        == if at == 0 { width } else { layers[at - 1].neurons.size }
+  }
+}
 
 // One layer of a Network, which also borrows the image.
 pub type Layer { pub readonly weights: Matrix, pub readonly shift: Shift, biases: [u8] }
   where biases.size == 2 * weights.output_count
 
 pub spec fn Layer.contents(self) -> PlainLayer {
+  claim result.neurons.size == @weights.output_count
+    and result.neurons[0].weights.size == @weights.input_count
+
   plain_layer(@weights.input_count, @weights.output_count, @shift, @biases, @weights.packed())
 }
 
@@ -168,28 +187,69 @@ pub fn Layer.bias(self, output: Size) -> i16 {
   i16.wrap(@biases.load_le16(2 * output))
 }
 
+// What a neuron's value is, in plain arithmetic.
+pub spec fn PlainLayer.value(self, inputs: [i16], output: Int) -> Int {
+  require 0 <= output < @neurons.size
+
+  neuron = @neurons[output]
+  count = min(inputs.size, neuron.weights.size)
+  (range_list(0, count).sum(at => neuron.weights[at] * inputs[at]) >> @shift) + neuron.bias
+}
+
+// Sets each of the values to that neuron's, given these inputs.
+internal fn Layer.apply(self, inputs: [i16], edit values: [i32], vectors: matrix.Vectors) {
+  require inputs.size == @weights.input_count, values.size == @weights.output_count
+  claim every output in 0..values.size { values[output] == @contents().value(inputs, output) }
+  claim never panics
+
+  @weights.multiply(inputs, edit values, vectors)
+  prove every output in 0..values.size {
+    @contents().value(inputs, output) == (values[output] >> @shift) + @bias(output)
+  } by {
+    value_is_plain(self, inputs, output)
+  }
+
+  @shift_and_add_biases(edit values)
+}
+
 const lanes = 16
 
 // Turns what `weights.multiply` gave into the neurons' values. Those always fit, since the largest
 // sum is 65,535 * 32,768, which is 32,768 short of 2^31.
 pub simd fn Layer.shift_and_add_biases(self, edit sums: [i32]) {
   require sums.size == @weights.output_count
+  claim every output in 0..sums.size {
+    sums[output] == ((old sums)[output] >> @shift) + @bias(output)
+  }
 
   simd512.enable()
   var at: Size = 0
   while at + lanes <= sums.size {
+    invariant at <= sums.size
+    invariant every output in 0..at {
+      sums[output] == ((old sums)[output] >> @shift) + @bias(output)
+    }
+
+    invariant every output in at..sums.size { sums[output] == (old sums)[output] }
+
     bytes = @biases[2 * at..][..2 * lanes]
     var biases = [i16(0); lanes], values = [i32(0); lanes]
     for k in 0..lanes {
       biases[k] = i16.wrap(u16(bytes[2 * k]) | (u16(bytes[2 * k + 1]) << 8))
     }
 
+    prove every k in 0..lanes { biases[k] == @bias(at + k) }
     for k in 0..lanes { values[k] = (sums[at + k] >> @shift) + biases[k] }
     for k in 0..lanes { sums[at + k] = values[k] }
     at += lanes
   }
 
-  for output in at..sums.size { sums[output] = (sums[output] >> @shift) + @bias(output) }
+  for output in at..sums.size {
+    invariant every done in 0..output { sums[done] == ((old sums)[done] >> @shift) + @bias(done) }
+    invariant every later in output..sums.size { sums[later] == (old sums)[later] }
+
+    sums[output] = (sums[output] >> @shift) + @bias(output)
+  }
 }
 
 fn Layer.size_in_image(self) -> Size {

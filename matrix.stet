@@ -97,6 +97,7 @@ pub fn Matrix.multiply(self, inputs: [i16], edit sums: [i32], vectors: Vectors =
   claim never panics
   claim terminates
   claim every output in 0..@output_count { sums[output] == @plain_sum(inputs, output) }
+  claim every output in 0..@output_count { Int(sums[output]).abs() <= 32_768 * @input_count }
 
   prove every output in 0..@output_count {
     model.product(@bytes, @output_count, inputs, output, model.groups_in(inputs))

@@ -111,3 +111,33 @@ proof fn packed_layers_read_back(image: [u8], at: Int, layers: [PlainLayer], cou
     packed_layers_read_back(image, layer_start(at, layers, count - 1), layers, count - 1)
   }
 }
+
+proof fn layers_are_chained(image: [u8], at: Int, count: Size, width: Int) {
+  require has_layers(image, at, count, width)
+
+  spec layers = layers_at(image, at, count)
+
+  decreases count
+
+  claim layers.size == count and are_chained(layers, width)
+  claim last_width(image, at, count, width)
+    == if count == 0 { width } else { layers[count - 1].neurons.size }
+
+  if count > 0 {
+    layers_are_chained(image, layer_end(image, at), count - 1, number_at(image, at + 2))
+  }
+}
+
+// A layer's packed weights and biases give the values that its plain ones do.
+proof fn value_is_plain(layer: Layer, inputs: [i16], output: Size) {
+  require inputs.size == layer.weights.input_count, output < layer.weights.output_count
+  claim layer.contents().value(inputs, output)
+    == (layer.weights.plain_sum(inputs, output) >> layer.shift) + layer.bias(output)
+
+  neuron = layer.contents().neurons[output]
+  sum_same(
+    range_list(0, inputs.size),
+    at => neuron.weights[at] * inputs[at],
+    at => layer.weights.weight(output, at) * inputs[at],
+  )
+}
