@@ -18,6 +18,11 @@ pub data Steady {
   times: [Int; slice_count] = [0; slice_count],
 }
 
+// Whether each cycle took a sample at least, and no slice's took more than `size` in all.
+pub spec fn Steady.fits_in(self, size: Int) -> Bool {
+  every slice in 0..slice_count { 0 <= @counts[slice] <= @times[slice] <= size }
+}
+
 // A word has a bit for each of this many samples, with the earliest in its lowest bit.
 const word_size = 32
 
@@ -27,12 +32,16 @@ const max_lane_time = 1 << 20
 // Cuts the samples into equal slices, and times each one's cycles.
 pub fn find_steady(samples: [i16], background: Level) -> Steady {
   require samples.size % slice_count == 0
+  claim result.fits_in(samples.size / slice_count + word_size)
+  claim never panics
 
   size = samples.size / slice_count
   if word_size <= size <= max_lane_time { return side_by_side(samples, size, background) }
 
   var steady = Steady {}
   for slice in 0..slice_count {
+    invariant steady.fits_in(size)
+
     (count, time) = one_by_one(samples[slice * size..][..size], background)
     (steady.counts[slice], steady.times[slice]) = (count, time)
   }
@@ -42,9 +51,16 @@ pub fn find_steady(samples: [i16], background: Level) -> Steady {
 
 // Goes a sample at a time, so it works on a slice of any size. Returns its count and its time.
 fn one_by_one(samples: [i16], background: Level) -> (Int, Int) {
+  claim 0 <= result.0 <= result.1 <= samples.size
+  claim never panics
+
   var count = 0, time = 0
   var cycle_start: Int? = none, last_length: Int? = none, was_low = false
   for at, sample in samples {
+    invariant 0 <= count <= time
+      and if cycle_start is some(start) { time <= start < at } else { time == 0 }
+    invariant if last_length is some(last) { 0 <= last <= at }
+
     if sample < -background { was_low = true }
     if not (was_low and sample > background) { continue }
 
@@ -102,12 +118,16 @@ const ring_size = 4
 // each other, so the processor overlaps them.
 simd fn side_by_side(samples: [i16], size: Size, background: Level) -> Steady {
   require word_size <= size <= max_lane_time, samples.size == slice_count * size
+  claim result.fits_in(size + word_size)
+  claim never panics
 
   simd512.enable()
   var lows: [Words; ring_size] = [[0; slice_count]; ring_size], highs = copy lows
   var next_starts = Starts {}, timer = Timer {}
   word_count = size.ceil_div(word_size)
   for step in 0..=word_count + marks_delay {
+    invariant timer.is_before(max(step - marks_delay - 1, 0) * word_size)
+
     if step < word_count {
       // A last word that's short is read from further back, so that it stays inside its slice.
       at = min(step * word_size, size - word_size)
@@ -182,18 +202,65 @@ type Timer {
   times: [i32; slice_count] = [0; slice_count],
 }
 
+// Whether every cycle so far started before this sample.
+spec fn Timer.is_before(self, at: Int) -> Bool {
+  every k in 0..slice_count {
+    is_lane_before(@last_start[k], @last_length[k], @counts[k], @times[k], at)
+  }
+}
+
+// The steady cycles don't overlap, so they can't take longer than the time up to the last start.
+spec fn is_lane_before(last_start: Int, last_length: Int, count: Int, time: Int, at: Int) -> Bool {
+  0 <= count <= time
+    and if last_start < 0 {
+      last_start == -long_ago and last_length == 0 and time == 0
+    } else {
+      time <= last_start < at
+    }
+}
+
 // Times the cycles that start in the word at `at`. Each pass takes one from every slice that has
 // any left.
 inline fn Timer.add(edit self, starts: Starts, at: Size) {
   require at <= max_lane_time
+  proved require @is_before(at)
+  claim @is_before(at + word_size)
+  claim never panics
 
   var left = copy starts.bits, count = [i32(0); slice_count], time = [i32(0); slice_count]
   for pass in 0..starts.most {
     // This shows that the sum can't overflow, so it needs no guard.
     invariant every k in 0..slice_count { -pass * max_length <= time[k] <= pass * max_length }
+    invariant @counts == old @counts and @times == old @times
+    invariant every k in 0..slice_count { 0 <= count[k] <= pass }
+    invariant every k in 0..slice_count {
+      is_lane_before(
+        @last_start[k],
+        @last_length[k],
+        @counts[k] + count[k],
+        @times[k] + time[k],
+        at + left[k].trailing_zeros(),
+      )
+    }
 
     var steady_length: [Length; slice_count] = [0; slice_count]
     for k in 0..slice_count {
+      invariant @counts == old @counts and @times == old @times
+      invariant every lane in 0..slice_count {
+        0 <= count[lane] <= pass + Int(lane < k) and (lane < k or steady_length[lane] == 0)
+      }
+
+      invariant every lane in 0..slice_count {
+        is_lane_before(
+          @last_start[lane],
+          @last_length[lane],
+          @counts[lane] + count[lane],
+          @times[lane] + time[lane] + steady_length[lane],
+          at + left[lane].trailing_zeros(),
+        )
+      }
+
+      proof next_bit_is_later(left[k])
       has_start = left[k] != 0
       start = Start(i32(at) + i32(left[k].trailing_zeros()))
       length: Length = start - @last_start[k]
@@ -210,4 +277,8 @@ inline fn Timer.add(edit self, starts: Starts, at: Size) {
 
   for k in 0..slice_count { @counts[k] += count[k] }
   for k in 0..slice_count { @times[k] += time[k] }
+}
+
+proof fn next_bit_is_later(bits: u32) {
+  claim bits == 0 or (bits & (bits -% 1)).trailing_zeros() > bits.trailing_zeros()
 }

@@ -33,6 +33,11 @@ const min_clarity = 50
 pub simd fn features(recording: [i16], edit grid: [i16]) {
   require grid.size == feature_count
   claim never allocates
+  claim never panics
+  claim terminates
+
+  // Silence shows nothing.
+  claim if recording.all(sample => sample == 0) { grid.all(cell => cell == 0) }
 
   simd512.enable()
   grid.fill(0)
@@ -64,6 +69,10 @@ const shortest_cycle = 5
 const longest_cycle = 25
 
 inline fn find_whistle(recording: [i16]) -> Stretch {
+  claim result.first <= result.end <= recording.size / block_size
+  claim if recording.all(sample => sample == 0) { result.first == result.end }
+  claim never panics
+
   block_count = recording.size / block_size
   var loudest: Loudness = 0
   for block in 0..block_count {
@@ -122,6 +131,8 @@ type Loudness = Int where 0 <= it <= 32_768
 
 // The mean magnitude of a block's samples.
 inline fn loudness(recording: [i16], block: Size) -> Loudness {
+  claim if recording.all(sample => sample == 0) { result == 0 }
+
   samples = recording[block * block_size..][..block_size]
   var totals = [i32(0); row_size / 2]
   for row in 0..block_size / row_size {

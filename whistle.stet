@@ -20,6 +20,8 @@ pub const feature_count = pitch.feature_count
 // own.
 pub fn features(recording: [i16], edit grid: [i16]) {
   require grid.size == feature_count
+  claim never panics
+  claim terminates
 
   pitch.features(recording, edit grid)
 }
@@ -98,6 +100,7 @@ fn height_at(tune: Str, slice: Int) -> Int? { Int(try (try tune.get(slice)).to_d
 
 // Recognizes commands. It holds the network's working memory, so make one and keep it.
 pub type Listener { runner: Runner }
+  where runner.network.input_count == feature_count, runner.network.output_count == Command.all.size
 
 // Pass `:narrow` on a processor without AVX-512, as for `Runner.new`.
 pub fn Listener.new(vectors: Vectors = :wide) -> Listener {
@@ -109,6 +112,8 @@ pub fn Listener.new(vectors: Vectors = :wide) -> Listener {
 // samples are at `sample_rate`, and centered on zero.
 pub fn Listener.hear(edit self, recording: [i16]) -> Command? {
   claim never allocates
+  claim never panics
+  claim terminates
 
   var grid = [i16(0); feature_count], scores = [i32(0); Command.all.size]
   features(recording, edit grid)
@@ -118,6 +123,7 @@ pub fn Listener.hear(edit self, recording: [i16]) -> Command? {
 
 // Returns the position of the score that's above zero and above all the others, if there is one.
 fn winner(scores: [i32]) -> Size? {
+  claim if result is some(at) { at < scores.size }
   claim every at in 0..scores.size {
     (result == at)
       == (scores[at] > 0
