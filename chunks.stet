@@ -71,17 +71,9 @@ pub proof fn take_first(groups: u64, inputs: [i16], start: Int, done: Int) {
   claim at % 5 == 0 and at < size and start + at < inputs.size and 0 <= done <= group
   claim is_silent(inputs, done, group)
   claim are_left(masks.clear_first_set_bit(groups), inputs, start, group + 1)
-
-  prove every i in 5 * done..5 * group { padded(inputs, i) == 0 } by {
-    prove not has_bit(groups, i / 5 * 5 - start)
-  }
 }
 
 pub proof fn none_are_left(groups: u64, inputs: [i16], start: Int, done: Int) {
   require are_left(groups, inputs, start, done), groups == 0 or 5 * done >= start + size
   claim 0 <= done <= start / 5 + group_count and is_silent(inputs, done, start / 5 + group_count)
-
-  prove every i in 5 * done..start + size { padded(inputs, i) == 0 } by {
-    prove not has_bit(groups, i / 5 * 5 - start)
-  }
 }

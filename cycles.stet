@@ -40,8 +40,6 @@ pub fn find_steady(samples: [i16], background: Level) -> Steady {
 
   var steady = Steady {}
   for slice in 0..slice_count {
-    invariant steady.fits_in(size)
-
     (count, time) = one_by_one(samples[slice * size..][..size], background)
     (steady.counts[slice], steady.times[slice]) = (count, time)
   }
@@ -59,7 +57,6 @@ fn one_by_one(samples: [i16], background: Level) -> (Int, Int) {
   for at, sample in samples {
     invariant 0 <= count <= time
       and if cycle_start is some(start) { time <= start < at } else { time == 0 }
-    invariant if last_length is some(last) { 0 <= last <= at }
 
     if sample < -background { was_low = true }
     if not (was_low and sample > background) { continue }
@@ -126,6 +123,7 @@ simd fn side_by_side(samples: [i16], size: Size, background: Level) -> Steady {
   var next_starts = Starts {}, timer = Timer {}
   word_count = size.ceil_div(word_size)
   for step in 0..=word_count + marks_delay {
+    // The timer goes through the words in order, so its totals can't overflow.
     invariant timer.is_before(max(step - marks_delay - 1, 0) * word_size)
 
     if step < word_count {
@@ -245,22 +243,6 @@ inline fn Timer.add(edit self, starts: Starts, at: Size) {
 
     var steady_length: [Length; slice_count] = [0; slice_count]
     for k in 0..slice_count {
-      invariant @counts == old @counts and @times == old @times
-      invariant every lane in 0..slice_count {
-        0 <= count[lane] <= pass + Int(lane < k) and (lane < k or steady_length[lane] == 0)
-      }
-
-      invariant every lane in 0..slice_count {
-        is_lane_before(
-          @last_start[lane],
-          @last_length[lane],
-          @counts[lane] + count[lane],
-          @times[lane] + time[lane] + steady_length[lane],
-          at + left[lane].trailing_zeros(),
-        )
-      }
-
-      proof next_bit_is_later(left[k])
       has_start = left[k] != 0
       start = Start(i32(at) + i32(left[k].trailing_zeros()))
       length: Length = start - @last_start[k]
@@ -277,8 +259,4 @@ inline fn Timer.add(edit self, starts: Starts, at: Size) {
 
   for k in 0..slice_count { @counts[k] += count[k] }
   for k in 0..slice_count { @times[k] += time[k] }
-}
-
-proof fn next_bit_is_later(bits: u32) {
-  claim bits == 0 or (bits & (bits -% 1)).trailing_zeros() > bits.trailing_zeros()
 }

@@ -26,6 +26,7 @@ pub simd fn multiply(weights: [u8], inputs: [i16], edit sums: [i32]) {
     spec var done = covered
     proof chunks.all_are_left(inputs, start)
     while groups != 0 {
+      // The sums take in the first `done` groups, and the mask has the chunk's other used ones.
       invariant chunks.are_left(groups, inputs, start, done)
       invariant are_products(sums, weights, inputs, done)
 
@@ -48,8 +49,8 @@ pub simd fn multiply(weights: [u8], inputs: [i16], edit sums: [i32]) {
       spec done = group + 1
     }
 
+    // The rest of the chunk is zeros.
     spec covered += chunks.group_count
-    proof chunks.none_are_left(groups, inputs, start, done)
     proof model.skip_silence(weights, sums.size, inputs, done, covered)
   }
 
@@ -72,7 +73,6 @@ inline fn add_entries(table: Table, bytes: [u8], edit sums: [i32]) {
   // The lookups have a loop to themselves, which compiles to one gather instruction.
   var at: Size = 0
   while at + row_size <= sums.size {
-    invariant at <= sums.size
     invariant every output in 0..sums.size {
       sums[output] == (old sums)[output] + if output < at { table[bytes[output]] } else { 0 }
     }
@@ -102,6 +102,8 @@ pub simd fn multiply_narrow(weights: [u8], inputs: [i16], edit sums: [i32]) {
   spec var covered = 0
   for start in 0..inputs.size by chunks.size {
     invariant 5 * covered == start
+
+    // The lanes past the last output look up the byte 0, so they stay at zero.
     invariant every k in 0..max_narrow {
       totals[k] == if k < sums.size { product(weights, sums.size, inputs, k, covered) } else { 0 }
     }
@@ -109,13 +111,11 @@ pub simd fn multiply_narrow(weights: [u8], inputs: [i16], edit sums: [i32]) {
     chunk = chunks.read(inputs, start)
     var groups = chunks.used_groups(chunk), chunk_totals = [i32(0); max_narrow]
     spec var done = covered
-    proof chunks.all_are_left(inputs, start)
     for pass in 0..chunks.group_count {
       invariant every k in 0..max_narrow {
         -pass * max_group_sum <= chunk_totals[k] <= pass * max_group_sum
       }
 
-      invariant chunks.are_left(groups, inputs, start, done) and done >= covered + pass
       invariant every k in 0..max_narrow {
         totals[k] + chunk_totals[k]
           == if k < sums.size { product(weights, sums.size, inputs, k, done) } else { 0 }
@@ -130,8 +130,6 @@ pub simd fn multiply_narrow(weights: [u8], inputs: [i16], edit sums: [i32]) {
       proof model.skip_silence(weights, sums.size, inputs, done, group)
       proof model.group_is_inside(weights, sums.size, inputs, sums.size, group)
       trits.fill_table(chunk[at..][..group_size + 1], edit table)
-      prove every byte in 0..256 { table[byte] == group_sum(u8(byte), inputs, 5 * group) }
-      prove table[0] == 0
       bytes = lanes.Lanes<max_narrow>.load_partial(weights, group * sums.size, sums.size)
       var entries: [GroupSum; max_narrow] = [0; max_narrow]
       for k in 0..max_narrow { entries[k] = table[bytes[k]] }

@@ -61,7 +61,9 @@ pub fn pack(layers: [PlainLayer]) -> List<u8> fails BadShape {
   for position, layer in layers {
     invariant input_count == width_before(layers, position)
     invariant every earlier in 0..position { takes(layers[earlier], width_before(layers, earlier)) }
-    invariant has_header(image, layers.size) and has_packed(image, image.size, layers, position)
+
+    // So far, the image has just the layers before this one.
+    invariant has_packed(image, image.size, layers, position)
 
     output_count = Width.of(layer.neurons.size) else fail :bad_width(position)
     if not layer.neurons.all(neuron => neuron.weights.size == input_count) {
@@ -107,20 +109,12 @@ fn put_layer(layer: PlainLayer, input_count: Width, edit image: List<u8>) {
   image.put_le16(u16(layer.neurons.size))
   image.push(u8(layer.shift))
   spec header = image
-  for output, neuron in layer.neurons {
-    invariant image.size == header.size + 2 * output and header.is_prefix_of(image)
-    invariant every done in 0..output {
-      i16.wrap(number_at(image, header.size + 2 * done)) == layer.neurons[done].bias
-    }
-
-    image.put_le16(u16.wrap(neuron.bias))
-  }
+  for neuron in layer.neurons { image.put_le16(u16.wrap(neuron.bias)) }
 
   spec weights_at = image.size
   weights = matrix.pack(input_count, layer.neurons.map(neuron => neuron.weights[..]))
   spec packed = weights
   image.append(weights)
-  prove image[weights_at..] == packed
   proof parts_make_layer(layer, input_count, image[header.size..weights_at], packed)
 }
 
@@ -174,6 +168,7 @@ pub spec fn are_chained(layers: [PlainLayer], width: Int) -> Bool {
 pub type Layer { pub readonly weights: Matrix, pub readonly shift: Shift, biases: [u8] }
   where biases.size == 2 * weights.output_count
 
+// Its weights, biases and shift, as they were written.
 pub spec fn Layer.contents(self) -> PlainLayer {
   claim result.neurons.size == @weights.output_count
     and result.neurons[0].weights.size == @weights.input_count
@@ -225,11 +220,6 @@ pub simd fn Layer.shift_and_add_biases(self, edit sums: [i32]) {
   simd512.enable()
   var at: Size = 0
   while at + lanes <= sums.size {
-    invariant at <= sums.size
-    invariant every output in 0..at {
-      sums[output] == ((old sums)[output] >> @shift) + @bias(output)
-    }
-
     invariant every output in at..sums.size { sums[output] == (old sums)[output] }
 
     bytes = @biases[2 * at..][..2 * lanes]
@@ -238,7 +228,6 @@ pub simd fn Layer.shift_and_add_biases(self, edit sums: [i32]) {
       biases[k] = i16.wrap(u16(bytes[2 * k]) | (u16(bytes[2 * k + 1]) << 8))
     }
 
-    prove every k in 0..lanes { biases[k] == @bias(at + k) }
     for k in 0..lanes { values[k] = (sums[at + k] >> @shift) + biases[k] }
     for k in 0..lanes { sums[at + k] = values[k] }
     at += lanes
@@ -360,6 +349,7 @@ spec fn layer_at(image: [u8], at: Int) -> PlainLayer {
   )
 }
 
+// The layer that these packed parts stand for.
 spec fn plain_layer(
   inputs: Width,
   outputs: Width,
@@ -445,6 +435,7 @@ pub type Layers { image: [u8], at: Size, count: Size }
     if @count > 0 and @at + 2 <= @image.size { number_at(@image, @at) } else { 0 },
   )
 
+// The layers that `next` has yet to give.
 pub spec fn Layers.to_come(self) -> [PlainLayer] { layers_at(@image, @at, @count) }
 
 pub fn Network.layers(self) -> Layers {
@@ -476,12 +467,7 @@ pub fn Network.unpack(self) -> List<PlainLayer> {
   claim never panics
 
   var layers = List<PlainLayer>()
-  for layer in @layers() {
-    invariant layers + _rest.to_come() == @contents()
-
-    layers.push(layer.unpack())
-  }
-
+  for layer in @layers() { layers.push(layer.unpack()) }
   layers
 }
 

@@ -53,6 +53,7 @@ pub fn Matrix.new(input_count: Width, output_count: Width, bytes: [u8]) -> Matri
   Matrix { input_count, output_count, bytes }
 }
 
+// Its bytes, for other modules' claims.
 pub spec fn Matrix.packed(self) -> [u8] { @bytes }
 
 // Returns the position of the first byte that `pack` couldn't have written.

@@ -34,6 +34,7 @@ pub spec fn byte_for(weights: [u8], stride: Int, group: Int, output: Int) -> u8 
   if 0 <= at < weights.size { weights[at] } else { 0 }
 }
 
+// The weight that an output has for an input.
 pub spec fn stored_weight(weights: [u8], stride: Int, output: Int, input: Int) -> trits.Trit {
   require input >= 0
 
@@ -93,4 +94,5 @@ pub spec fn is_layer(weights: [u8], inputs: [i16], output_count: Int) -> Bool {
     and has_every_group(weights, output_count, inputs, output_count)
 }
 
+// Whether a sum fits an i32.
 pub spec fn fits(sum: Int) -> Bool { -(1 << 31) <= sum < 1 << 31 }

@@ -42,6 +42,7 @@ pub inline fn count_needed(inputs: [i16]) -> Int {
   if total + group_size * 16 <= max_digit_total * 32 { 2 } else { 3 }
 }
 
+// Whether this many planes will do, by the limits above.
 pub spec fn is_enough(inputs: [i16], count: Int) -> Bool {
   count == 3 or totals_are_within(inputs, groups_in(inputs), if count == 1 { 127 } else { 3984 })
 }
@@ -85,11 +86,6 @@ inline fn largest_group_total(inputs: [i16]) -> Int {
     spec before = largest
     for k in 0..32 { largest[k] = max(largest[k], totals[k]) }
     prove every k in 0..6 { largest[k] == max(before[k], totals[k]) }
-    prove every group in covered..covered + 6 {
-      min(group_total(inputs, 5 * group), 65_535) == totals[group % 6]
-    } by {
-      prove group == covered + group % 6
-    }
 
     spec covered += 6
   }
@@ -119,6 +115,7 @@ pub inline fn digit(input: i16, plane: Int, count: Int) -> i16 {
   if plane == 1 { thirty_twos - 51 * top } else { top }
 }
 
+// The same digits, in plain arithmetic.
 pub spec fn digit_of(input: i16, plane: Int, count: Int) -> i16 {
   thirty_twos = (Int(input) + 16).floor_div(32)
   top = (thirty_twos + 25).floor_div(51)
@@ -257,6 +254,5 @@ pub inline fn look_up(plane: Plane, bytes: Row) -> Words {
 
   var words: Words = [0; 32]
   for k in 0..32 { words[k] = u16(found[2 * k]) | (u16(found[2 * k + 1]) << 8) }
-  prove every k in 0..32 { words[k] == found[2 * k] + 256 * found[2 * k + 1] }
   words
 }

@@ -41,7 +41,6 @@ pub fn Runner.new(network: Network, vectors: Vectors = :wide) -> Runner {
     invariant every at in 0..done - 1 { layers[at].neurons.size <= widest_hidden }
     invariant widest_hidden == 0 or any hidden in layers { hidden.neurons.size == widest_hidden }
 
-    prove layer.contents() == layers[done]
     widest_hidden = max(widest_hidden, width)
     width = layer.weights.output_count
     spec done += 1
@@ -75,7 +74,6 @@ pub fn Runner.run(edit self, inputs: [i16], edit outputs: [i32]) {
     invariant 0 <= done <= layers.size
       and _rest.to_come() == layers[done..]
       and is_first == (done == 0)
-    invariant @sums.size == old @sums.size and @activations.size == old @activations.size
     invariant done == 0 or every output in 0..layers[done - 1].neurons.size {
       @sums[output] == value_in(layers, inputs, done - 1, output)
     }

@@ -35,9 +35,8 @@ pub simd fn multiply(weights: [u8], inputs: [i16], edit sums: [i32]) {
     span = inputs[start..min(start + span_size, inputs.size)]
     plane_count = planes.count_needed(span)
     spec next = done + groups_in(span)
-    spec var filled = 0
     for first in 0..sums.size by tile_size {
-      invariant filled == first
+      // The tiles before this one have the span's products, and the rest don't yet.
       invariant every output in 0..min(first, stride) {
         sums[output] == product(weights, stride, inputs, output, next)
       }
@@ -57,30 +56,12 @@ pub simd fn multiply(weights: [u8], inputs: [i16], edit sums: [i32]) {
         span_continues(weights, stride, inputs, done, first, output, groups_in(span))
       }
 
-      spec before = sums
-      prove start == 0 or every output in 0..end - first {
-        sums[first + output] == product(weights, stride, inputs, first + output, done)
-      }
-
       edit tile = sums[first..end]
       match plane_count {
         1 => add_span<1>(bytes, stride, span, start > 0, edit tile)
         2 => add_span<2>(bytes, stride, span, start > 0, edit tile)
         else => add_span<3>(bytes, stride, span, start > 0, edit tile)
       }
-
-      prove every output in 0..end - first {
-        sums[first + output] == product(weights, stride, inputs, first + output, next)
-      }
-
-      prove every output in first..end {
-        sums[output] == product(weights, stride, inputs, output, next)
-      } by {
-        prove sums[first + (output - first)]
-          == product(weights, stride, inputs, first + (output - first), next)
-      }
-
-      spec filled += tile_size
     }
 
     spec done = next
@@ -147,8 +128,8 @@ simd fn add_span<plane_count>(
     write_digits(chunk, edit digits)
     var groups = chunks.used_groups(chunk)
     spec var done = covered
-    proof chunks.all_are_left(inputs, start)
     while groups != 0 {
+      // The totals take in the first `done` groups, and the mask has the chunk's other used ones.
       invariant chunks.are_left(groups, inputs, start, done) and 0 <= group_count <= done
       invariant are_totals(totals, weights, stride, inputs, sums.size, done, group_count)
 
@@ -162,10 +143,6 @@ simd fn add_span<plane_count>(
 
       var table: [Plane; plane_count] = [[[0; row_size]; 4]; plane_count]
       for plane in 0..plane_count {
-        invariant every built in 0..plane {
-          is_plane(table[built], digits_of(inputs, built, plane_count), group)
-        }
-
         proof group_has_digits(digits[plane][at..][..6], inputs, plane, plane_count, group)
         table[plane] = planes.build(digits[plane][at..][..6])
       }
@@ -208,16 +185,6 @@ simd fn add_span<plane_count>(
     group_count,
   )
   for row in 0..(sums.size + row_size - 1) / row_size {
-    invariant every output in 0..sums.size {
-      sums[output]
-        == if output >= row * row_size {
-          (old sums)[output]
-        } else {
-          product(weights, stride, inputs, output, groups_in(inputs))
-            + if is_later { (old sums)[output] } else { 0 }
-        }
-    }
-
     row_sums = combine(totals[row], group_count)
     prove every k in 0..min(row_size, sums.size - row * row_size) {
       row_sums[k / 16][k % 16]
@@ -257,7 +224,6 @@ inline fn add_group<plane_count>(
   last_row = (bytes.size - 1) / row_size
   for row in 0..tile_rows - 1 {
     invariant row <= last_row and has_added(old totals, totals, table, bytes, row * row_size)
-    invariant every later in row..tile_rows { totals[later] == (old totals)[later] }
 
     if row >= last_row { break }
     var indexes: Row = [0; row_size]
@@ -282,18 +248,7 @@ inline fn add_row<plane_count>(
     }
   }
 
-  for plane in 0..plane_count {
-    invariant every added in 0..plane {
-      every k in 0..row_size {
-        totals[added].lane(k)
-          == ((old totals)[added].lane(k) + entry(table[added], bytes[k])) % 65_536
-      }
-    }
-
-    invariant every later in plane..plane_count { totals[later] == (old totals)[later] }
-
-    totals[plane].add(planes.look_up(table[plane], bytes))
-  }
+  for plane in 0..plane_count { totals[plane].add(planes.look_up(table[plane], bytes)) }
 }
 
 type RowSums = [[i32; 16]; 4]

@@ -129,8 +129,6 @@ pub inline fn fill_table(inputs: [i16], edit table: Table) {
   // The sums start again after the 81st, so a whole row can be read from any of them.
   var low: [[SumOfFour; lanes]; 6] = [[0; lanes]; 6]
   for row in 0..6 {
-    invariant every at in 0..row * lanes { low[at / lanes][at % lanes] == sum_of_four(at, inputs) }
-
     for k in 0..lanes {
       invariant every at in 0..row * lanes + k {
         low[at / lanes][at % lanes] == sum_of_four(at, inputs)
@@ -143,12 +141,9 @@ pub inline fn fill_table(inputs: [i16], edit table: Table) {
   }
 
   for row in 0..256 / lanes {
-    invariant every byte in 0..row * lanes { table[byte] == sum_of_five(byte, inputs) }
-
     from = row * lanes % 81
     var sums: [SumOfFour; lanes] = [0; lanes]
     for k in 0..lanes { sums[k] = low[(from + k) / lanes][(from + k) % lanes] }
-    prove every k in 0..lanes { sums[k] == sum_of_four(from + k, inputs) }
     for k in 0..lanes {
       invariant every byte in 0..row * lanes + k { table[byte] == sum_of_five(byte, inputs) }
 

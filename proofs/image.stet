@@ -9,15 +9,6 @@ spec fn last_width(image: [u8], at: Int, count: Int, width: Int) -> Int {
   last_width(image, layer_end(image, at), count - 1, number_at(image, at + 2))
 }
 
-spec fn has_header(image: [u8], layer_count: Int) -> Bool {
-  image.size >= 6
-    and image[0] == 'T'
-    and image[1] == 'R'
-    and image[2] == 'T'
-    and image[3] == '1'
-    and number_at(image, 4) == layer_count
-}
-
 // Whether the bytes from `at` to `end` are this layer's, and none of them is impossible.
 spec fn is_packed_at(image: [u8], at: Int, end: Int, layer: PlainLayer, input_count: Int) -> Bool {
   has_layer(image, at)
@@ -77,11 +68,6 @@ proof fn packed_layer_stays(
 ) {
   require image.is_prefix_of(longer), is_packed_at(image, at, end, layer, input_count)
   claim is_packed_at(longer, at, end, layer, input_count)
-
-  weights_at = at + 5 + 2 * layer.neurons.size
-  prove number_at(longer, at) == input_count and number_at(longer, at + 2) == layer.neurons.size
-  prove longer[at + 5..weights_at] == image[at + 5..weights_at]
-  prove longer[weights_at..end] == image[weights_at..end]
 }
 
 proof fn packed_layers_stay(image: [u8], longer: [u8], end: Int, layers: [PlainLayer], count: Int) {
@@ -107,7 +93,6 @@ proof fn packed_layers_read_back(image: [u8], at: Int, layers: [PlainLayer], cou
   claim layers_at(image, 6, layers.size) == layers
 
   if count > 0 {
-    prove layers[count - 1..] == [layers[count - 1]] + layers[count..]
     packed_layers_read_back(image, layer_start(at, layers, count - 1), layers, count - 1)
   }
 }

@@ -43,9 +43,7 @@ proof fn add_pair_to_word(digits: [i16], k: Int, pair: Place, word: u16) {
     == word_after(digits, k, pair + 1).floor_mod(65_536)
 
   prove part_weights[pair][k] *% u16.wrap(digits[2 * pair + k % 2])
-      == pair_term(digits, k, pair).floor_mod(65_536) by {
-    cases pair, k
-  }
+    == pair_term(digits, k, pair).floor_mod(65_536)
 }
 
 // A weight byte's two parts make its entry.
@@ -60,11 +58,6 @@ proof fn parts_add_up(digits: [i16], words: Words, row: Int, k: Int) {
   even = byte % 3 + 3 * (byte / 9 % 3) + 9 * (byte / 81 % 3)
   odd = byte / 3 % 3 + 3 * (byte / 27 % 3)
   prove even_parts[row][k] == even / 2 * 4 + even % 2 and odd_parts[row][k] == 4 * odd + 2
-  prove trits.weight_at(u8(even), 0) == trits.weight_at(byte, 0),
-    trits.weight_at(u8(even), 1) == trits.weight_at(byte, 2),
-    trits.weight_at(u8(even), 2) == trits.weight_at(byte, 4)
-  prove trits.weight_at(u8(odd), 0) == trits.weight_at(byte, 1),
-    trits.weight_at(u8(odd), 1) == trits.weight_at(byte, 3)
   even_part_is_exact(digits, words, even)
   odd_part_wraps(digits, words, odd)
 }
@@ -73,23 +66,19 @@ proof fn even_part_is_exact(digits: [i16], words: Words, part: Int) {
   require 0 <= part < 27, group_total(digits, 0) <= max_digit_total
   require words[part / 2 * 2] == word_after(digits, part / 2 * 2, 3).floor_mod(65_536)
   claim byte_at(words, part / 2 * 4 + part % 2)
-      == bias
-        + weighted(u8(part), 0, padded(digits, 0))
-        + weighted(u8(part), 1, padded(digits, 2))
-        + weighted(u8(part), 2, padded(digits, 4)) by {
-    cases part
-  }
+    == bias
+      + weighted(u8(part), 0, padded(digits, 0))
+      + weighted(u8(part), 1, padded(digits, 2))
+      + weighted(u8(part), 2, padded(digits, 4))
 }
 
 proof fn odd_part_wraps(digits: [i16], words: Words, part: Int) {
   require 0 <= part < 9
   require words[2 * part + 1] == word_after(digits, 2 * part + 1, 3).floor_mod(65_536)
   claim byte_at(words, 4 * part + 2)
-      == (
-        weighted(u8(part), 0, padded(digits, 1)) + weighted(u8(part), 1, padded(digits, 3))
-      ).floor_mod(256) by {
-    cases part
-  }
+    == (
+      weighted(u8(part), 0, padded(digits, 1)) + weighted(u8(part), 1, padded(digits, 3))
+    ).floor_mod(256)
 }
 
 // With enough planes, every group's digits are small enough for `build`.
@@ -101,8 +90,9 @@ pub proof fn digits_fit(inputs: [i16], plane: Int, count: Int, group: Int) {
   digit_is_small(inputs, plane, count, 5 * group + 1)
   digit_is_small(inputs, plane, count, 5 * group + 2)
   digit_is_small(inputs, plane, count, 5 * group + 3)
+
+  // The prover could do without one of the five.
   digit_is_small(inputs, plane, count, 5 * group + 4)
-  prove count == 3 or group_total(inputs, 5 * group) <= if count == 1 { 127 } else { 3984 }
 }
 
 proof fn digit_is_small(inputs: [i16], plane: Int, count: Int, at: Int) {
@@ -187,7 +177,7 @@ proof fn entries_add_up(byte: u8, inputs: [i16], count: Int, at: Int) {
   term_adds_up(byte, 1, inputs, count, at + 1)
   term_adds_up(byte, 2, inputs, count, at + 2)
   term_adds_up(byte, 3, inputs, count, at + 3)
-  term_adds_up(byte, 4, inputs, count, at + 4)
+  term_adds_up(byte, 4, inputs, count, at + 4)  // The prover could do without one of the five.
 }
 
 proof fn term_adds_up(byte: u8, place: Place, inputs: [i16], count: Int, at: Int) {

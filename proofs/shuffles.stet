@@ -163,7 +163,6 @@ proof fn totals_give_product<plane_count>(
   claim sum_of_planes(totals[row], count, k, plane_count)
     == product(weights, stride, inputs, output, groups_in(inputs))
 
-  prove output / row_size == row and output % row_size == k
   prove every plane in 0..plane_count {
     plane_sum(totals[row][plane], count, k)
       == product(weights, stride, digits_of(inputs, plane, plane_count), output, groups_in(inputs))
@@ -198,9 +197,6 @@ proof fn tile_is_inside(
   spec span = inputs[start..min(start + span_size, inputs.size)]
   claim 0 <= start / 5 * stride + first <= weights.size
   claim model.has_every_group(weights[start / 5 * stride + first..], stride, span, end - first)
-
-  model.group_is_inside(weights, stride, inputs, stride, start / 5)
-  model.group_is_inside(weights, stride, inputs, stride, start / 5 + groups_in(span) - 1)
 }
 
 // A tile of a span is a small matrix, whose sums carry on from those of the groups before it.
@@ -226,10 +222,5 @@ proof fn span_continues(
 
   if groups > 0 {
     span_continues(weights, stride, inputs, done, first, output, groups - 1)
-    prove model.byte_for(bytes, stride, groups - 1, output)
-      == model.byte_for(weights, stride, done + groups - 1, first + output)
-    prove every at in 0..span_size {
-      model.padded(span, at) == model.padded(inputs, 5 * done + at)
-    }
   }
 }
