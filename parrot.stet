@@ -20,6 +20,7 @@ pub type BadShape = image.BadShape
 // neuron of the layer before.
 pub fn pack(layers: [PlainLayer]) -> List<u8> fails BadShape {
   claim succeeds == image.fit_together(layers)
+  claim never panics
 
   // Every image that's packed is accepted, and reads back as it was written.
   claim if succeeds { load(result).unpack() == layers }
@@ -36,7 +37,13 @@ pub type Width = matrix.Width
 pub type BadImage = image.BadImage
 
 // Checks every byte of an image's structure and weights, and returns the network that it holds.
-pub fn load(bytes: [u8]) -> Network fails BadImage { image.load(bytes) }
+pub fn load(bytes: [u8]) -> Network fails BadImage {
+  claim succeeds == image.is_well_formed(bytes)
+  claim never panics
+  claim terminates
+
+  image.load(bytes)
+}
 
 // `Runner.new(network)` makes a network's working memory, and `run(inputs, edit outputs)` runs it.
 pub type Runner = runner.Runner

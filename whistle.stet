@@ -22,6 +22,7 @@ pub fn features(recording: [i16], edit grid: [i16]) {
   require grid.size == feature_count
   claim never panics
   claim terminates
+  claim if recording.all(sample => sample == 0) { grid.all(cell => cell == 0) }
 
   pitch.features(recording, edit grid)
 }
