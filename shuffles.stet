@@ -260,8 +260,6 @@ inline fn combine<plane_count>(totals: [Totals; plane_count], group_count: Int) 
     result[k / 16][k % 16] == sum_of_planes(totals, group_count, k, plane_count)
   }
 
-  biases = u16.wrap(group_count * planes.bias)
-
   // Quarter q has the outputs q, q + 4, q + 8 and so on.
   var quarters = [[i32(0); 16]; 4]
   for plane in 0..plane_count {
@@ -271,39 +269,8 @@ inline fn combine<plane_count>(totals: [Totals; plane_count], group_count: Int) 
       }
     }
 
-    var even = [i16(0); 32], odd = [i16(0); 32]
-    for k in 0..32 {
-      even[k] = i16.wrap(totals[plane].both[k] -% (totals[plane].odd[k] <<% 8) -% biases)
-      odd[k] = i16.wrap(totals[plane].odd[k] -% biases)
-    }
-
-    prove every k in 0..32 { even[k] == plane_sum(totals[plane], group_count, 2 * k) }
-    prove every k in 0..32 { odd[k] == plane_sum(totals[plane], group_count, 2 * k + 1) }
-    spec before = quarters
-    scale = i32(planes.scales[plane])
-    for half in 0..2 {
-      invariant every q in 0..4 {
-        every k in 0..16 {
-          quarters[q][k]
-            == before[q][k]
-              + if q < 2 * half {
-                scale * if q % 2 == 0 { even[2 * k + q / 2] } else { odd[2 * k + q / 2] }
-              } else {
-                0
-              }
-        }
-      }
-
-      first = if half == 0 { scale } else { 0 }
-      second = scale - first
-      for k in 0..16 {
-        quarters[2 * half][k] += first * i32(even[2 * k]) + second * i32(even[2 * k + 1])
-      }
-
-      for k in 0..16 {
-        quarters[2 * half + 1][k] += first * i32(odd[2 * k]) + second * i32(odd[2 * k + 1])
-      }
-    }
+    (even, odd) = totals[plane].without_biases(group_count)
+    add_scaled(even, odd, planes.scales[plane], edit quarters)
   }
 
   prove every k in 0..row_size {
@@ -313,6 +280,51 @@ inline fn combine<plane_count>(totals: [Totals; plane_count], group_count: Int) 
   }
 
   interleave(quarters)
+}
+
+// Returns the sums of the even outputs, and those of the odd ones.
+inline fn Totals.without_biases(self, group_count: Int) -> ([i16; 32], [i16; 32]) {
+  proved require 0 <= group_count <= 240
+  claim every k in 0..32 { result.0[k] == plane_sum(self, group_count, 2 * k) }
+  claim every k in 0..32 { result.1[k] == plane_sum(self, group_count, 2 * k + 1) }
+
+  biases = u16.wrap(group_count * planes.bias)
+  var even = [i16(0); 32], odd = [i16(0); 32]
+  for k in 0..32 {
+    even[k] = i16.wrap(@both[k] -% (@odd[k] <<% 8) -% biases)
+    odd[k] = i16.wrap(@odd[k] -% biases)
+  }
+
+  (even, odd)
+}
+
+inline fn add_scaled(even: [i16; 32], odd: [i16; 32], scale: i16, edit quarters: [[i32; 16]; 4]) {
+  claim every k in 0..16 { quarters[0][k] == (old quarters)[0][k] + scale * even[2 * k] }
+  claim every k in 0..16 { quarters[1][k] == (old quarters)[1][k] + scale * odd[2 * k] }
+  claim every k in 0..16 {
+    quarters[2][k] == (old quarters)[2][k] + scale * even[2 * k + 1]
+  }
+
+  claim every k in 0..16 {
+    quarters[3][k] == (old quarters)[3][k] + scale * odd[2 * k + 1]
+  }
+
+  add_multiples(even, scale, 0, edit quarters[0])
+  add_multiples(odd, scale, 0, edit quarters[1])
+  add_multiples(even, 0, scale, edit quarters[2])
+  add_multiples(odd, 0, scale, edit quarters[3])
+}
+
+// One instruction multiplies each pair by two numbers and adds it up, so a zero picks one of the
+// two.
+inline fn add_multiples(pairs: [i16; 32], first: i16, second: i16, edit sums: [i32; 16]) {
+  claim every k in 0..16 {
+    sums[k] == (old sums)[k] + first * pairs[2 * k] + second * pairs[2 * k + 1]
+  }
+
+  for k in 0..16 {
+    sums[k] += i32(first) * i32(pairs[2 * k]) + i32(second) * i32(pairs[2 * k + 1])
+  }
 }
 
 inline fn interleave(quarters: [[i32; 16]; 4]) -> RowSums {
