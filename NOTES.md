@@ -12,6 +12,9 @@
   a table of all 243 sums, which its weight bytes index. For speed, that table may be held as up to
   three planes of bytes, with a layer's unfinished sums in the same form. Those sums, and a copy of
   the next 64 inputs, are taken to be activations. They take about 2.3 KB for any network.
+- **How faint may part of a whistle be?** The spec doesn't say. Rule 5 is taken to cover a whistle
+  that stays clear of the noise, and above about 1/32 of its loudest. If it drops below that quickly
+  or during a rest, it seems to have ended, and what's left can be obeyed as another command.
 
 ## Rules that must always hold
 1. A layer gives me exactly what plain integer multiplication would, whatever its width.
@@ -31,6 +34,7 @@
   would rather miss a command than obey the wrong one.
 - At either end of a recording, sound that's at most a third as loud as its loudest 8 ms is left out,
   unless it's a clear tone. So a much louder noise in the same recording hides the whistle.
-- A clear tone is followed down to about 1/32 of the loudest 8 ms. A quiet one that's as loud at both ends of
-  the recording is taken for a whine in the background, and is left out.
-- A whistle that slowly sinks into the noise, or rises out of it, is ignored, and its grid is empty.
+- A quiet tone that's as loud at both ends of the recording is taken for a whine in the background,
+  and is left out. If the whistle covers one end, such a whine counts as part of the tune.
+- If a whistle is barely above the background a twelfth of the way in from either end, its grid is
+  empty and it's ignored, since more of it may be hidden.

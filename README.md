@@ -49,7 +49,7 @@ fn main() {
   Console.print(listener.hear(recording)?.name else "ignored")
 }
 ```
-`hear` takes a recording of one whistle, at 16 kHz and centered on zero. The whistle can be in any key between about 700 and 2,650 Hz, and should span 5 to 13 semitones. It may swell or fade, down to about a thirtieth of its full volume, if it stays about three times as loud as the noise. One that slowly sinks into the noise is ignored. But if part of a whistle is lost quickly or during a rest, what's left can pass for another command, as half a `flap` does for `come`.
+`hear` takes a recording of one whistle, at 16 kHz and centered on zero. The whistle can be in any key between about 700 and 2,650 Hz, and should span 5 to 13 semitones. It may swell or fade, down to about a thirtieth of its full volume, if it stays about three times as loud as the noise. If it slowly sinks into the noise, the parrot sits still rather than guess the rest. But if part of it is lost quickly or during a rest, what's left can pass for another command, as half a `flap` does for `come`.
 
 | Command | Whistle |
 |-|-|
@@ -65,7 +65,7 @@ The recording becomes a grid of 16 slices of time by 24 semitones (`whistle.feat
 ## Speed
 By default, a group's table is held in vector registers, where one instruction looks up 64 weights (planes.stet). That's quick with AVX-512, and **slow without it**. So if your processor doesn't have it, as most laptops don't, pass `:narrow` to `Runner.new`, `Listener.new` or `multiply`. The table then stays in memory. The results are the same either way.
 
-These are the times for one call, on one core of a recent Xeon. The last two columns are from builds with `--no-avx512`.
+These are the times for one call, on one core of a recent Xeon. The last two columns are from builds with `--no-avx512`. Hearing was timed before the parrot learned to follow a fade, which added 5 to 10%.
 
 | | With AVX-512 | Without it | Without it, `:narrow` |
 |-|-|-|-|
@@ -80,22 +80,30 @@ The vector code adds about 400 KB to an x86-64 program, since it has a version f
     stet build bench/main.stet -o tmp/bench && tmp/bench
     stet build bench/load.stet -o tmp/load && tmp/load
 
-The demo draws each command as the parrot hears it, and then plays it 30,000 made-up whistles and 15,000 other sounds. Listening to them takes about 0.07 s. The parrot misses 4 whistles, and never does the wrong thing. It hasn't been tried on real recordings.
+The demo draws each command as the parrot hears it, and then plays it 30,000 made-up whistles and 15,000 other sounds. Listening to them takes about 0.1 s. The parrot misses 4 whistles, and never does the wrong thing. It hasn't been tried on real recordings.
 
 The first benchmark runs a random network of the same size 50,000 times. That takes about 0.15 s, against 0.9 s for plain multiplication by unpacked weights. The second times the calls in the table above, and `tmp/load unusual` times tiny and huge ones. Add `--narrow` to time them with `:narrow`.
 
 ## What's proved
-- `load` accepts exactly the images that follow the format. It refuses inconsistent dimensions and impossible weight bytes, and a good image is refused wherever it's cut short.
-- No input makes `load` panic or run forever.
-- A layer's weights read back from their packed bytes as they were written, at every width, and none of those bytes is impossible. Putting them in an image and finding them there again is only tested.
-- Given the network's scores, the parrot picks a command exactly when that command's score is above zero and above all the others.
+- **Multiplying.** `multiply` gives exactly what plain integer multiplication does, for every shape and every input, with both `:wide` and `:narrow`.
+- **Running.** `run` gives each output the value that plain arithmetic does on the layers in the image, with their shifts and biases, and with earlier layers' values held between 0 and 32,767. Nothing that an earlier run left can change that. A runner's two buffers are no longer than the widest layer.
+- **Packing.** `pack` accepts exactly the layers that fit together. `load` accepts every image that it makes, and `unpack` then returns the same layers, with the same weights, biases and shifts.
+- **Loading.** `load` accepts exactly the images that follow the format. It refuses inconsistent dimensions and impossible weight bytes, and a good image is refused wherever it's cut short.
+- **Hearing.** A recording of all zeros gives an empty grid. Given the network's scores, the parrot picks a command exactly when that command's score is above zero and above all the others.
+- **No crashes.** No image makes `load` panic or run forever, and no recording does that to `hear` or `features`. Nor do any inputs to `multiply` or `run`. `pack`, `unpack` and `Runner.new` never panic either.
+
+The proofs are about the source code, so they trust the compiler to turn it into each processor's instructions. They assume that memory doesn't run out. model.stet and proofs/ hold their terms and lemmas.
 
 The compiler also checks, on this package's own builds, that `load`, `multiply`, `run` and `hear` never allocate.
 
+## What's checked at run time
+- `multiply`, `run` and `features` panic if they're passed slices of the wrong sizes.
+- `Listener.new` checks that the parrot's own image loads, takes a grid and gives six scores.
+
 ## What's only tested
-- That `multiply` and `run` equal plain integer arithmetic. They're compared with both `:wide` and `:narrow`: on every small shape, on larger ones with inputs of every size, on the widest layer with the largest inputs, and in optimized code on the benchmark's 50,000 runs. With `:wide`, a layer of over 16 outputs is added up in bytes and 16-bit words that wrap, so no check at run time would notice a sum that didn't fit.
-- That a whole network, with its biases and shifts, packs, loads and reads back, and which reason a refusal gives.
-- That the features equal those of a plain version, on made-up whistles and generated sounds.
-- That the optimized code, with and without AVX-512 and with both `:wide` and `:narrow`, gives the answers that it gave before it was tuned.
-- How well the parrot hears, the size of the runner's buffers, and the speed.
+- How well the parrot hears, and that it sits still for noise and for an empty grid. That's tried on made-up whistles that are steady, fade, swell or dip.
+- That the features equal those of a plain version, on made-up whistles and generated sounds. No proof says which cells a tone fills.
+- Which reason a refusal gives.
+- That the optimized code, with and without AVX-512 and with both `:wide` and `:narrow`, gives the answers that it gave before it was tuned. It's also compared with plain multiplication on the benchmark's 50,000 runs.
 - The stack. test/stack.sh holds the compiler's own bound to the limits above, and measures the smaller figures on the processor that runs it.
+- The speed.
