@@ -1,31 +1,27 @@
 # Notes
 
 ## Open questions about the spec
-- **How wide is an "integer input"?** The spec doesn't say. Inputs have 16 bits and sums have 32,
-  and a layer has at most 65,535 inputs, which is the most for which every sum still fits.
-- **What happens between layers?** The spec doesn't say. Each exact sum is shifted right and gets a
-  bias, and is held to 0..32,767 if it feeds another layer. "Each layer's results" is taken to mean
-  the sums before that step.
-- **Is a byte "impossible" if it has a weight beyond the layer's last input?** It's taken to be,
-  since no writer makes one, and it suggests that the width is wrong.
-- **What counts as "one table and the layers' activations"?** Every group that isn't all zeros gets
-  a table of all 243 sums, which its weight bytes index. For speed, that table may be held as up to
-  three planes of bytes, with a layer's unfinished sums in the same form. Those sums, and a copy of
-  the next 64 inputs, are taken to be activations. They take about 2.3 KB for any network.
-- **How faint may part of a whistle be?** The spec doesn't say. Rule 5 is taken to cover a whistle
-  that stays clear of the noise, and above about 1/32 of its loudest. If it drops below that quickly
-  or during a rest, it seems to have ended, and what's left can be obeyed as another command.
+None.
 
 ## Rules that must always hold
 1. A layer gives me exactly what plain integer multiplication would, whatever its width.
 2. The weights that I pack read back as I wrote them.
 3. An image that's cut short, has inconsistent dimensions or has an impossible weight byte is
    refused when I load it, and never crashes the loader. Any image that I packed is accepted.
-4. The weights stay packed in read-only memory. Running a network takes one table and the
-   activations, including unfinished ones, and nothing more.
-5. The parrot obeys the command that I whistled, and sits still for silence or noise.
+4. The weights stay packed in read-only memory. Unless I ask for more, running a network takes one
+   table and the activations, and nothing more. A short copy of the next inputs counts as
+   activations. If I don't choose a way to multiply, run or listen, I get `:narrow`, and a run takes
+   at most 2.25 KB of stack, table included.
+5. The parrot obeys a clear whistle in spite of a much fainter echo, beep or whine, and still sits
+   still for silence or noise.
 6. A network of about 100,000 weights classifies tens of thousands of whistles in seconds.
 7. The answers don't depend on my processor, or on whether I ask for `:wide` or `:narrow`.
+8. How faint part of a whistle may be is the limit that README.md gives. Beyond it, missing a command
+   is better than obeying the wrong one.
+9. Inputs have 16 bits, sums have 32, and a layer has at most 65,535 inputs.
+10. Each sum is shifted right and gets a bias, and is held to 0..32,767 if it feeds another layer.
+    "Each layer's results" are the sums before that step.
+11. A byte with a weight beyond the layer's last input is impossible.
 
 ## Other rules
 - An image of under 11 bytes is reported as cut short, even if it doesn't begin like an image.
