@@ -30,14 +30,16 @@ To put an image in read-only memory, make it a `const`, or save it to a file and
 |-|-|
 | `pack(layers)` | Returns the image. It fails with `BadShape` if the layers don't fit together. |
 | `load(image)` | Returns the `Network`. It fails with `BadImage` if the image is cut short, has inconsistent dimensions or an impossible weight byte, or has bytes left over. |
-| `Runner.new(network, vectors = :wide)` | Allocates the working memory. Pass `:narrow` on a processor without AVX-512 (see Speed). |
+| `Runner.new(network, vectors = :narrow)` | Allocates the working memory. `:wide` is quicker with AVX-512, and takes more stack (see Speed). |
 | `runner.run(inputs, edit outputs)` | Runs every layer. It panics unless the sizes are the network's `input_count` and `output_count`. |
 | `network.layers()` | Goes through the layers. Each has `weights.multiply(inputs, edit sums)`, `weights.weight(output, input)`, `bias(output)` and `shift`. |
 | `network.unpack()` | Returns the layers that were packed. |
 
 Inputs are `i16` and outputs are `i32`. A neuron's value is `(sum >> shift) + bias`, where `sum` is the exact product of its weights and the inputs. A value that feeds another layer is first held between 0 and 32,767. A layer has from 1 to 65,535 inputs and outputs, so no sum can overflow.
 
-Working memory is at most 6 bytes for each neuron of the widest layer, and some stack: at most 2.25 KB with `:narrow`, 3.25 KB with `:wide` and AVX-512, and 6 KB on any x86-64 processor (7 KB for `hear`). That holds one table, and the running totals of up to 320 outputs. The image's layout is at the top of image.stet. It has no checksum, so damage that leaves a possible image, such as one weight changed to another, isn't noticed.
+Working memory is at most 6 bytes for each neuron of the widest layer, and at most 2.25 KB of stack, which holds one table and a copy of the next 64 inputs. `:wide` also keeps the running totals of up to 320 outputs there, so it takes up to 1 KB more with AVX-512 (3.25 KB), and up to 3.75 KB more without it (6 KB). `hear` takes at most 3 KB of stack, or 7 KB with `:wide`.
+
+The image's layout is at the top of image.stet. It has no checksum, so damage that leaves a possible image, such as one weight changed to another, isn't noticed.
 
 ## The parrot's whistles
 ```stet
@@ -63,11 +65,11 @@ fn main() {
 The recording becomes a grid of 16 slices of time by 24 semitones (`whistle.features`), and 270 templates score it. The network, `whistle.rom`, holds 105,300 weights in 21,682 bytes, and needs 1.6 KB of working memory, besides the stack and the recording.
 
 ## Speed
-By default, a group's table is held in vector registers, where one instruction looks up 64 weights (planes.stet). That's quick with AVX-512, and **slow without it**. So if your processor doesn't have it, as most laptops don't, pass `:narrow` to `Runner.new`, `Listener.new` or `multiply`. The table then stays in memory. The results are the same either way.
+By default, a group's table stays in memory, which suits any processor. If you pass `:wide` to `Runner.new`, `Listener.new` or `multiply`, it's held in vector registers, where one instruction looks up 64 weights (planes.stet). That's quick with AVX-512, but it's **slow without it**, as on most laptops, and it takes more stack. The results are the same either way.
 
 These are the times for one call, on one core of a recent Xeon. The last two columns are from builds with `--no-avx512`. Hearing was timed before the parrot learned to follow a fade, which added 5 to 10%.
 
-| | With AVX-512 | Without it | Without it, `:narrow` |
+| | `:wide`, with AVX-512 | `:wide`, without it | The default, without it |
 |-|-|-|-|
 | Hearing a recording of 0.4 to 1 s | 1.7 µs | 3.8 µs | 3.2 µs |
 | A network of 384 x 270 x 6, on dense inputs | 2.5 µs | 19 µs | 5.8 µs |

@@ -87,12 +87,12 @@ pub fn Matrix.weight(self, output: Size, input: Size) -> Trit {
   trits.weight_at(@bytes[input / group_size * @output_count + output], input % group_size)
 }
 
-// Whether to multiply in the way that's quickest with AVX-512's vectors, or with narrower ones.
-// Both ways work on any processor, and give the same results.
+// How to multiply. The narrow way needs no memory but one table. The wide way is quicker with
+// AVX-512, and takes more stack. Both work on any processor, and give the same results.
 pub type Vectors = wide | narrow
 
 // Sets each output's sum to the inputs times that output's weights, exactly.
-pub fn Matrix.multiply(self, inputs: [i16], edit sums: [i32], vectors: Vectors = :wide) {
+pub fn Matrix.multiply(self, inputs: [i16], edit sums: [i32], vectors: Vectors = :narrow) {
   require inputs.size == @input_count, sums.size == @output_count
   claim never allocates
   claim never panics

@@ -48,5 +48,6 @@ pub fn load(bytes: [u8]) -> Network fails BadImage {
 // `Runner.new(network)` makes a network's working memory, and `run(inputs, edit outputs)` runs it.
 pub type Runner = runner.Runner
 
-// `Runner.new` also takes `:wide`, the default, or `:narrow` for a processor without AVX-512.
+// `Runner.new` also takes `:narrow`, the default, or `:wide`, which trades stack for speed on a
+// processor with AVX-512.
 pub type Vectors = matrix.Vectors

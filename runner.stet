@@ -6,7 +6,7 @@ import ./matrix { Vectors }
 const max_activation = 32_767
 
 // A network and its working memory. The only other memory that a run needs is on the stack: one
-// table, and the running totals of up to 320 outputs.
+// table and a copy of the next inputs. `:wide` adds the running totals of up to 320 outputs.
 pub type Runner {
   pub readonly network: Network,
   vectors: Vectors,
@@ -22,9 +22,9 @@ pub type Runner {
       and (at == @network.contents().size - 1 or layer.neurons.size <= @activations.size)
   }
 
-// Allocates all the working memory that the network will ever need. On a processor without
-// AVX-512, passing `:narrow` makes it about three times as fast.
-pub fn Runner.new(network: Network, vectors: Vectors = :wide) -> Runner {
+// Allocates all the working memory that the network will ever need. Passing `:wide` takes more
+// stack. It makes a run over twice as fast with AVX-512, and three times as slow without.
+pub fn Runner.new(network: Network, vectors: Vectors = :narrow) -> Runner {
   spec layers = network.contents()
   claim result.network.contents() == layers
   claim never panics

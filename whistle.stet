@@ -103,8 +103,8 @@ fn height_at(tune: Str, slice: Int) -> Int? { Int(try (try tune.get(slice)).to_d
 pub type Listener { runner: Runner }
   where runner.network.input_count == feature_count, runner.network.output_count == Command.all.size
 
-// Pass `:narrow` on a processor without AVX-512, as for `Runner.new`.
-pub fn Listener.new(vectors: Vectors = :wide) -> Listener {
+// `:wide` is quicker on a processor with AVX-512, and takes more stack, as for `Runner.new`.
+pub fn Listener.new(vectors: Vectors = :narrow) -> Listener {
   network = parrot.load(rom) catch _ { panic("the image was just packed") }
   Listener { runner: Runner.new(network, vectors) }
 }

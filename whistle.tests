@@ -19,9 +19,9 @@ fn play(notes: [Int?]) -> List<i16> {
 
 fn heard(notes: [Int?]) -> Command? {
   recording = play(notes)
-  var listener = Listener.new(), narrow_listener = Listener.new(:narrow)
+  var listener = Listener.new(), wide_listener = Listener.new(:wide)
   command = listener.hear(recording)
-  expect narrow_listener.hear(recording) == command
+  expect wide_listener.hear(recording) == command
   command
 }
 
@@ -103,6 +103,18 @@ test "a whistle is obeyed however its volume changes, while it stays clear of th
 test "a whistle that fades into the noise is missed, rather than taken for another" {
   set_time_limit(120s)
   for volumes in changing_volumes(0.125, 0.3) { expect 0 < count_missed(volumes) < 30 }
+}
+
+test "the parrot's network gives the same six scores by default as it does the wide way" {
+  var rng = random.new(1), grid = [i16(0); feature_count]
+  features(made_up.command(edit rng, each(Command.all)), edit grid)
+
+  network = parrot.load(rom)
+  var runner = Runner.new(network), wide_runner = Runner.new(network, :wide)
+  var scores = [i32(0); 6], wide_scores = [i32(0); 6]
+  runner.run(grid, edit scores)
+  wide_runner.run(grid, edit wide_scores)
+  expect scores == wide_scores and scores.any(score => score > 0)
 }
 
 test winner {

@@ -11,16 +11,21 @@ check() {
   [ "$2" -le "$3" ]
 }
 
-stet build --lib c test/stack/probe.stet -o "$work"
-
 # The compiler adds up each call's deepest frames, for any input and any x86-64 processor.
 bound() { sed -n "s|^// $1 .* frames take about \([0-9]*\) bytes of stack.*|\1|p" "$work/probe.h"; }
-check "run, at worst" "$(bound run)" 6144
-check "hear, at worst" "$(bound hear)" 7168
 
-# That's set by the versions for older processors, so the smaller ones are measured as they run.
-cc -O2 -iquote "$work" test/stack/measure.c "$work/probe_rt.c" "$work/libprobe.a" -pthread \
-  -o "$work/measure"
-set -- $("$work/measure")
-check "run, with :narrow" "$2" 2304
-if grep -qs avx512_vbmi2 /proc/cpuinfo; then check "run, with AVX-512" "$1" 3328; fi
+# Checks what a call takes as it runs on this processor.
+measure() { check "$1, $2 $flags" "$("$work/measure" "$1" "$2")" "$3"; }
+
+for flags in --no-avx512 ""; do
+  stet build --lib c test/stack/probe.stet $flags -o "$work"
+  cc -O2 -iquote "$work" test/stack/measure.c "$work/probe_rt.c" "$work/libprobe.a" -pthread \
+    -o "$work/measure"
+  measure multiply default 2304
+  measure run default 2304
+  measure hear default 3072
+done
+
+if grep -qs avx512_vbmi2 /proc/cpuinfo; then measure run wide 3328; fi
+check "run, wide, at worst" "$(bound run)" 6144
+check "hear, wide, at worst" "$(bound hear)" 7168

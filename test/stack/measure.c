@@ -1,32 +1,40 @@
-// Prints the most bytes of stack that `run` touches on this processor, with :wide and with :narrow.
-// Each call is made on a stack that's been painted, and the deepest byte that has changed shows how
-// far it went.
+// Prints the most bytes of stack that a call touches on this processor. Each call is made on a stack
+// that's been painted, and the deepest byte that has changed shows how far it went.
+//
+// Usage: measure (multiply | run | hear) (default | wide)
 #include "probe.h"
 #include <stdio.h>
 #include <string.h>
 #include <ucontext.h>
 
-enum { paint = 0xa5, input_count = 384, output_count = 6 };
+enum { paint = 0xa5, input_count = 384, hidden_count = 270, output_count = 6, sample_count = 8000 };
 
 static _Alignas(64) unsigned char stack[1 << 17];
-static int16_t inputs[input_count];
-static int32_t outputs[output_count];
-static bool is_narrow;
+static int16_t inputs[input_count], samples[sample_count];
+static int32_t outputs[hidden_count];
+static bool is_wide;
+
+static void multiply(void) {
+  probe_multiply((probe_I16Slice){inputs, input_count},
+                 (probe_MutableI32Slice){outputs, hidden_count}, is_wide);
+}
 
 static void run(void) {
   probe_run((probe_I16Slice){inputs, input_count}, (probe_MutableI32Slice){outputs, output_count},
-            is_narrow);
+            is_wide);
 }
 
-static size_t stack_of_run(void) {
-  run();  // A first call also sets up the allocator, and finds the C library's functions.
+static void hear(void) { probe_hear((probe_I16Slice){samples, sample_count}, is_wide); }
+
+static size_t stack_of(void (*call)(void)) {
+  call();  // A first call also sets up the allocator, and finds the C library's functions.
 
   ucontext_t caller, callee;
   getcontext(&callee);
   callee.uc_stack = (stack_t){.ss_sp = stack, .ss_size = sizeof stack};
   callee.uc_link = &caller;
   memset(stack, paint, sizeof stack);
-  makecontext(&callee, run, 0);
+  makecontext(&callee, call, 0);
   swapcontext(&caller, &callee);
 
   size_t untouched = 0;
@@ -34,18 +42,20 @@ static size_t stack_of_run(void) {
   return sizeof stack - untouched;
 }
 
-static size_t most_stack(bool narrow) {
-  // These inputs need one, two and three planes.
+int main(int argc, char **argv) {
+  if (argc != 3) return 2;
+  void (*call)(void) = !strcmp(argv[1], "multiply") ? multiply : !strcmp(argv[1], "run") ? run : hear;
+  is_wide = !strcmp(argv[2], "wide");
+
+  // These inputs need one, two and three planes. The recording is a square wave of 1,000 Hz.
   const int16_t values[] = {1, 255, 32767};
   size_t most = 0;
-  is_narrow = narrow;
   for (int value = 0; value < 3; value++) {
     for (int at = 0; at < input_count; at++) inputs[at] = values[value];
-    size_t bytes = stack_of_run();
+    for (int at = 0; at < sample_count; at++) samples[at] = at & 8 ? values[value] : -values[value];
+    size_t bytes = stack_of(call);
     if (bytes > most) most = bytes;
   }
 
-  return most;
+  printf("%zu\n", most);
 }
-
-int main(void) { printf("%zu %zu\n", most_stack(false), most_stack(true)); }

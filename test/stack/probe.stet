@@ -1,20 +1,30 @@
 // The calls whose stack is measured, as a C library. Each includes setting up its working memory.
-import parrot { Runner, Vectors }
+// Unless it's told to ask for `:wide`, it doesn't choose a way.
+import parrot { Network, Runner }
 import whistle { Listener }
+
+fn parrots_network() -> Network {
+  parrot.load(whistle.rom) catch _ { panic("the image was just packed") }
+}
+
+export fn multiply(inputs: [i16], edit sums: [i32], is_wide: Bool) {
+  layer = parrots_network().layers().first() else panic("a network has a layer")
+  if is_wide {
+    layer.weights.multiply(inputs, edit sums, :wide)
+  } else {
+    layer.weights.multiply(inputs, edit sums)
+  }
+}
 
 // The parrot's first layer is wide and its second is narrow, so this takes every way of
 // multiplying.
-export fn run(inputs: [i16], edit outputs: [i32], is_narrow: Bool) {
-  network = parrot.load(whistle.rom) catch _ { panic("the image was just packed") }
-  var runner = Runner.new(network, vectors(is_narrow))
+export fn run(inputs: [i16], edit outputs: [i32], is_wide: Bool) {
+  network = parrots_network()
+  var runner = if is_wide { Runner.new(network, :wide) } else { Runner.new(network) }
   runner.run(inputs, edit outputs)
 }
 
-export fn hear(recording: [i16], is_narrow: Bool) -> Bool {
-  var listener = Listener.new(vectors(is_narrow))
+export fn hear(recording: [i16], is_wide: Bool) -> Bool {
+  var listener = if is_wide { Listener.new(:wide) } else { Listener.new() }
   listener.hear(recording) is not none
-}
-
-fn vectors(is_narrow: Bool) -> Vectors {
-  if is_narrow { :narrow } else { :wide }
 }
