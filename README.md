@@ -37,7 +37,7 @@ To put an image in read-only memory, make it a `const`, or save it to a file and
 
 Inputs are `i16` and outputs are `i32`. A neuron's value is `(sum >> shift) + bias`, where `sum` is the exact product of its weights and the inputs. A value that feeds another layer is first held between 0 and 32,767. A layer has from 1 to 65,535 inputs and outputs, so no sum can overflow.
 
-Working memory is at most 6 bytes for each neuron of the widest layer, and at most 2.25 KB of stack, which holds one table and a copy of the next 64 inputs. `:wide` also keeps the running totals of up to 320 outputs there, so it takes up to 1 KB more with AVX-512 (3.25 KB), and up to 3.75 KB more without it (6 KB). `hear` takes at most 3 KB of stack, or 7 KB with `:wide`.
+Working memory is at most 6 bytes for each neuron of the widest layer, and at most 2.25 KB of stack on any x86-64 processor, which holds one table and a copy of the next 64 inputs. `:wide` also keeps the running totals of up to 320 outputs there, so it takes up to 1 KB more with AVX-512 (3.25 KB), and up to 3.75 KB more without it (6 KB). `hear` takes at most 3 KB of stack, or 7 KB with `:wide`.
 
 The image's layout is at the top of image.stet. It has no checksum, so damage that leaves a possible image, such as one weight changed to another, isn't noticed.
 

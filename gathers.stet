@@ -37,7 +37,7 @@ pub simd fn multiply(weights: [u8], inputs: [i16], edit sums: [i32]) {
       group = (start + at) / group_size
       proof model.skip_silence(weights, sums.size, inputs, done, group)
       proof model.group_is_inside(weights, sums.size, inputs, sums.size, group)
-      trits.fill_table(chunk[at..][..group_size + 1], edit table)
+      trits.fill_table_in_place(chunk[at..][..group_size + 1], edit table)
       prove every byte in 0..256 { table[byte] == group_sum(u8(byte), inputs, 5 * group) }
       bytes = weights[group * sums.size..][..sums.size]
       prove every output in 0..sums.size {

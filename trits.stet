@@ -115,16 +115,7 @@ pub inline fn fill_table(inputs: [i16], edit table: Table) {
     table[byte] == signed_sum(u8(byte), inputs[0], inputs[1], inputs[2], inputs[3], inputs[4])
   }
 
-  var pairs = [[i16(0); 2 * lanes]; 3]
-  for pair in 0..3 {
-    for k in 0..2 * lanes { pairs[pair][k] = inputs[2 * pair + k % 2] }
-  }
-
-  prove every pair in 0..3 {
-    every k in 0..lanes {
-      pairs[pair][2 * k] == inputs[2 * pair] and pairs[pair][2 * k + 1] == inputs[2 * pair + 1]
-    }
-  }
+  pairs = paired_inputs(inputs)
 
   // The sums start again after the 81st, so a whole row can be read from any of them.
   var low: [[SumOfFour; lanes]; 6] = [[0; lanes]; 6]
@@ -153,6 +144,61 @@ pub inline fn fill_table(inputs: [i16], edit table: Table) {
       table[row * lanes + k] = sums[k] + last
     }
   }
+}
+
+// Does the same, but keeps the first run in the table itself. Where registers can't hold that run,
+// this saves stack. Where they can, and a layer has few outputs, `fill_table` is much quicker.
+pub inline fn fill_table_in_place(inputs: [i16], edit table: Table) {
+  require inputs.size == group_size + 1
+  claim every byte in 0..256 {
+    table[byte] == signed_sum(u8(byte), inputs[0], inputs[1], inputs[2], inputs[3], inputs[4])
+  }
+
+  pairs = paired_inputs(inputs)
+  for row in 0..6 {
+    for k in 0..lanes {
+      invariant every at in 0..row * lanes + k { table[at] == sum_of_four(at, inputs) }
+
+      proof weights_are_paired(row, k)
+      table[row * lanes + k] =
+        add_pair(first_weights[row], pairs[0], k) + add_pair(middle_weights[row], pairs[1], k)
+    }
+  }
+
+  // The first five rows are finished. The sixth goes last, since other rows read from it.
+  for row in reverse 5..256 / lanes {
+    invariant every byte in (row + 1) * lanes..256 { table[byte] == sum_of_five(byte, inputs) }
+
+    var sums: [SumOfFour; lanes] = [0; lanes]
+    for k in 0..lanes { sums[k] = SumOfFour(table[row * lanes % 81 + k]) }
+    for k in 0..lanes {
+      invariant every at in 0..min(6, row) * lanes { table[at] == sum_of_four(at, inputs) }
+      invariant every byte in row * lanes..256 {
+        row * lanes + k <= byte < (row + 1) * lanes or table[byte] == sum_of_five(byte, inputs)
+      }
+
+      proof weights_are_paired(row, k)
+      proof sums_repeat(row, k, inputs)
+      table[row * lanes + k] = sums[k] + add_pair(last_weights[row], pairs[2], k)
+    }
+  }
+}
+
+// Repeats each two inputs across a row.
+inline fn paired_inputs(inputs: [i16]) -> [[i16; 2 * lanes]; 3] {
+  require inputs.size == group_size + 1
+  claim every pair in 0..3 {
+    every k in 0..lanes {
+      result[pair][2 * k] == inputs[2 * pair] and result[pair][2 * k + 1] == inputs[2 * pair + 1]
+    }
+  }
+
+  var pairs = [[i16(0); 2 * lanes]; 3]
+  for pair in 0..3 {
+    for k in 0..2 * lanes { pairs[pair][k] = inputs[2 * pair + k % 2] }
+  }
+
+  pairs
 }
 
 inline fn add_pair(weights: PairedWeights, inputs: [i16; 2 * lanes], k: Size) -> i32 {

@@ -14,12 +14,14 @@ test "every possible byte is the packing of its own weights" {
 }
 
 fn expect_every_signed_sum(inputs: [i16; 5]) {
-  var table: Table = [77; 256]                     // Nothing that an earlier group left may show.
-  fill_table(inputs[..] + [i16(999)], edit table)  // Nor may the next group's first input.
+  // Nothing that an earlier group left may show, and nor may the next group's first input.
+  var table: Table = [77; 256], table_in_place: Table = [77; 256]
+  fill_table(inputs[..] + [i16(999)], edit table)
+  fill_table_in_place(inputs[..] + [i16(999)], edit table_in_place)
   for byte in 0..243 {
     var sum = 0
     for place, input in inputs { sum += Int(weight_at(u8(byte), place)) * input }
-    expect table[byte] == sum
+    expect table[byte] == sum and table_in_place[byte] == sum
   }
 }
 

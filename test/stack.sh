@@ -12,10 +12,13 @@ check() {
 }
 
 # The compiler adds up each call's deepest frames, for any input and any x86-64 processor.
-bound() { sed -n "s|^// $1 .* frames take about \([0-9]*\) bytes of stack.*|\1|p" "$work/probe.h"; }
+bound() { sed -n "s|^// $2 .* frames take about \([0-9]*\) bytes of stack.*|\1|p" "$work/$1.h"; }
 
 # Checks what a call takes as it runs on this processor.
 measure() { check "$1, $2 $flags" "$("$work/measure" "$1" "$2")" "$3"; }
+
+stet build --lib c test/stack/default.stet -o "$work"
+check "run, default, at worst" "$(bound default run)" 2304
 
 for flags in --no-avx512 ""; do
   stet build --lib c test/stack/probe.stet $flags -o "$work"
@@ -27,5 +30,5 @@ for flags in --no-avx512 ""; do
 done
 
 if grep -qs avx512_vbmi2 /proc/cpuinfo; then measure run wide 3328; fi
-check "run, wide, at worst" "$(bound run)" 6144
-check "hear, wide, at worst" "$(bound hear)" 7168
+check "run, wide, at worst" "$(bound probe run)" 6144
+check "hear, wide, at worst" "$(bound probe hear)" 7168
