@@ -61,6 +61,61 @@ test "half of a fading flap or bow isn't taken for a rise or a fall" {
   expect heard_fading([8, 6, 4, 2, 0, 2, 4, 6, 8], start, end) == :bow
 }
 
+// Half a second of a sine wave that spans 9 semitones from 1,000 Hz. Its amplitude is 6,000 times
+// its volume, which is a function of the fraction that has been played.
+fn plain_whistle(command: Command, volume: fn(F64) -> F64) -> List<F64> {
+  var phase = 0.0
+  List.filled_by(8000, at => {
+    time = F64(at) / 8000.0
+    height = made_up.height_of(command, time) else return 0.0
+    phase += tau * 1000.0 * (9.0 * height / 12.0).exp2() / 16_000.0
+    6000.0 * volume(time) * phase.sin()
+  })
+}
+
+fn steady_whistle(command: Command) -> List<F64> { plain_whistle(command, _ => 1.0) }
+
+fn samples_in(time: Duration) -> Size { 16 * time.ms() }
+
+fn silence(time: Duration) -> List<F64> { List.filled(samples_in(time), 0.0) }
+
+fn tone(hertz: F64, amplitude: F64, size: Size) -> List<F64> {
+  List.filled_by(size, at => amplitude * (tau * hertz * F64(at) / 16_000.0).sin())
+}
+
+fn answer_to(sound: [F64]) -> Command? {
+  recording = sound.map(sample => i16(sample.round().to_int() else panic("it's finite")))
+  var listener = Listener.new()
+  listener.hear(recording)
+}
+
+test "a whistle is obeyed in spite of an echo" {
+  command = each(Command.all)
+  (volume, delay) = each((0.1, 150ms), (0.2, 100ms))
+  direct = silence(500ms) + steady_whistle(command) + silence(500ms)
+  delayed = silence(delay) + direct
+  expect answer_to(List.filled_by(direct.size, at => direct[at] + volume * delayed[at])) == command
+}
+
+test "a whistle is obeyed in spite of a faint beep before it" {
+  command = each(Command.all)
+  before = silence(100ms) + tone(2000.0, 600.0, samples_in(100ms)) + silence(300ms)
+  expect answer_to(before + steady_whistle(command) + silence(500ms)) == command
+}
+
+test "a whistle from the first sample is obeyed in spite of a faint whine" {
+  command = each(Command.all)
+  sound = steady_whistle(command) + silence(each(150ms, 500ms))
+  whine = tone(1400.0, 750.0, sound.size)
+  expect answer_to(List.filled_by(sound.size, at => sound[at] + whine[at])) == command
+}
+
+test "a whistle that fades to an eighth is obeyed" {
+  command = each(Command.all)
+  fading = plain_whistle(command, time => F64(0.125).pow(time))
+  expect answer_to(silence(500ms) + fading + silence(500ms)) == command
+}
+
 // The volumes of a whistle that fades, swells, does both, or dips.
 fn changing_volumes(quietest: F64, noise: F64) -> List<Volumes> {
   [

@@ -21,6 +21,9 @@ fn glides(command: Command) -> List<Glide> {
   }
 }
 
+// Returns a command's height at this time, or none in a rest.
+pub fn height_of(command: Command, time: F64) -> F64? { height_at(glides(command), time) }
+
 // A whistle's volume at its start, its middle and its end, and the most that the noise around it
 // may have. They're fractions of its full volume, and it goes between them evenly in decibels.
 pub data Volumes { start: F64 = 1.0, middle: F64 = 1.0, end: F64 = 1.0, noise: F64 = 0.3 }
