@@ -1,6 +1,7 @@
 import math { tau }
 import random
 import ./demo/made_up { Distraction, Volumes }
+import ./demo/scenes { Scene }
 import ./plain
 
 // Plays each note for the same time. A note is in semitones above 1,000 Hz, and none is a rest.
@@ -114,6 +115,20 @@ test "a whistle that fades to an eighth is obeyed" {
   command = each(Command.all)
   fading = plain_whistle(command, time => F64(0.125).pow(time))
   expect answer_to(silence(500ms) + fading + silence(500ms)) == command
+}
+
+// test/scenes.sh plays many more.
+test "a made-up whistle is obeyed among fainter tones, and gives the plain version's grid" {
+  set_time_limit(120s)
+  scene = each(Scene.all)
+  var listener = Listener.new(), rng = random.new(1), grid = [i16(0); feature_count]
+  for command in Command.all {
+    recording = scenes.record(edit rng, command, scene)
+    expect listener.hear(recording) == command
+
+    features(recording, edit grid)
+    expect grid[..] == plain.features(recording)
+  }
 }
 
 // The volumes of a whistle that fades, swells, does both, or dips.
