@@ -29,8 +29,9 @@ None.
 - The parrot ignores a whistle that matches no template well, or that ties between two commands. It
   would rather miss a command than obey the wrong one.
 - At either end of a recording, sound that's at most a third as loud as its loudest 8 ms is left out,
-  unless it's a clear tone. So a much louder noise in the same recording hides the whistle.
-- A quiet tone that's as loud at both ends of the recording is taken for a whine in the background,
-  and is left out. If the whistle covers one end, such a whine counts as part of the tune.
-- If a whistle is barely above the background a twelfth of the way in from either end, its grid is
-  empty and it's ignored, since more of it may be hidden.
+  unless it's a clear tone that the whistle fades to. So a much louder noise in the same recording
+  hides the whistle.
+- A quiet tone that's as loud at both ends of the recording is left out even if the whistle fades to
+  it.
+- If a whistle is barely above the background for all of its first or last twelfth, its grid is empty
+  and it's ignored, since more of it may be hidden.

@@ -58,8 +58,8 @@ pub simd fn features(recording: [i16], edit grid: [i16]) {
 // The blocks from the first that's louder than the background to the last.
 type Stretch { first: Size, end: Size, background: Level }
 
-// A tone this many times quieter than the loudest block is taken to come from something else.
-const max_fade = 32
+// Sound is no part of the whistle if it's this many times fainter than the whistle just was.
+const max_drop = 3
 
 // In blocks. A note lasts far longer, so there's no need to listen to each block for one.
 const tone_spacing = 8
@@ -81,21 +81,60 @@ inline fn find_whistle(recording: [i16]) -> Stretch {
   }
 
   // Anything under a third of the loudest block is background, unless some of it is a clear tone.
-  // Then the whistle swells or fades, and the noise must be well below that tone.
-  var background = Level(loudest / 3)
-  whine = steady_background(recording)
-  lowest = max(loudest / max_fade / 2, if whine < background { whine } else { 0 })
+  background = Level(loudest / max_drop)
+  steady = steady_background(recording)
+  whine = if steady < background { steady } else { 0 }
+  var every_tone = Stretch { first: 0, end: block_count, background }
   for block in 0..block_count by tone_spacing {
-    level = Level(loudness(recording, block) / 2)
-    if not (lowest < level < background) { continue }
-    samples = recording[block * block_size..][..block_size]
-    if cycles.is_clear_tone(samples, level, shortest_cycle, longest_cycle) { background = level }
+    every_tone.listen_for_tone(recording, block, whine)
   }
 
-  var first: Size = 0, end: Size = block_count
-  while first < end and loudness(recording, first) <= background { first += 1 }
-  while first < end and loudness(recording, end - 1) <= background { end -= 1 }
-  Stretch { first, end, background }
+  every_tone.trim(recording)
+  if every_tone.background == background { return every_tone }
+
+  // That tone may be the whistle as it swells or fades, or it may be an echo, a beep or a whine.
+  var peak = every_tone.first
+  while peak < every_tone.end and loudness(recording, peak) < loudest { peak += 1 }
+  var whistle = Stretch { first: peak, end: peak, background }
+  for step in [-1, 1] { whistle.follow(recording, peak, step, every_tone, whine) }
+  whistle.trim(recording)
+  whistle
+}
+
+// Takes in the whistle on one side of its loudest block. A whistle's volume changes gradually,
+// even across a rest, while there's a sudden drop from it to an echo, a beep or a whine.
+fn Stretch.follow(edit self, recording: [i16], peak: Size, step: Int, within: Stretch, whine: Int) {
+  size = within.end - within.first
+  var block: Int = peak, last_heard: Int = peak, volume: Loudness = 0
+  while within.first <= block < within.end {
+    // A tune's rests are short. After a longer gap, only loud sound counts.
+    if (block - last_heard).abs() > size / 5 { volume = loudness(recording, peak) }
+    level = loudness(recording, block)
+    if level > volume / max_drop {
+      // This lets it fall to a thirtieth in half of the sound's length. Much faster, and it would
+      // follow a room's echoes as they die away.
+      volume = max(level, volume - 7 * volume / size)
+      last_heard = block
+      (@first, @end) = (min(@first, block), max(@end, block + 1))
+      if block % tone_spacing == 0 { @listen_for_tone(recording, block, whine) }
+    }
+
+    block += step
+  }
+}
+
+// If this block is a faint but clear tone, the noise must be well below it. So this lowers the
+// background to match, so long as that keeps it above the whine.
+inline fn Stretch.listen_for_tone(edit self, recording: [i16], block: Size, whine: Int) {
+  level = Level(loudness(recording, block) / 2)
+  if not (whine < level < @background) { return }
+  samples = recording[block * block_size..][..block_size]
+  if cycles.is_clear_tone(samples, level, shortest_cycle, longest_cycle) { @background = level }
+}
+
+inline fn Stretch.trim(edit self, recording: [i16]) {
+  while @first < @end and loudness(recording, @first) <= @background { @first += 1 }
+  while @first < @end and loudness(recording, @end - 1) <= @background { @end -= 1 }
 }
 
 // A recording that's as loud at its end as at its start has noise or a whine throughout, which is
@@ -108,12 +147,20 @@ inline fn steady_background(recording: [i16]) -> Int {
   if 4 * louder <= 5 * min(start, end) { louder + louder / 8 } else { 0 }
 }
 
-// Whether it's barely above the background a twelfth of the way in from either end. Then more of
-// the tune may be hidden, and half of one command can be the whole of another.
+// Whether it's barely above the background for all of its first or last twelfth. Then more of the
+// tune may be hidden, and half of one command can be the whole of another. One quiet block says
+// little, since echoes make the volume waver.
 inline fn Stretch.fades_away(self, recording: [i16]) -> Bool {
-  margin = (@end - @first) / 12
-  quieter = min(loudness(recording, @first + margin), loudness(recording, @end - 1 - margin))
-  2 * quieter < 3 * @background
+  size = (@end - @first) / 12 + 1
+  @is_faint(recording, @first, @first + size) or @is_faint(recording, @end - size, @end)
+}
+
+inline fn Stretch.is_faint(self, recording: [i16], first: Size, end: Size) -> Bool {
+  for block in first..end {
+    if 2 * loudness(recording, block) >= 3 * @background { return false }
+  }
+
+  true
 }
 
 // This many samples fill a vector, or a line of the cache.

@@ -60,11 +60,28 @@ test "any sound gives the plain version's grid" (seed: u32) {
   _ = bands_heard(plain.any_sound(edit rng, rng.below(1 << rng.below(14))))
 }
 
-test "a note that's far quieter than the rest is kept, unless it's over 32 times quieter" {
+test "a quieter note is kept, unless it's suddenly under a third as loud" {
   loud = silence(1024) + tone(1400.0, 2048, 30_000.0)
-  expect bands_heard(loud + tone(700.0, 2048, 1000.0) + silence(1024))
+  expect bands_heard(loud + tone(700.0, 2048, 10_500.0) + silence(1024))
     == List.filled(8, 12) + List.filled(8, 0)
-  expect bands_heard(loud + tone(700.0, 2048, 900.0) + silence(1024)) == List.filled(16, 12)
+  expect bands_heard(loud + tone(700.0, 2048, 9500.0) + silence(1024)) == List.filled(16, 12)
+}
+
+// A note whose amplitude falls evenly in decibels, from 30,000 to about 900.
+fn fading_note() -> List<i16> {
+  var note = tone(1400.0, 3584, 30_000.0)
+  for at, edit sample in note[..] {
+    sample = i16((F64(sample) * (F64(-at) / 700.0).exp2()).to_int_clamped(-30_000, 30_000))
+  }
+
+  note
+}
+
+test "a far quieter note is kept if the whistle fades to it, unless there's a long gap" {
+  faint = tone(700.0, 3584, 900.0)
+  expect bands_heard(fading_note() + silence(1024) + faint)
+    == List.filled(7, 12) + [-1, -1] + List.filled(7, 0)
+  expect bands_heard(fading_note() + silence(2048) + faint) == List.filled(16, 12)
 }
 
 test "a quiet whine on both sides of a whistle is left out" {

@@ -61,21 +61,49 @@ pub fn is_clear_tone(samples: [i16], background: Int) -> Bool {
     and steady_count == max(lengths.size - 1, 0)
 }
 
-// Takes the loudness of each block of the recording.
-fn background_of(recording: [i16], loudness: [Int]) -> Int {
-  loudest = loudness.max() else return 0
+fn numbers(first: Int, end: Int) -> List<Int> { List.filled_by(end - first, at => first + at) }
+
+// Works out the background from these blocks' tones. Returns the first and the last block in their
+// range that are above it, and then the background. Takes the loudness of every block.
+fn stretch_of(recording: [i16], loudness: [Int], blocks: [Int]) -> (Int, Int, Int)? {
+  loudest = try loudness.max()
   ends = [loudness[0], loudness[loudness.size - 1]].sorted()
   has_whine = 4 * ends[1] <= 5 * ends[0] and ends[1] * 9 / 8 < loudest / 3
   whine = if has_whine { ends[1] * 9 / 8 } else { 0 }
   var background = loudest / 3
-  for block, level in loudness {
-    counts = block % 8 == 0 and level / 2 > loudest / 64 and level / 2 > whine
-    if counts and is_clear_tone(recording[block * 128..][..128], level / 2) {
-      background = min(background, level / 2)
+  for block in blocks {
+    level = loudness[block] / 2
+    if block % 8 == 0 and level > whine and is_clear_tone(recording[block * 128..][..128], level) {
+      background = min(background, level)
     }
   }
 
-  background
+  between = numbers(try blocks.min(), (try blocks.max()) + 1)
+  loud = between.filter(block => loudness[block] > background)
+  (try loud.min(), try loud.max(), background)
+}
+
+// Takes blocks in order from the loudest, in a sound of `size` blocks. Returns those that are over
+// a third of the whistle's volume, which can only fall slowly, and is forgotten after a long rest.
+fn blocks_followed(loudness: [Int], blocks: [Int], size: Int) -> List<Int> {
+  var followed: List<Int> = [blocks[0]], volume = loudness[blocks[0]]
+  for block in blocks[1..] {
+    if (block - followed[followed.size - 1]).abs() * 5 > size { volume = loudness[blocks[0]] }
+    if 3 * loudness[block] <= volume { continue }
+    volume = max(loudness[block], ((size - 7) * volume).ceil_div(size))
+    followed.push(block)
+  }
+
+  followed
+}
+
+fn whistle_in(recording: [i16], loudness: [Int]) -> (Int, Int, Int)? {
+  (first, last, _) = try stretch_of(recording, loudness, numbers(0, loudness.size))
+  peak = try loudness.find(try loudness.max())
+  size = last + 1 - first
+  before = blocks_followed(loudness, numbers(first, peak + 1).reversed(), size)
+  after = blocks_followed(loudness, numbers(peak, last + 1), size)
+  stretch_of(recording, loudness, before + after)
 }
 
 pub fn features(recording: [i16]) -> List<i16> {
@@ -84,13 +112,10 @@ pub fn features(recording: [i16]) -> List<i16> {
     recording[block * 128..][..128].sum(sample => Int(sample).abs()) / 128
   })
 
-  background = background_of(recording, loudness)
-  first = loudness.find_where(level => level > background) else return grid
-  last = loudness.find_last_where(level => level > background) else return grid
+  (first, last, background) = whistle_in(recording, loudness) else return grid
   margin = (last + 1 - first) / 12
-  if [first + margin, last - margin].any(block => 2 * loudness[block] < 3 * background) {
-    return grid
-  }
+  ends = [loudness[first..first + margin + 1], loudness[last - margin..last + 1]]
+  if ends.any(end => end.all(level => 2 * level < 3 * background)) { return grid }
 
   size = (last + 1 - first) * 128 / 16
   for slice in 0..16 {

@@ -62,7 +62,9 @@ const step_size = 32
 const sine =
   List.filled_by(256, at => ((tau * F64(at) / 256.0).sin() * 1024.0).to_int_clamped(-1024, 1024))
 
-pub fn between(edit rng: random.Rng, low: F64, high: F64) -> F64 { low + (high - low) * rng.float() }
+pub fn between(edit rng: random.Rng, low: F64, high: F64) -> F64 {
+  low + (high - low) * rng.float()
+}
 
 fn scaled(volume: Int, factor: F64) -> Int {
   (F64(volume) * factor).to_int() else panic("it's finite")

@@ -63,10 +63,11 @@ const echo_count = 60
 // The echoes together are this loud, and die away by 60 dB in this many seconds.
 fn add_room(edit rng: random.Rng, edit sound: [F64], tune: [F64], decibels: F64, decay_time: F64) {
   delays = List.filled_by(echo_count, _ => between(edit rng, 0.003, decay_time))
-  gains =
-    delays.map(delay => between(edit rng, -1.0, 1.0) * F64(10).pow(-3.0 * delay / decay_time))
+  gains = delays.map(delay => between(edit rng, -1.0, 1.0) * F64(10).pow(-3.0 * delay / decay_time))
   scale = F64(10).pow(decibels / 20.0) / gains.sum(gain => gain * gain).sqrt()
-  for at, delay in delays { mix(edit sound[samples_in(delay)..], tune, scale * gains[at]) }
+  for at, delay in delays {
+    mix(edit sound[samples_in(delay)..], tune, scale * gains[at])
+  }
 }
 
 // It's in the whistles' range, and has up to an eighth of their volume.

@@ -4,7 +4,7 @@ import whistle { Command, Listener }
 import ../../demo/scenes { Scene }
 
 const whistle_count = 6000
-const max_missed = whistle_count * 3 / 100
+const max_missed = whistle_count * 2 / 100
 const max_wrong = whistle_count * 2 / 1000
 
 fn main() -> u8 {
