@@ -30,8 +30,11 @@ const min_clarity = 50
 // Fills the grid, slice by slice, from samples at 16 kHz that are centered on zero. In a slice that
 // has a tone, the cell for its band gets the percentage of the slice for which the tone was steady.
 // Every other cell gets 0.
-pub simd fn features(recording: [i16], edit grid: [i16]) {
+//
+// If the grid leaves out faint tones, this returns the stretch that takes them in.
+pub simd fn features(recording: [i16], edit grid: [i16]) -> Stretch? {
   require grid.size == feature_count
+  claim if result is some(stretch) { stretch.is_in(recording) }
   claim never allocates
   claim never panics
   claim terminates
@@ -40,13 +43,36 @@ pub simd fn features(recording: [i16], edit grid: [i16]) {
   claim if recording.all(sample => sample == 0) { grid.all(cell => cell == 0) }
 
   simd512.enable()
-  grid.fill(0)
-  whistle = find_whistle(recording)
-  if whistle.first == whistle.end or whistle.fades_away(recording) { return }
+  (whistle, every_tone) = find_whistle(recording)
+  if whistle.first == whistle.end or whistle.fades_away(recording) {
+    grid.fill(0)
+    return none
+  }
 
-  samples = recording[whistle.first * block_size..whistle.end * block_size]
+  whistle.draw(recording, edit grid)
+  if every_tone == whistle { none } else { every_tone }
+}
+
+// The blocks from the first that's louder than the background to the last.
+pub type Stretch { first: Size, end: Size, background: Level }
+
+pub spec fn Stretch.is_in(self, recording: [i16]) -> Bool {
+  @first <= @end <= recording.size / block_size
+}
+
+// Fills the grid as `features` does, from this stretch of the recording.
+pub simd fn Stretch.draw(self, recording: [i16], edit grid: [i16]) {
+  require grid.size == feature_count
+  proved require @is_in(recording)
+  claim never panics
+
+  simd512.enable()
+  grid.fill(0)
+  if @first == @end { return }
+
+  samples = recording[@first * block_size..@end * block_size]
   slice_size = samples.size / slice_count
-  steady = cycles.find_steady(samples, whistle.background)
+  steady = cycles.find_steady(samples, @background)
   for slice in 0..slice_count {
     clarity = 100 * steady.times[slice] / slice_size
     if clarity < min_clarity { continue }
@@ -54,9 +80,6 @@ pub simd fn features(recording: [i16], edit grid: [i16]) {
     grid[slice * band_count + band] = i16(clarity)
   }
 }
-
-// The blocks from the first that's louder than the background to the last.
-type Stretch { first: Size, end: Size, background: Level }
 
 // Sound is no part of the whistle if it's this many times fainter than the whistle just was.
 const max_drop = 3
@@ -68,9 +91,10 @@ const tone_spacing = 8
 const shortest_cycle = 5
 const longest_cycle = 25
 
-inline fn find_whistle(recording: [i16]) -> Stretch {
-  claim result.first <= result.end <= recording.size / block_size
-  claim if recording.all(sample => sample == 0) { result.first == result.end }
+// Returns the whistle, and the stretch that also takes in every faint tone.
+inline fn find_whistle(recording: [i16]) -> (Stretch, Stretch) {
+  claim result.0.is_in(recording) and result.1.is_in(recording)
+  claim if recording.all(sample => sample == 0) { result.0.first == result.0.end }
   claim never panics
 
   block_count = recording.size / block_size
@@ -90,7 +114,7 @@ inline fn find_whistle(recording: [i16]) -> Stretch {
   }
 
   every_tone.trim(recording)
-  if every_tone.background == background { return every_tone }
+  if every_tone.background == background { return (every_tone, every_tone) }
 
   // That tone may be the whistle as it swells or fades, or it may be an echo, a beep or a whine.
   var peak = every_tone.first
@@ -98,7 +122,7 @@ inline fn find_whistle(recording: [i16]) -> Stretch {
   var whistle = Stretch { first: peak, end: peak, background }
   for step in [-1, 1] { whistle.follow(recording, peak, step, every_tone, whine) }
   whistle.trim(recording)
-  whistle
+  (whistle, every_tone)
 }
 
 // Takes in the whistle on one side of its loudest block. A whistle's volume changes gradually,

@@ -14,7 +14,7 @@ fn silence(size: Size) -> List<i16> { List.filled(size, 0) }
 // Returns the band that was heard in each slice, or -1 if none was.
 fn bands_heard(recording: [i16]) -> List<Int> {
   var grid = [i16(7); feature_count]
-  features(recording, edit grid)
+  _ = features(recording, edit grid)
   expect grid[..] == plain.features(recording)
   List.filled_by(slice_count, slice => {
     cells = grid[slice * band_count..][..band_count]

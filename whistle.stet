@@ -24,7 +24,7 @@ pub fn features(recording: [i16], edit grid: [i16]) {
   claim terminates
   claim if recording.all(sample => sample == 0) { grid.all(cell => cell == 0) }
 
-  pitch.features(recording, edit grid)
+  _ = pitch.features(recording, edit grid)
 }
 
 // A tune has a character for each slice of time. A hex digit is a height, from the tune's lowest
@@ -117,9 +117,29 @@ pub fn Listener.hear(edit self, recording: [i16]) -> Command? {
   claim terminates
 
   var grid = [i16(0); feature_count], scores = [i32(0); Command.all.size]
-  features(recording, edit grid)
+  with_faint_tones = pitch.features(recording, edit grid)
   @runner.run(grid, edit scores)
-  Command.all[try winner(scores)]
+  best = try winner(scores)
+
+  // Those tones may have been part of the whistle, and half of one command can be all of another.
+  if with_faint_tones is some(stretch) {
+    best_score = scores[best]
+    stretch.draw(recording, edit grid)
+    @runner.run(grid, edit scores)
+    if has_rival(scores, best, best_score) { return none }
+  }
+
+  Command.all[best]
+}
+
+// Whether another command has over a third of the best one's score. An echo or a whine can add up
+// to another tune by chance, but seldom matches it that well.
+fn has_rival(scores: [i32], best: Size, best_score: Int) -> Bool {
+  for at, score in scores {
+    if at != best and 3 * Int(score) > best_score { return true }
+  }
+
+  false
 }
 
 // Returns the position of the score that's above zero and above all the others, if there is one.

@@ -117,6 +117,16 @@ test "a whistle that fades to an eighth is obeyed" {
   expect answer_to(silence(500ms) + fading + silence(500ms)) == command
 }
 
+test "a whistle with a suddenly fainter half is never taken for another command" {
+  set_time_limit(120s)
+  command = each(Command.all)
+  (first, second) = each((1.0, 0.25), (0.25, 1.0), (1.0, 0.02), (0.02, 1.0))
+  turn = if command is :preen { 0.36 } else { 0.5 }
+  sound = plain_whistle(command, time => if time < turn { first } else { second })
+  answer = answer_to(sound)
+  expect answer is none or answer == command
+}
+
 // test/scenes.sh plays many more.
 test "a made-up whistle is obeyed among fainter tones, and gives the plain version's grid" {
   set_time_limit(120s)
@@ -192,6 +202,12 @@ test winner {
   [3, 3, 4] => 2
   [4, 1, 4] => none
   [0, 0, 0] => none
+}
+
+test has_rival {
+  [90, 30, 0], 0, 90 => false
+  [0, 31, 0], 0, 90  => true
+  [0, 500, 0], 1, 90 => false
 }
 
 test "every tune has a note or a rest for each slice" {

@@ -1,4 +1,5 @@
-// Made-up whistles among fainter tones. Each scene has its own pitches, volumes and times.
+// Made-up whistles among fainter tones, or with a faint part of their own. Each scene has its own
+// pitches, volumes and times.
 import math { tau }
 import random
 import ../whistle { Command, sample_rate }
@@ -42,6 +43,16 @@ pub fn record(edit rng: random.Rng, command: Command, scene: Scene) -> List<i16>
 
   // It's halved so that the echoes don't make it clip.
   sound.map(sample => i16((sample / 2.0).to_int() else panic("it's finite")))
+}
+
+// Part of the whistle is suddenly from 4 to 50 times fainter than the rest.
+pub fn record_with_drop(edit rng: random.Rng, command: Command) -> List<i16> {
+  var recording = made_up.command(edit rng, command, Volumes { noise: 0.0 })
+  turn = rng.between(recording.size / 4, 3 * recording.size / 4)
+  (start, end) = if rng.chance(0.5) { (0, turn) } else { (turn, recording.size) }
+  drop = i16(rng.between(4, 50))
+  for edit sample in recording[start..end] { sample /= drop }
+  recording
 }
 
 fn samples_in(seconds: F64) -> Size {

@@ -7,19 +7,29 @@ const whistle_count = 6000
 const max_missed = whistle_count * 2 / 100
 const max_wrong = whistle_count * 2 / 1000
 
-fn main() -> u8 {
-  var listener = Listener.new(), rng = random.new(1), code = u8(0)
-  for scene in Scene.all {
-    var missed = 0, wrong = 0
-    for played in 0..whistle_count {
-      command = Command.all[played % Command.all.size]
-      answer = listener.hear(scenes.record(edit rng, command, scene))
-      if answer is none { missed += 1 } else if answer != command { wrong += 1 }
-    }
+// These whistles are beyond what the parrot follows, so it may miss any of them.
+const max_wrong_with_drop = whistle_count * 5 / 1000
 
-    Console.print("{scene.name}: of {whistle_count}, {missed} were missed and {wrong} were wrong")
+fn main() -> u8 {
+  var rng = random.new(1), code = u8(0)
+  for scene in Scene.all {
+    (missed, wrong) = count_mistakes(scene.name, command => scenes.record(edit rng, command, scene))
     if missed > max_missed or wrong > max_wrong { code = 1 }
   }
 
-  code
+  (_, wrong) = count_mistakes("sudden drop", command => scenes.record_with_drop(edit rng, command))
+  if wrong > max_wrong_with_drop { 1 } else { code }
+}
+
+// Returns how many whistles were missed, and how many were taken for another command.
+fn count_mistakes(name: Str, record: fn(Command) -> List<i16>) -> (Int, Int) {
+  var listener = Listener.new(), missed = 0, wrong = 0
+  for played in 0..whistle_count {
+    command = Command.all[played % Command.all.size]
+    answer = listener.hear(record(command))
+    if answer is none { missed += 1 } else if answer != command { wrong += 1 }
+  }
+
+  Console.print("{name}: of {whistle_count}, {missed} were missed and {wrong} were wrong")
+  (missed, wrong)
 }
