@@ -128,9 +128,17 @@ inline fn find_whistle(recording: [i16]) -> (Stretch, Stretch) {
 // Takes in the whistle on one side of its loudest block. A whistle's volume changes gradually,
 // even across a rest, while there's a sudden drop from it to an echo, a beep or a whine.
 fn Stretch.follow(edit self, recording: [i16], peak: Size, step: Int, within: Stretch, whine: Int) {
+  require step is -1 | 1, within.first <= peak <= within.end
+  proved require @is_in(recording), within.is_in(recording)
+  claim @is_in(recording)
+  claim never panics
+
   size = within.end - within.first
   var block: Int = peak, last_heard: Int = peak, volume: Loudness = 0
   while within.first <= block < within.end {
+    decreases if step > 0 { within.end - block } else { block + 1 }
+    invariant @is_in(recording) and (peak < within.end or block == peak)
+
     // A tune's rests are short. After a longer gap, only loud sound counts.
     if (block - last_heard).abs() > size / 5 { volume = loudness(recording, peak) }
     level = loudness(recording, block)
@@ -180,8 +188,11 @@ inline fn Stretch.fades_away(self, recording: [i16]) -> Bool {
 }
 
 inline fn Stretch.is_faint(self, recording: [i16], first: Size, end: Size) -> Bool {
+  proved require end <= recording.size / block_size
+  claim never panics
+
   for block in first..end {
-    if 2 * loudness(recording, block) >= 3 * @background { return false }
+    if 2 * loudness(recording, block) >= 3 * Int(@background) { return false }
   }
 
   true
