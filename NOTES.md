@@ -31,6 +31,8 @@ None.
 - At either end of a recording, sound that's at most a third as loud as its loudest 8 ms is left out,
   unless it's a clear tone that the whistle fades to. So a much louder noise in the same recording
   hides the whistle.
+- The faint tones that were left out stop a command only if, with them in, another command scores over
+  a third as much. `whistle.features` gives just the grid without them.
 - A quiet tone that's as loud at both ends of the recording is left out even if the whistle fades to
   it.
 - If a whistle is barely above the background for all of its first or last twelfth, its grid is empty

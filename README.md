@@ -37,7 +37,7 @@ To put an image in read-only memory, make it a `const`, or save it to a file and
 
 Inputs are `i16` and outputs are `i32`. A neuron's value is `(sum >> shift) + bias`, where `sum` is the exact product of its weights and the inputs. A value that feeds another layer is first held between 0 and 32,767. A layer has from 1 to 65,535 inputs and outputs, so no sum can overflow.
 
-Working memory is at most 6 bytes for each neuron of the widest layer, and at most 2.25 KB of stack on any x86-64 processor, which holds one table and a copy of the next 64 inputs. `:wide` also keeps the running totals of up to 320 outputs there, so it takes up to 1 KB more with AVX-512 (3.25 KB), and up to 3.75 KB more without it (6 KB). `hear` takes at most 3 KB of stack, or 7 KB with `:wide`.
+Working memory is at most 6 bytes for each neuron of the widest layer, and at most 2.25 KB of stack on any x86-64 processor, which holds one table and a copy of the next 64 inputs. `:wide` also keeps the running totals of up to 320 outputs there, so it takes up to 1 KB more with AVX-512 (3.25 KB), and up to 3.75 KB more without it (6 KB). `hear` also holds a grid of features. By default it takes at most 3 KB of stack with AVX2, and it never takes more than 7 KB.
 
 The image's layout is at the top of image.stet. It has no checksum, so damage that leaves a possible image, such as one weight changed to another, isn't noticed.
 
@@ -51,7 +51,7 @@ fn main() {
   Console.print(listener.hear(recording)?.name else "ignored")
 }
 ```
-`hear` takes a recording of one whistle, at 16 kHz and centered on zero. The whistle can be in any key between about 700 and 2,650 Hz, and should span 5 to 13 semitones. It may swell or fade, down to about a thirtieth of its full volume, if it stays about three times as loud as the noise. If it slowly sinks into the noise, the parrot sits still rather than guess the rest. But if part of it is lost quickly or during a rest, what's left can pass for another command, as half a `flap` does for `come`.
+`hear` takes a recording of one whistle, at 16 kHz and centered on zero. The whistle can be in any key between about 700 and 2,650 Hz, and should span 5 to 13 semitones.
 
 | Command | Whistle |
 |-|-|
@@ -62,6 +62,12 @@ fn main() {
 | `chime` | A cuckoo's call: high, a rest, low |
 | `preen` | A wolf whistle |
 
+### How faint part of a whistle may be
+**Sound is part of the whistle if it's over a third as loud as the whistle next to it.** So an echo, a beep or a whine that's fainter than that is left out, and a whistle may swell or fade, if it does so gradually. The limit is a fade to about a thirtieth of its full volume, spread over at least half of the sound, with no rest longer than a fifth of the sound. Faint tones count toward that length. The whistle also has to stay about three times as loud as the noise.
+
+Beyond that limit, the parrot would rather miss a command than obey the wrong one. It sits still if the whistle slowly sinks into the noise, or if the faint tones that it left out would make another command. It can still guess wrong in two ways. If noise suddenly hides part of a whistle, what's left can pass for another command, as half a `flap` does for `come`. And if a whistle fades until another tone is a third as loud as it, that tone can count as part of the tune.
+
+### The network
 The recording becomes a grid of 16 slices of time by 24 semitones (`whistle.features`), and 270 templates score it. The network, `whistle.rom`, holds 105,300 weights in 21,682 bytes, and needs 1.6 KB of working memory, besides the stack and the recording.
 
 ## Speed
@@ -82,16 +88,18 @@ The vector code adds about 400 KB to an x86-64 program, since it has a version f
     stet build bench/main.stet -o tmp/bench && tmp/bench
     stet build bench/load.stet -o tmp/load && tmp/load
 
-The demo draws each command as the parrot hears it, and then plays it 30,000 made-up whistles and 15,000 other sounds. Listening to them takes about 0.1 s. The parrot misses 4 whistles, and never does the wrong thing. It hasn't been tried on real recordings.
+The demo draws each command as the parrot hears it, and then plays it 30,000 made-up whistles and 15,000 other sounds. Listening to them takes about 0.2 s. The parrot misses 4 whistles, and never does the wrong thing. It hasn't been tried on real recordings.
 
-The first benchmark runs a random network of the same size 50,000 times. That takes about 0.15 s, against 0.9 s for plain multiplication by unpacked weights. The second times the calls in the table above, and `tmp/load unusual` times tiny and huge ones. Add `--narrow` to time them with `:narrow`.
+test/scenes.sh plays it 6,000 whistles in each of five scenes. In a room whose echoes are 10 dB below the whistle and last half a second, it obeys 99%, and takes 4 for another command. With fainter echoes, a beep or a whine, it obeys over 99.5%, and takes 1 in all for another. Of 6,000 whistles with a part that's suddenly too faint, it ignores most, and takes 11 for another.
+
+The first benchmark runs a random network of the same size 50,000 times. That takes about 0.15 s with `:wide`, against 0.9 s for plain multiplication by unpacked weights. The second times the calls in the table above, and `tmp/load unusual` times tiny and huge ones. It asks for `:wide`, unless you add `--narrow`.
 
 ## What's proved
 - **Multiplying.** `multiply` gives exactly what plain integer multiplication does, for every shape and every input, with both `:wide` and `:narrow`.
 - **Running.** `run` gives each output the value that plain arithmetic does on the layers in the image, with their shifts and biases, and with earlier layers' values held between 0 and 32,767. Nothing that an earlier run left can change that. A runner's two buffers are no longer than the widest layer.
 - **Packing.** `pack` accepts exactly the layers that fit together. `load` accepts every image that it makes, and `unpack` then returns the same layers, with the same weights, biases and shifts.
 - **Loading.** `load` accepts exactly the images that follow the format. It refuses inconsistent dimensions and impossible weight bytes, and a good image is refused wherever it's cut short.
-- **Hearing.** A recording of all zeros gives an empty grid. Given the network's scores, the parrot picks a command exactly when that command's score is above zero and above all the others.
+- **Hearing.** A recording of all zeros gives an empty grid. Given the network's scores, a command wins exactly when its score is above zero and above all the others. Whether the parrot then obeys it, when faint tones were left out, is only tested.
 - **No crashes.** No image makes `load` panic or run forever, and no recording does that to `hear` or `features`. Nor do any inputs to `multiply` or `run`. `pack`, `unpack` and `Runner.new` never panic either.
 
 The proofs are about the source code, so they trust the compiler to turn it into each processor's instructions. They assume that memory doesn't run out. model.stet and proofs/ hold their terms and lemmas.
@@ -103,9 +111,9 @@ The compiler also checks, on this package's own builds, that `load`, `multiply`,
 - `Listener.new` checks that the parrot's own image loads, takes a grid and gives six scores.
 
 ## What's only tested
-- How well the parrot hears, and that it sits still for noise and for an empty grid. That's tried on made-up whistles that are steady, fade, swell or dip.
+- How well the parrot hears, and that it sits still for noise and for an empty grid. That's tried on made-up whistles that are steady, fade, swell, dip or suddenly drop, and on steady ones among echoes, beeps and whines.
 - That the features equal those of a plain version, on made-up whistles and generated sounds. No proof says which cells a tone fills.
 - Which reason a refusal gives.
 - That the optimized code, with and without AVX-512 and with both `:wide` and `:narrow`, gives the answers that it gave before it was tuned. It's also compared with plain multiplication on the benchmark's 50,000 runs.
-- The stack. test/stack.sh holds the compiler's own bound to the limits above, and measures the smaller figures on the processor that runs it.
+- The stack. test/stack.sh holds the compiler's own bounds to 2.25 KB for a default run, and to the largest limits above. It measures the others on the processor that runs it.
 - The speed.

@@ -1,5 +1,5 @@
 // A run by a caller who never asks for `:wide`. It's a library to itself, so that the compiler's
-// bound on its stack leaves out the wide way.
+// bound on its stack leaves out the wide way. With a second export, the bound would include it.
 import parrot { Runner }
 import whistle
 
