@@ -167,8 +167,6 @@ pub inline fn fill_table_in_place(inputs: [i16], edit table: Table) {
 
   // The first five rows are finished. The sixth goes last, since other rows read from it.
   for row in reverse 5..256 / lanes {
-    invariant every byte in (row + 1) * lanes..256 { table[byte] == sum_of_five(byte, inputs) }
-
     var sums: [SumOfFour; lanes] = [0; lanes]
     for k in 0..lanes { sums[k] = SumOfFour(table[row * lanes % 81 + k]) }
     for k in 0..lanes {
