@@ -65,7 +65,7 @@ fn main() {
 ### How faint part of a whistle may be
 **Sound is part of the whistle if it's over a third as loud as the whistle next to it.** So an echo, a beep or a whine that's fainter than that is left out, and a whistle may swell or fade, if it does so gradually. The limit is a fade to about a thirtieth of its full volume, spread over at least half of the sound, with no rest longer than a fifth of the sound. Faint tones count toward that length. The whistle also has to stay about three times as loud as the noise.
 
-Beyond that limit, the parrot would rather miss a command than obey the wrong one. It sits still if the whistle slowly sinks into the noise, or if the faint tones that it left out would make another command. It can still guess wrong in two ways. If noise suddenly hides part of a whistle, what's left can pass for another command, as half a `flap` does for `come`. And if a whistle fades until another tone is a third as loud as it, that tone can count as part of the tune.
+Beyond that limit, the parrot would rather miss a command than obey the wrong one. It nearly always sits still if the whistle slowly sinks into the noise, or if the faint tones that it left out would make another command. It can still guess wrong, mainly in two ways. If noise suddenly hides part of a whistle, what's left can pass for another command, as half a `flap` does for `come`. And if a whistle fades until another tone is a third as loud as it, that tone can count as part of the tune.
 
 ### The network
 The recording becomes a grid of 16 slices of time by 24 semitones (`whistle.features`), and 270 templates score it. The network, `whistle.rom`, holds 105,300 weights in 21,682 bytes, and needs 1.6 KB of working memory, besides the stack and the recording.
