@@ -90,6 +90,21 @@ fn answer_to(sound: [F64]) -> Command? {
   listener.hear(recording)
 }
 
+// Half a second of one note. It's sharp by a number of semitones, which is a function of the
+// fraction that has been played.
+fn held_note(hertz: F64, sharpness: fn(F64) -> F64) -> List<F64> {
+  var phase = 0.0
+  List.filled_by(8000, at => {
+    phase += tau * hertz * (sharpness(F64(at) / 8000.0) / 12.0).exp2() / 16_000.0
+    6000.0 * phase.sin()
+  })
+}
+
+test "a held note that strays by half a semitone and comes back isn't a flap or a bow" {
+  (hertz, drift) = each((1420.0, 0.5), (1460.0, -0.5))
+  expect answer_to(held_note(hertz, time => drift * (1.0 - (2.0 * time - 1.0).abs()))) is none
+}
+
 test "a whistle is obeyed in spite of an echo" {
   command = each(Command.all)
   (volume, delay) = each((0.1, 150ms), (0.2, 100ms))
