@@ -105,6 +105,16 @@ test "a held note that strays by half a semitone and comes back isn't a flap or 
   expect answer_to(held_note(hertz, time => drift * (1.0 - (2.0 * time - 1.0).abs()))) is none
 }
 
+test "a note that stays within 1.8 semitones is ignored, whatever its shape" (seed: u32) {
+  set_time_limit(120s)
+  var rng = random.new(seed)
+  shape = Command.all[rng.below(Command.all.size)]
+  hertz = made_up.between(edit rng, 700.0, 2400.0)
+  drift = made_up.between(edit rng, 0.0, 1.8)
+  note = held_note(hertz, time => drift * (made_up.height_of(shape, time) else 0.5))
+  expect answer_to(note) is none
+}
+
 test "a whistle is obeyed in spite of an echo" {
   command = each(Command.all)
   (volume, delay) = each((0.1, 150ms), (0.2, 100ms))
