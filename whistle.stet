@@ -120,6 +120,7 @@ pub fn Listener.hear(edit self, recording: [i16]) -> Command? {
   with_faint_tones = pitch.features(recording, edit grid)
   @runner.run(grid, edit scores)
   best = try winner(scores)
+  if is_one_note(grid) { return none }
 
   // Those tones may have been part of the whistle, and half of one command can be all of another.
   if with_faint_tones is some(stretch) {
@@ -130,6 +131,24 @@ pub fn Listener.hear(edit self, recording: [i16]) -> Command? {
   }
 
   Command.all[best]
+}
+
+// In bands. A template forgives a band or two of error, so a held note that strays this far can
+// match one.
+const max_drift = 2
+
+fn is_one_note(grid: [i16]) -> Bool {
+  require grid.size == feature_count
+
+  var clearest = [i16(0); band_count]
+  for slice in 0..slice_count {
+    for band in 0..band_count {
+      clearest[band] = max(clearest[band], grid[slice * band_count + band])
+    }
+  }
+
+  lowest = clearest.find_where(cell => cell > 0) else return true
+  clearest[min(lowest + max_drift + 1, band_count)..].all(cell => cell == 0)
 }
 
 // Whether another command has over a third of the best one's score. An echo or a whine can add up
