@@ -152,6 +152,20 @@ test "a whistle with a suddenly fainter half is never taken for another command"
   expect answer is none or answer == command
 }
 
+test "a faint beep doesn't make the louder half of a flap or a bow pass for a command" {
+  command = each(Command.flap, Command.bow)
+  sound = plain_whistle(command, time => if time < 0.5 { 1.0 } else { 0.2 })
+  beep = tone(2000.0, 60.0, samples_in(100ms))
+  expect answer_to(beep + silence(300ms) + sound + silence(100ms)) is none
+}
+
+test "a faint beep long before a fading flap doesn't make it pass for a rise" {
+  fading = plain_whistle(:flap, time => F64(0.04).pow(time))
+  beep = tone(2000.0, 60.0, samples_in(100ms))
+  answer = answer_to(beep + silence(2500ms) + fading + silence(100ms))
+  expect answer is none or answer == :flap
+}
+
 // test/scenes.sh plays many more.
 test "a made-up whistle is obeyed among fainter tones, and gives the plain version's grid" {
   set_time_limit(120s)
