@@ -10,9 +10,21 @@ pub type Scene = live_room | dry_room | echo | beep | whine
 // In seconds. It leaves room for any echo or beep.
 const padding = 0.7
 
-pub fn record(edit rng: random.Rng, command: Command, scene: Scene) -> List<i16> {
-  tune = without_silence(made_up.command(edit rng, command, Volumes { noise: 0.0 }))
-  volume = tune.max() else panic("a whistle isn't silent")
+// With a `drop`, part of the whistle is suddenly that many times fainter, and so is any beep or
+// whine, so that it doesn't hide that part.
+pub fn record(
+  edit rng: random.Rng,
+  command: Command,
+  scene: Scene,
+  drop: F64? = none,
+) -> List<i16> {
+  var tune = without_silence(made_up.command(edit rng, command, Volumes { noise: 0.0 }))
+  var volume = tune.max() else panic("a whistle isn't silent")
+  if drop is some(factor) {
+    (from, to) = any_part(edit rng, tune.size)
+    for edit sample in tune[from..to] { sample /= factor }
+    volume /= factor
+  }
 
   // Half of the recordings start as the whistle does.
   start = if rng.chance(0.5) { 0 } else { samples_in(padding) }
@@ -48,11 +60,16 @@ pub fn record(edit rng: random.Rng, command: Command, scene: Scene) -> List<i16>
 // Part of the whistle is suddenly from 4 to 50 times fainter than the rest.
 pub fn record_with_drop(edit rng: random.Rng, command: Command) -> List<i16> {
   var recording = made_up.command(edit rng, command, Volumes { noise: 0.0 })
-  turn = rng.between(recording.size / 4, 3 * recording.size / 4)
-  (start, end) = if rng.chance(0.5) { (0, turn) } else { (turn, recording.size) }
+  (start, end) = any_part(edit rng, recording.size)
   drop = i16(rng.between(4, 50))
   for edit sample in recording[start..end] { sample /= drop }
   recording
+}
+
+// Returns the bounds of the first or the last quarter to three quarters of this many samples.
+fn any_part(edit rng: random.Rng, size: Size) -> (Int, Int) {
+  turn = rng.between(size / 4, 3 * size / 4)
+  if rng.chance(0.5) { (0, turn) } else { (turn, size) }
 }
 
 fn samples_in(seconds: F64) -> Size {

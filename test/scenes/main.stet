@@ -10,6 +10,9 @@ const max_wrong = whistle_count * 2 / 1000
 // These whistles are beyond what the parrot follows, so it may miss any of them.
 const max_wrong_with_drop = whistle_count * 5 / 1000
 
+// An echo of the louder part can hide some of the fainter one.
+const max_wrong_with_drop_in_scene = whistle_count * 3 / 100
+
 fn main() -> u8 {
   var rng = random.new(1), code = u8(0)
   for scene in Scene.all {
@@ -18,7 +21,17 @@ fn main() -> u8 {
   }
 
   (_, wrong) = count_mistakes("sudden drop", command => scenes.record_with_drop(edit rng, command))
-  if wrong > max_wrong_with_drop { 1 } else { code }
+  if wrong > max_wrong_with_drop { code = 1 }
+
+  for scene in Scene.all {
+    (_, wrong_in_scene) = count_mistakes(
+      "{scene.name}, with a drop to a fifth",
+      command => scenes.record(edit rng, command, scene, drop: 5.0),
+    )
+    if wrong_in_scene > max_wrong_with_drop_in_scene { code = 1 }
+  }
+
+  code
 }
 
 // Returns how many whistles were missed, and how many were taken for another command.
