@@ -137,7 +137,8 @@ pub fn Listener.hear(edit self, recording: [i16]) -> Command? {
 // match one.
 const max_drift = 2
 
-fn is_one_note(grid: [i16]) -> Bool {
+// Without `simd`, it adds nearly 400 bytes to the stack of `hear`.
+simd fn is_one_note(grid: [i16]) -> Bool {
   require grid.size == feature_count
 
   var clearest = [i16(0); band_count]
