@@ -31,10 +31,10 @@ const min_clarity = 50
 // has a tone, the cell for its band gets the percentage of the slice for which the tone was steady.
 // Every other cell gets 0.
 //
-// If the grid leaves out faint tones, this returns the stretch that takes them in.
-pub simd fn features(recording: [i16], edit grid: [i16]) -> Stretch? {
+// It returns a doubt if the grid leaves out faint tones.
+pub simd fn features(recording: [i16], edit grid: [i16]) -> Doubt? {
   require grid.size == feature_count
-  claim if result is some(stretch) { stretch.is_in(recording) }
+  claim if result is some(doubt) { doubt.is_in(recording) }
   claim never allocates
   claim never panics
   claim terminates
@@ -50,18 +50,44 @@ pub simd fn features(recording: [i16], edit grid: [i16]) -> Stretch? {
   }
 
   whistle.draw(recording, edit grid)
-  if every_tone == whistle { none } else { every_tone }
+  if every_tone == whistle { none } else { Doubt { whistle, every_tone } }
+}
+
+// What was taken for the whistle, and the most that it could really have been.
+pub type Doubt { whistle: Stretch, every_tone: Stretch }
+
+pub spec fn Doubt.is_in(self, recording: [i16]) -> Bool {
+  @whistle.is_in(recording) and @every_tone.is_in(recording)
+}
+
+// Draws the whistle with more and more of the faint tones on each side, and then with all of them,
+// until a grid passes the test. The nearer ones may be tune, even if the rest are an echo or a
+// beep.
+pub fn Doubt.any_grid(self, recording: [i16], edit grid: [i16], passes: fn([i16]) -> Bool) -> Bool {
+  require grid.size == feature_count
+  proved require @is_in(recording)
+
+  for step in [-1, 1] {
+    var stretch = Stretch { ..@whistle, background: @every_tone.background }
+    while stretch.grow(step, @every_tone) {
+      stretch.draw(recording, edit grid)
+      if passes(grid) { return true }
+    }
+  }
+
+  @every_tone.draw(recording, edit grid)
+  passes(grid)
 }
 
 // The blocks from the first that's louder than the background to the last.
-pub type Stretch { first: Size, end: Size, background: Level }
+type Stretch { first: Size, end: Size, background: Level }
 
-pub spec fn Stretch.is_in(self, recording: [i16]) -> Bool {
+spec fn Stretch.is_in(self, recording: [i16]) -> Bool {
   @first <= @end <= recording.size / block_size
 }
 
 // Fills the grid as `features` does, from this stretch of the recording.
-pub simd fn Stretch.draw(self, recording: [i16], edit grid: [i16]) {
+simd fn Stretch.draw(self, recording: [i16], edit grid: [i16]) {
   require grid.size == feature_count
   proved require @is_in(recording)
   claim never panics
@@ -79,6 +105,21 @@ pub simd fn Stretch.draw(self, recording: [i16], edit grid: [i16]) {
     band = band_of(sample_rate * steady.counts[slice] / steady.times[slice]) else continue
     grid[slice * band_count + band] = i16(clarity)
   }
+}
+
+// Makes it a sixth longer on one side, which is about as far off as a template can be and still
+// match. Returns false if there's no room.
+fn Stretch.grow(edit self, step: Int, within: Stretch) -> Bool {
+  extra = (@end - @first) / 6 + 1
+  if step < 0 and @first > within.first {
+    @first = max(@first - extra, within.first)
+  } else if step > 0 and @end < within.end {
+    @end = min(@end + extra, within.end)
+  } else {
+    return false
+  }
+
+  true
 }
 
 // Sound is no part of the whistle if it's this many times fainter than the whistle just was.

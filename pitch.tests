@@ -88,3 +88,20 @@ test "a quiet whine on both sides of a whistle is left out" {
   whine = tone(700.0, 2048, 1000.0)
   expect bands_heard(whine + tone(1400.0, 4096) + whine) == List.filled(16, 12)
 }
+
+test "a doubt is tried with more and more of each side, and then with both" {
+  faint_before = tone(700.0, 3 * 128, 900.0)
+  faint_after = tone(1980.0, 7 * 128, 1800.0)
+  recording = faint_before + tone(1400.0, 22 * 128) + faint_after
+  var grid = [i16(0); feature_count], ends = List<(Int, Int)>()
+  doubt = features(recording, edit grid) else panic("faint tones were left out")
+  has_passed = doubt.any_grid(recording, edit grid, wider => {
+    first = wider.find_where(cell => cell > 0) else panic("it has a tone")
+    last = wider.find_last_where(cell => cell > 0) else panic("it has a tone")
+    ends.push((first % band_count, last % band_count))
+    false
+  })
+
+  expect not has_passed
+  expect ends == [(0, 12), (12, 18), (12, 18), (0, 18)]
+}

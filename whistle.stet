@@ -117,17 +117,20 @@ pub fn Listener.hear(edit self, recording: [i16]) -> Command? {
   claim terminates
 
   var grid = [i16(0); feature_count], scores = [i32(0); Command.all.size]
-  with_faint_tones = pitch.features(recording, edit grid)
+  faint_tones = pitch.features(recording, edit grid)
   @runner.run(grid, edit scores)
   best = try winner(scores)
   if is_one_note(grid) { return none }
 
-  // Those tones may have been part of the whistle, and half of one command can be all of another.
-  if with_faint_tones is some(stretch) {
+  // Faint tones may have been part of the whistle, and half of one command can be all of another.
+  if faint_tones is some(doubt) {
     best_score = scores[best]
-    stretch.draw(recording, edit grid)
-    @runner.run(grid, edit scores)
-    if has_rival(scores, best, best_score) { return none }
+    is_unclear = doubt.any_grid(recording, edit grid, wider => {
+      @runner.run(wider, edit scores)
+      has_rival(scores, best, best_score)
+    })
+
+    if is_unclear { return none }
   }
 
   Command.all[best]
@@ -152,11 +155,11 @@ simd fn is_one_note(grid: [i16]) -> Bool {
   clearest[min(lowest + max_drift + 1, band_count)..].all(cell => cell == 0)
 }
 
-// Whether another command has over a third of the best one's score. An echo or a whine can add up
+// Whether another command has over half of the best one's score. An echo or a whine can add up
 // to another tune by chance, but seldom matches it that well.
 fn has_rival(scores: [i32], best: Size, best_score: Int) -> Bool {
   for at, score in scores {
-    if at != best and 3 * Int(score) > best_score { return true }
+    if at != best and 2 * Int(score) > best_score { return true }
   }
 
   false

@@ -244,8 +244,8 @@ test winner {
 }
 
 test has_rival {
-  [90, 30, 0], 0, 90 => false
-  [0, 31, 0], 0, 90  => true
+  [90, 45, 0], 0, 90 => false
+  [0, 46, 0], 0, 90  => true
   [0, 500, 0], 1, 90 => false
 }
 
