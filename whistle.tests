@@ -142,6 +142,12 @@ test "a whistle that fades to an eighth is obeyed" {
   expect answer_to(silence(500ms) + fading + silence(500ms)) == command
 }
 
+test "a whistle that swells and fades is obeyed, even with no silence around it" {
+  command = each(Command.all)
+  expect answer_to(plain_whistle(command, time => F64(0.2).pow((2.0 * time - 1.0).abs())))
+    == command
+}
+
 test "a whistle with a suddenly fainter half is never taken for another command" {
   set_time_limit(120s)
   command = each(Command.all)
