@@ -148,6 +148,19 @@ test "a whistle that swells and fades is obeyed, even with no silence around it"
     == command
 }
 
+test "any gradual whistle is obeyed, with or without silence on each side" (seed: u32) {
+  set_time_limit(120s)
+  var rng = random.new(seed)
+  command = Command.all[rng.below(Command.all.size)]
+
+  // There are few levels, so that the two ends are often alike.
+  levels = List.filled_by(3, _ => F64(0.22).powi(rng.below(3)))
+  volumes = Volumes { start: levels[0], middle: levels[1], end: levels[2] }
+  margins = List.filled_by(2, _ => silence(if rng.chance(0.8) { 0s } else { 50ms }))
+  expect answer_to(margins[0] + plain_whistle(command, time => volumes.at(time)) + margins[1])
+    == command
+}
+
 test "a whistle with a suddenly fainter half is never taken for another command" {
   set_time_limit(120s)
   command = each(Command.all)

@@ -28,7 +28,7 @@ pub fn height_of(command: Command, time: F64) -> F64? { height_at(glides(command
 // may have. They're fractions of its full volume, and it goes between them evenly in decibels.
 pub data Volumes { start: F64 = 1.0, middle: F64 = 1.0, end: F64 = 1.0, noise: F64 = 0.3 }
 
-fn Volumes.at(self, time: F64) -> F64 {
+pub fn Volumes.at(self, time: F64) -> F64 {
   edge = if time < 0.5 { @start } else { @end }
   @middle * (edge / @middle).pow((2.0 * time - 1.0).abs())
 }
