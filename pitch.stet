@@ -210,15 +210,24 @@ inline fn Stretch.trim(edit self, recording: [i16]) {
   while @first < @end and loudness(recording, @end - 1) <= @background { @end -= 1 }
 }
 
-// A recording that's as loud at its end as at its start has noise or a whine throughout, which is
-// no part of the whistle. Returns a loudness that's just above that, or 0 if the ends differ.
+// A recording that's as loud at its end as at its start has noise or a whine throughout, unless the
+// whistle swells from one end and fades to the other. Returns a loudness that's just above that
+// background, or 0 if there's none.
 inline fn steady_background(recording: [i16]) -> Int {
   if recording.size < block_size { return 0 }
+  last = recording.size / block_size - 1
   start = loudness(recording, 0)
-  end = loudness(recording, recording.size / block_size - 1)
+  end = loudness(recording, last)
   louder = max(start, end)
-  if 4 * louder <= 5 * min(start, end) { louder + louder / 8 } else { 0 }
+  if 4 * louder > 5 * min(start, end) { return 0 }
+
+  is_whistle = swells(start, loudness(recording, last / 8))
+    and swells(end, loudness(recording, last - last / 8))
+  if is_whistle { 0 } else { louder + louder / 8 }
 }
+
+// Whether the volume rises by more than a background wavers, but doesn't jump.
+fn swells(from: Loudness, to: Loudness) -> Bool { 5 * from < 4 * to and to < max_drop * from }
 
 // Whether it's barely above the background for all of its first or last twelfth. Then more of the
 // tune may be hidden, and half of one command can be the whole of another. One quiet block says

@@ -63,12 +63,17 @@ pub fn is_clear_tone(samples: [i16], background: Int) -> Bool {
 
 fn numbers(first: Int, end: Int) -> List<Int> { List.filled_by(end - first, at => first + at) }
 
+fn starts_with_swell(loudness: [Int]) -> Bool {
+  1.25 * F64(loudness[0]) < F64(loudness[(loudness.size - 1) / 8]) < 3.0 * F64(loudness[0])
+}
+
 // Works out the background from these blocks' tones. Returns the first and the last block in their
 // range that are above it, and then the background. Takes the loudness of every block.
 fn stretch_of(recording: [i16], loudness: [Int], blocks: [Int]) -> (Int, Int, Int)? {
   loudest = try loudness.max()
   ends = [loudness[0], loudness[loudness.size - 1]].sorted()
-  has_whine = 4 * ends[1] <= 5 * ends[0] and ends[1] * 9 / 8 < loudest / 3
+  is_all_whistle = starts_with_swell(loudness) and starts_with_swell(loudness.reversed())
+  has_whine = 4 * ends[1] <= 5 * ends[0] and ends[1] * 9 / 8 < loudest / 3 and not is_all_whistle
   whine = if has_whine { ends[1] * 9 / 8 } else { 0 }
   var background = loudest / 3
   for block in blocks {
