@@ -8,6 +8,7 @@ pub module
 
 import ./parrot { Neuron, PlainLayer, Runner, Trit, Vectors }
 import ./pitch
+import ./runner { value_in }
 
 pub const sample_rate = pitch.sample_rate
 
@@ -115,6 +116,12 @@ pub fn Listener.hear(edit self, recording: [i16]) -> Command? {
   claim never allocates
   claim never panics
   claim terminates
+  claim if recording.all(sample => sample == 0) { result is none }
+
+  // The parrot only obeys a tune, and only with the command that the network scores highest.
+  claim if result is some(command) {
+    has_tune(grid_of(recording)) and (old self).scores_highest(grid_of(recording), Int(command))
+  }
 
   var grid = [i16(0); feature_count], scores = [i32(0); Command.all.size]
   faint_tones = pitch.features(recording, edit grid)
@@ -136,6 +143,33 @@ pub fn Listener.hear(edit self, recording: [i16]) -> Command? {
   Command.all[best]
 }
 
+fn grid_of(recording: [i16]) -> [i16; feature_count] {
+  var grid = [i16(0); feature_count]
+  _ = pitch.features(recording, edit grid)
+  grid
+}
+
+// Whether the grid has tones that are at least three semitones apart.
+spec fn has_tune(grid: [i16]) -> Bool {
+  any low in 0..band_count {
+    has_band(grid, low) and any high in low + 3..band_count { has_band(grid, high) }
+  }
+}
+
+spec fn has_band(grid: [i16], band: Int) -> Bool {
+  any at, cell in grid { at % band_count == band and cell > 0 }
+}
+
+spec fn Listener.scores_highest(self, grid: [i16], output: Int) -> Bool {
+  layers = @runner.network.contents()
+  last = layers.size - 1
+  0 <= output < layers[last].neurons.size
+    and value_in(layers, grid, last, output) > 0
+    and every other in 0..layers[last].neurons.size {
+      other == output or value_in(layers, grid, last, other) < value_in(layers, grid, last, output)
+    }
+}
+
 // In bands. A template forgives a band or two of error, so a held note that strays this far can
 // match one.
 const max_drift = 2
@@ -143,10 +177,19 @@ const max_drift = 2
 // Without `simd`, it adds nearly 400 bytes to the stack of `hear`.
 simd fn is_one_note(grid: [i16]) -> Bool {
   require grid.size == feature_count
+  claim result or has_tune(grid)
 
   var clearest = [i16(0); band_count]
   for slice in 0..slice_count {
+    invariant every k in 0..band_count {
+      clearest[k] == 0 or (clearest[k] > 0 and has_band(grid, k))
+    }
+
     for band in 0..band_count {
+      invariant every k in 0..band_count {
+        clearest[k] == 0 or (clearest[k] > 0 and has_band(grid, k))
+      }
+
       clearest[band] = max(clearest[band], grid[slice * band_count + band])
     }
   }
