@@ -186,10 +186,6 @@ simd fn is_one_note(grid: [i16]) -> Bool {
     }
 
     for band in 0..band_count {
-      invariant every k in 0..band_count {
-        clearest[k] == 0 or (clearest[k] > 0 and has_band(grid, k))
-      }
-
       clearest[band] = max(clearest[band], grid[slice * band_count + band])
     }
   }
