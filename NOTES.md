@@ -1,7 +1,16 @@
 # Notes
 
 ## Open questions about the spec
-None.
+- Is it acceptable that a whistle which quickly drops into the noise is taken for another command
+  about 4 times in 10? Once the rest is hidden, half a `flap` is a `come`. The sure remedy is a set
+  of tunes in which none is part of another.
+- Is it acceptable that a whistle which fades to near a whine is mostly missed, and taken for another
+  command about 4 times in 100? Telling the two apart would take a second rule, based on pitch.
+- Should an image have a checksum? Today, damage that leaves a possible image is loaded. Adding one
+  would change the format.
+- Should callers be able to use `Matrix.new` and `Layer.shift_and_add_biases`? README.md doesn't offer
+  them, but they're public. The first doesn't look for impossible bytes, and the second can overflow
+  and panic on sums that `multiply` didn't give. Hiding them would break any caller that uses them.
 
 ## Rules that must always hold
 1. A layer gives me exactly what plain integer multiplication would, whatever its width.
@@ -31,9 +40,13 @@ None.
 - At either end of a recording, sound that's at most a third as loud as its loudest 8 ms is left out,
   unless it's a clear tone that the whistle fades to. So a much louder noise in the same recording
   hides the whistle.
-- The faint tones that were left out stop a command only if, with them in, another command scores over
-  a third as much. `whistle.features` gives just the grid without them.
+- The faint tones that were left out stop a command only if another command scores over half as much
+  with all of them in, or with the nearer ones on one side. `whistle.features` gives just the grid
+  without them.
 - A quiet tone that's as loud at both ends of the recording is left out even if the whistle fades to
-  it.
+  it, unless the volume rises gradually over the first eighth and falls gradually over the last.
+- A knock that's over a third as loud as the whistle counts as part of it, and often makes the parrot
+  miss it.
+- A tune that spans from 2 to 5 semitones may be either obeyed or ignored.
 - If a whistle is barely above the background for all of its first or last twelfth, its grid is empty
   and it's ignored, since more of it may be hidden.

@@ -51,7 +51,7 @@ fn main() {
   Console.print(listener.hear(recording)?.name else "ignored")
 }
 ```
-`hear` takes a recording of one whistle, at 16 kHz and centered on zero. The whistle can be in any key between about 700 and 2,650 Hz, and should span 5 to 13 semitones.
+`hear` takes a recording of one whistle, at 16 kHz and centered on zero. The whistle can be in any key between about 700 and 2,650 Hz, and should span 5 to 13 semitones and last at least 0.2 s. A note that strays by under 2 semitones is ignored.
 
 | Command | Whistle |
 |-|-|
@@ -63,9 +63,9 @@ fn main() {
 | `preen` | A wolf whistle |
 
 ### How faint part of a whistle may be
-**Sound is part of the whistle if it's over a third as loud as the whistle next to it.** So an echo, a beep or a whine that's fainter than that is left out, and a whistle may swell or fade, if it does so gradually. The limit is a fade to about a thirtieth of its full volume, spread over at least half of the sound, with no rest longer than a fifth of the sound. Faint tones count toward that length. The whistle also has to stay about three times as loud as the noise.
+**Sound is part of the whistle if it's over a third as loud as the whistle next to it.** So an echo, a beep or a whine that's fainter than that is left out, and a whistle may swell or fade, if it does so gradually. The limit is a fade to about a thirtieth of its full volume, spread over at least half of the sound, with no rest longer than a fifth of the sound. Faint tones count toward that length. The whistle also has to stay about three times as loud as the noise. Right at these limits the parrot often misses. It's reliable with a beep, an echo or noise of up to a quarter of the whistle's volume, and a whine of up to a fifth.
 
-Beyond that limit, the parrot would rather miss a command than obey the wrong one. It nearly always sits still if the whistle slowly sinks into the noise, or if the faint tones that it left out would make another command. It can still guess wrong, mainly in two ways. If noise suddenly hides part of a whistle, what's left can pass for another command, as half a `flap` does for `come`. And if a whistle fades until another tone is a third as loud as it, that tone can count as part of the tune.
+Beyond that limit, the parrot would rather miss a command than obey the wrong one. It nearly always sits still if the whistle slowly sinks into the noise, or if the faint tones that it left out would make another command. It can still guess wrong, mainly in three ways. If part of a whistle quickly drops to under about three times the noise, what's left often passes for another command, as half a `flap` does for `come`. So can the middle of a whistle that fills the recording, if both of its ends are suddenly and equally faint. And if a whistle fades until another tone is a third as loud as it, that tone can count as part of the tune.
 
 ### The network
 The recording becomes a grid of 16 slices of time by 24 semitones (`whistle.features`), and 270 templates score it. The network, `whistle.rom`, holds 105,300 weights in 21,682 bytes, and needs 1.6 KB of working memory, besides the stack and the recording.
@@ -90,7 +90,7 @@ The vector code adds about 400 KB to an x86-64 program, since it has a version f
 
 The demo draws each command as the parrot hears it, and then plays it 30,000 made-up whistles and 15,000 other sounds. Listening to them takes about 0.2 s. The parrot misses 4 whistles, and never does the wrong thing. It hasn't been tried on real recordings.
 
-test/scenes.sh plays it 6,000 whistles in each of five scenes. In a room whose echoes are 10 dB below the whistle and last half a second, it obeys 99%, and takes 4 for another command. With fainter echoes, a beep or a whine, it obeys over 99.5%, and takes 1 in all for another. Of 6,000 whistles with a part that's suddenly too faint, it ignores most, and takes 11 for another.
+test/scenes.sh plays it 6,000 whistles in each of five scenes. In a room whose echoes are 10 dB below the whistle and last half a second, it obeys nearly 99%, and takes 1 for another command. With fainter echoes, a beep or a whine, it obeys over 99.5%, and takes 1 in all for another. Of 6,000 whistles with a part that's suddenly too faint, it ignores most, and takes 13 for another. When such whistles are played in the five scenes, it takes from 0.4% to 2.4% for another.
 
 The first benchmark runs a random network of the same size 50,000 times. That takes about 0.15 s with `:wide`, against 0.9 s for plain multiplication by unpacked weights. The second times the calls in the table above, and `tmp/load unusual` times tiny and huge ones. It asks for `:wide`, unless you add `--narrow`.
 
@@ -99,7 +99,7 @@ The first benchmark runs a random network of the same size 50,000 times. That ta
 - **Running.** `run` gives each output the value that plain arithmetic does on the layers in the image, with their shifts and biases, and with earlier layers' values held between 0 and 32,767. Nothing that an earlier run left can change that. A runner's two buffers are no longer than the widest layer.
 - **Packing.** `pack` accepts exactly the layers that fit together. `load` accepts every image that it makes, and `unpack` then returns the same layers, with the same weights, biases and shifts.
 - **Loading.** `load` accepts exactly the images that follow the format. It refuses inconsistent dimensions and impossible weight bytes, and a good image is refused wherever it's cut short.
-- **Hearing.** A recording of all zeros gives an empty grid. Given the network's scores, a command wins exactly when its score is above zero and above all the others. Whether the parrot then obeys it, when faint tones were left out, is only tested.
+- **Hearing.** A recording of all zeros gives an empty grid, and `hear` ignores it. `hear` only returns a command if the recording's grid has tones at least three semitones apart, and the listener's network scores that command above zero and above all the others. That it ever obeys a whistle is only tested.
 - **No crashes.** No image makes `load` panic or run forever, and no recording does that to `hear` or `features`. Nor do any inputs to `multiply` or `run`. `pack`, `unpack` and `Runner.new` never panic either.
 
 The proofs are about the source code, so they trust the compiler to turn it into each processor's instructions. They assume that memory doesn't run out. model.stet and proofs/ hold their terms and lemmas.
@@ -108,10 +108,11 @@ The compiler also checks, on this package's own builds, that `load`, `multiply`,
 
 ## What's checked at run time
 - `multiply`, `run` and `features` panic if they're passed slices of the wrong sizes.
+- `weight` and `bias` panic if they're passed a position that the layer doesn't have.
 - `Listener.new` checks that the parrot's own image loads, takes a grid and gives six scores.
 
 ## What's only tested
-- How well the parrot hears, and that it sits still for noise and for an empty grid. That's tried on made-up whistles that are steady, fade, swell, dip or suddenly drop, and on steady ones among echoes, beeps and whines.
+- How well the parrot hears, and that it sits still for noise, for a held note, and when faint tones would make another command. That's tried on made-up whistles that are steady, fade, swell, dip or suddenly drop, and on steady and dropping ones among echoes, beeps and whines.
 - That the features equal those of a plain version, on made-up whistles and generated sounds. No proof says which cells a tone fills.
 - Which reason a refusal gives.
 - That the optimized code, with and without AVX-512 and with both `:wide` and `:narrow`, gives the answers that it gave before it was tuned. It's also compared with plain multiplication on the benchmark's 50,000 runs.
