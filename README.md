@@ -73,7 +73,7 @@ The recording becomes a grid of 16 slices of time by 24 semitones (`whistle.feat
 ## Speed
 By default, a group's table stays in memory, which suits any processor. If you pass `:wide` to `Runner.new`, `Listener.new` or `multiply`, it's held in vector registers, where one instruction looks up 64 weights (planes.stet). That's quick with AVX-512, but it's **slow without it**, as on most laptops, and it takes more stack. The results are the same either way.
 
-These are the times for one call, on one core of a recent Xeon. The last two columns are from builds with `--no-avx512`. Hearing was timed before the parrot learned to follow a fade, which added 5 to 10%.
+These are the times for one call, on one core of a recent Xeon. The last two columns are from builds with `--no-avx512`. Hearing was timed before the parrot learned to follow a fade, which added 5 to 10%. A recording with echoes or other faint tones takes several times as long, since the parrot scores it more than once.
 
 | | `:wide`, with AVX-512 | `:wide`, without it | The default, without it |
 |-|-|-|-|

@@ -143,6 +143,7 @@ pub fn Listener.hear(edit self, recording: [i16]) -> Command? {
   Command.all[best]
 }
 
+// This is only for the claim above, which can't make a call that edits its argument.
 fn grid_of(recording: [i16]) -> [i16; feature_count] {
   var grid = [i16(0); feature_count]
   _ = pitch.features(recording, edit grid)
