@@ -115,6 +115,30 @@ test "a note that stays within 1.8 semitones is ignored, whatever its shape" (se
   expect answer_to(note) is none
 }
 
+fn answer_in_silence(sound: [F64]) -> Command? {
+  answer_to(silence(500ms) + sound + silence(500ms))
+}
+
+// Half a second that falls by some semitones to this pitch, and rests between two percentages of
+// its length.
+fn answer_to_cuckoo(hertz: F64, fall: F64, rest_start: Size, rest_end: Size) -> Command? {
+  var sound = held_note(hertz, time => if 100.0 * time < F64(rest_start) { fall } else { 0.0 })
+  sound[80 * rest_start..80 * rest_end].fill(0.0)
+  answer_in_silence(sound)
+}
+
+test "a cuckoo's call with a small fall or a short first note isn't taken for stay" {
+  (hertz, fall, rest_start, rest_end) =
+    each((1000.0, 3.0, 42, 55), (1000.0, 4.0, 35, 45), (1200.0, 5.0, 30, 45))
+  expect answer_to_cuckoo(hertz, fall, rest_start, rest_end) is none | some(:chime)
+}
+
+test "a fall of 5 to 13 semitones is chime in two notes, and stay in a glide" {
+  fall = each(5.0, 9.0, 13.0)
+  expect answer_to_cuckoo(1000.0, fall, 42, 55) == :chime
+  expect answer_in_silence(held_note(1000.0, time => fall * (1.0 - time))) == :stay
+}
+
 test "a whistle is obeyed in spite of an echo" {
   command = each(Command.all)
   (volume, delay) = each((0.1, 150ms), (0.2, 100ms))
