@@ -1,5 +1,6 @@
 import math { tau }
 import random
+import ./demo/clean
 import ./demo/made_up { Distraction, Volumes }
 import ./demo/scenes { Scene }
 import ./plain
@@ -131,6 +132,12 @@ test "a cuckoo's call with a small fall or a short first note isn't taken for st
   (hertz, fall, rest_start, rest_end) =
     each((1000.0, 3.0, 42, 55), (1000.0, 4.0, 35, 45), (1200.0, 5.0, 30, 45))
   expect answer_to_cuckoo(hertz, fall, rest_start, rest_end) is none | some(:chime)
+}
+
+test "any clean cuckoo's call is chime or is ignored" (seed: u32) {
+  set_time_limit(120s)
+  var listener = Listener.new(), rng = random.new(seed)
+  expect listener.hear(clean.cuckoo(edit rng)) is none | some(:chime)
 }
 
 test "a fall of 5 to 13 semitones is chime in two notes, and stay in a glide" {

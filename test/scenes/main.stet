@@ -1,6 +1,7 @@
 // Plays many whistles in each scene, and fails unless the parrot nearly always obeys.
 import random
 import whistle { Command, Listener }
+import ../../demo/clean
 import ../../demo/scenes { Scene }
 
 const whistle_count = 6000
@@ -12,6 +13,9 @@ const max_wrong_with_drop = whistle_count * 5 / 1000
 
 // An echo of the louder part can hide some of the fainter one.
 const max_wrong_with_drop_in_scene = whistle_count * 3 / 100
+
+// A long break can leave too little of a glide to match its template.
+const max_missed_with_break = whistle_count * 8 / 1000
 
 fn main() -> u8 {
   var rng = random.new(1), code = u8(0)
@@ -31,14 +35,25 @@ fn main() -> u8 {
     if wrong_in_scene > max_wrong_with_drop_in_scene { code = 1 }
   }
 
+  (_, wrong_cuckoos) = count_mistakes("clean cuckoo", _ => clean.cuckoo(edit rng), only: :chime)
+  if wrong_cuckoos > 0 { code = 1 }
+
+  (missed_glides, wrong_glides) =
+    count_mistakes("broken glide", _ => clean.broken_glide(edit rng), only: :stay)
+  if missed_glides > max_missed_with_break or wrong_glides > 0 { code = 1 }
+
   code
 }
 
 // Returns how many whistles were missed, and how many were taken for another command.
-fn count_mistakes(name: Str, record: fn(Command) -> List<i16>) -> (Int, Int) {
+fn count_mistakes(
+  name: Str,
+  record: fn(Command) -> List<i16>,
+  only: Command? = none,
+) -> (Int, Int) {
   var listener = Listener.new(), missed = 0, wrong = 0
   for played in 0..whistle_count {
-    command = Command.all[played % Command.all.size]
+    command = only else Command.all[played % Command.all.size]
     answer = listener.hear(record(command))
     if answer is none { missed += 1 } else if answer != command { wrong += 1 }
   }
