@@ -31,6 +31,7 @@
 10. Each sum is shifted right and gets a bias, and is held to 0..32,767 if it feeds another layer.
     "Each layer's results" are the sums before that step.
 11. A byte with a weight beyond the layer's last input is impossible.
+12. A clean cuckoo's call is obeyed as `chime` or ignored, and never taken for another command.
 
 ## Other rules
 - An image of under 11 bytes is reported as cut short, even if it doesn't begin like an image.
@@ -48,5 +49,6 @@
 - A knock that's over a third as loud as the whistle counts as part of it, and often makes the parrot
   miss it.
 - A tune that spans from 2 to 5 semitones may be either obeyed or ignored.
+- Two held notes that fall with no rest between them may be `stay`, and two that rise may be `come`.
 - If a whistle is barely above the background for all of its first or last twelfth, its grid is empty
   and it's ignored, since more of it may be hidden.

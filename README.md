@@ -62,6 +62,8 @@ fn main() {
 | `chime` | A cuckoo's call: high, a rest, low |
 | `preen` | A wolf whistle |
 
+**A clean cuckoo's call is `chime` or is ignored,** in any key and with any fall. That's two held notes, high and then low, that each last at least a quarter of the whistle, with a silent rest of at least a tenth between them. A note counts as held if it stays within one semitone. A call that falls by under 5 semitones, as a real cuckoo's does, is usually ignored, and so is one whose notes are very uneven. If an echo or noise fills the rest, the call can still pass for `stay`. And a narrow `stay` with a break of over a tenth is now and then ignored, since it can look like two held notes.
+
 ### How faint part of a whistle may be
 **Sound is part of the whistle if it's over a third as loud as the whistle next to it.** So an echo, a beep or a whine that's fainter than that is left out, and a whistle may swell or fade, if it does so gradually. The limit is a fade to about a thirtieth of its full volume, spread over at least half of the sound, with no rest longer than a fifth of the sound. Faint tones count toward that length. The whistle also has to stay about three times as loud as the noise. Right at these limits the parrot often misses. It's reliable with a beep, an echo or noise of up to a quarter of the whistle's volume, and a whine of up to a fifth.
 
@@ -90,7 +92,7 @@ The vector code adds about 400 KB to an x86-64 program, since it has a version f
 
 The demo draws each command as the parrot hears it, and then plays it 30,000 made-up whistles and 15,000 other sounds. Listening to them takes about 0.2 s. The parrot misses 4 whistles, and never does the wrong thing. It hasn't been tried on real recordings.
 
-test/scenes.sh plays it 6,000 whistles in each of five scenes. In a room whose echoes are 10 dB below the whistle and last half a second, it obeys nearly 99%, and takes 1 for another command. With fainter echoes, a beep or a whine, it obeys over 99.5%, and takes 1 in all for another. Of 6,000 whistles with a part that's suddenly too faint, it ignores most, and takes 13 for another. When such whistles are played in the five scenes, it takes from 0.4% to 2.4% for another.
+test/scenes.sh plays it 6,000 whistles in each of five scenes. In a room whose echoes are 10 dB below the whistle and last half a second, it obeys nearly 99%. With fainter echoes, a beep or a whine, it obeys over 99.5%. It takes none of those for another command. Of 6,000 whistles with a part that's suddenly too faint, it ignores most, and takes 13 for another. When such whistles are played in the five scenes, it takes from 0.4% to 2.4% for another. It takes none of 6,000 clean cuckoo's calls for another command, and obeys over 99% of 6,000 falls with a break of up to 15%.
 
 The first benchmark runs a random network of the same size 50,000 times. That takes about 0.15 s with `:wide`, against 0.9 s for plain multiplication by unpacked weights. The second times the calls in the table above, and `tmp/load unusual` times tiny and huge ones. It asks for `:wide`, unless you add `--narrow`.
 
@@ -113,6 +115,7 @@ The compiler also checks, on this package's own builds, that `load`, `multiply`,
 
 ## What's only tested
 - How well the parrot hears, and that it sits still for noise, for a held note, and when faint tones would make another command. That's tried on made-up whistles that are steady, fade, swell, dip or suddenly drop, and on steady and dropping ones among echoes, beeps and whines.
+- That a clean cuckoo's call is never taken for another command. That's tried on made-up calls of any key, fall and rhythm.
 - That the features equal those of a plain version, on made-up whistles and generated sounds. No proof says which cells a tone fills.
 - Which reason a refusal gives.
 - That the optimized code, with and without AVX-512 and with both `:wide` and `:narrow`, gives the answers that it gave before it was tuned. It's also compared with plain multiplication on the benchmark's 50,000 runs.

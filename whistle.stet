@@ -129,6 +129,9 @@ pub fn Listener.hear(edit self, recording: [i16]) -> Command? {
   best = try winner(scores)
   if is_one_note(grid) { return none }
 
+  // Two notes that are close together lie near enough to a glide to match its template.
+  if Command.all[best] is not :chime and is_cuckoo_call(grid) { return none }
+
   // Faint tones may have been part of the whistle, and half of one command can be all of another.
   if faint_tones is some(doubt) {
     best_score = scores[best]
@@ -193,6 +196,34 @@ simd fn is_one_note(grid: [i16]) -> Bool {
 
   lowest = clearest.find_where(cell => cell > 0) else return true
   clearest[min(lowest + max_drift + 1, band_count)..].all(cell => cell == 0)
+}
+
+// Whether the grid is just a held note, a rest, and a lower held note.
+simd fn is_cuckoo_call(grid: [i16]) -> Bool {
+  require grid.size == feature_count
+
+  for slice in 1..slice_count - 1 {
+    at = slice * band_count
+    if grid[at..][..band_count].any(cell => cell > 0) { continue }
+    high = held_band(grid[..at]) else continue
+    low = held_band(grid[at..]) else continue
+    if high > low { return true }
+  }
+
+  false
+}
+
+// Returns the lowest band that has a tone in these slices, if they're one held note. That may be
+// in two bands, since its pitch may lie between them.
+fn held_band(slices: [i16]) -> Int? {
+  var lowest = band_count, highest = -1
+  for at, cell in slices {
+    if cell > 0 {
+      (lowest, highest) = (min(lowest, at % band_count), max(highest, at % band_count))
+    }
+  }
+
+  if highest - lowest is 0 | 1 { lowest } else { none }
 }
 
 // Whether another command has over half of the best one's score. An echo or a whine can add up

@@ -293,6 +293,30 @@ test winner {
   [0, 0, 0] => none
 }
 
+// Takes the band of each slice as a hex digit, or a dot for a rest.
+fn looks_like_cuckoo(bands: Str) -> Bool {
+  var grid = [i16(0); feature_count]
+  for slice in 0..slice_count {
+    if height_at(bands, slice) is some(band) { grid[slice * band_count + band] = 100 }
+  }
+
+  is_cuckoo_call(grid)
+}
+
+test looks_like_cuckoo {
+  "7777777..4444444" => true
+  "7878.34343434343" => true
+  ".777777..00.0.0." => true
+
+  "7777777744444444" => false
+  "4444444..7777777" => false
+  "7777777..7777777" => false
+  "9988877..4444444" => false
+  "7777777..4433322" => false
+  "7777777........." => false
+  "................" => false
+}
+
 test has_rival {
   [90, 45, 0], 0, 90 => false
   [0, 46, 0], 0, 90  => true
