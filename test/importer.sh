@@ -1,0 +1,56 @@
+#!/bin/sh
+# Adds the package to a new program, and checks what that program can and can't call.
+set -e
+package=$PWD
+work=$(mktemp -d)
+trap 'rm -rf "$work"' EXIT
+
+cd "$work"
+stet new . tool empty
+stet add "$package" toys/parrot
+
+# Writes a program that loads README.md's first network, and runs this line on its layer.
+write_program() {
+  cat > src/main.stet <<END
+import toys/parrot { Neuron, PlainLayer }
+
+fn main() {
+  rom = parrot.pack([
+    PlainLayer {
+      neurons: [
+        Neuron { weights: [1, 0, 0, 0, -1, 1, 1] },
+        Neuron { weights: [0, -1, 0, 0, 0, 0, -1], bias: 10 },
+      ],
+    },
+  ])
+
+  network = parrot.load(rom)
+  var sums = [i32(0), 2_147_483_647]
+  for layer in network.layers() {
+    $1
+    Console.print("{sums[0]} {sums[1]} {layer.weights.weight(1, 6)} {layer.bias(1)} {layer.shift}")
+  }
+}
+END
+}
+
+status=0
+
+# Takes a line that mustn't compile, since it uses a hidden name.
+refuse() {
+  write_program "$1"
+  if stet check > check.txt 2>&1 || ! grep -q 'error: not-public' check.txt; then
+    echo "This wasn't refused for using a hidden name: $1"
+    cat check.txt
+    status=1
+  fi
+}
+
+write_program 'layer.weights.multiply([1, 2, 3, 4, 5, 6, 7], edit sums)'
+[ "$(stet run)" = "9 -9 -1 10 0" ]
+
+refuse 'parrot.Matrix.new(5, 2, [250, 0]).multiply([1, 2, 3, 4, 5], edit sums)'
+refuse 'parrot.Matrix(5, 2, [250, 0]).multiply([1, 2, 3, 4, 5], edit sums)'
+refuse 'sums[layer.weights.find_impossible_byte() else 0] = 1'
+refuse 'layer.shift_and_add_biases(edit sums)'
+exit $status
