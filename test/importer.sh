@@ -53,4 +53,36 @@ refuse 'parrot.Matrix.new(5, 2, [250, 0]).multiply([1, 2, 3, 4, 5], edit sums)'
 refuse 'parrot.Matrix(5, 2, [250, 0]).multiply([1, 2, 3, 4, 5], edit sums)'
 refuse 'sums[layer.weights.find_impossible_byte() else 0] = 1'
 refuse 'layer.shift_and_add_biases(edit sums)'
+
+# The package lists just the calls that README.md offers. Only `load` makes weights out of bytes,
+# and none takes sums to work on. A record that ends in … has a private field, so no importer can
+# build one.
+cat > offered.txt <<'END'
+data Neuron { weights: List<Trit>, bias: i16 = 0 }
+data PlainLayer { neurons: List<Neuron>, shift: Shift = 0 }
+fn Layer.bias
+fn Listener.hear
+fn Listener.new
+fn Matrix.multiply
+fn Matrix.weight
+fn Network.layers
+fn Network.unpack
+fn Runner.new
+fn Runner.run
+fn features
+fn load
+fn pack
+type Layer { pub readonly weights: Matrix, pub readonly shift: Shift, … }
+type Layers { … }
+type Listener { … }
+type Matrix { pub readonly input_count: Width, pub readonly output_count: Width, … }
+type Network { pub readonly input_count: Width, pub readonly output_count: Width, … }
+type Runner { pub readonly network: Network, … }
+END
+
+cd "$package"
+for module in $(grep -l '^pub module' *.stet); do stet doc "$module"; done |
+  sed -nE 's/^(pub|export) ([a-z]+ )*(fn [A-Za-z0-9_.]+|(type|data) [A-Za-z0-9]+ \{[^}]*\}).*/\3/p' |
+  LC_ALL=C sort | diff "$work/offered.txt" - || status=1
+
 exit $status
