@@ -8,9 +8,6 @@
   command about 4 times in 100? Telling the two apart would take a second rule, based on pitch.
 - Should an image have a checksum? Today, damage that leaves a possible image is loaded. Adding one
   would change the format.
-- Should callers be able to use `Matrix.new` and `Layer.shift_and_add_biases`? README.md doesn't offer
-  them, but they're public. The first doesn't look for impossible bytes, and the second can overflow
-  and panic on sums that `multiply` didn't give. Hiding them would break any caller that uses them.
 
 ## Rules that must always hold
 1. A layer gives me exactly what plain integer multiplication would, whatever its width.
@@ -32,6 +29,7 @@
     "Each layer's results" are the sums before that step.
 11. A byte with a weight beyond the layer's last input is impossible.
 12. A clean cuckoo's call is obeyed as `chime` or ignored, and never taken for another command.
+13. The only weights that my program can multiply by are those of an image that `load` accepted.
 
 ## Other rules
 - An image of under 11 bytes is reported as cut short, even if it doesn't begin like an image.

@@ -118,6 +118,7 @@ The compiler also checks, on this package's own builds, that `load`, `multiply`,
 - That a clean cuckoo's call is never taken for another command. That's tried on made-up calls of any key, fall and rhythm.
 - That the features equal those of a plain version, on made-up whistles and generated sounds. No proof says which cells a tone fills.
 - Which reason a refusal gives.
+- That your program can only multiply by the weights of an image that `load` accepted. The compiler keeps it from the package's hidden names, and test/importer.sh checks that only the calls on this page are public.
 - That the optimized code, with and without AVX-512 and with both `:wide` and `:narrow`, gives the answers that it gave before it was tuned. It's also compared with plain multiplication on the benchmark's 50,000 runs.
 - The stack. test/stack.sh holds the compiler's own bounds to 2.25 KB for a default run, and to the largest limits above. It measures the others on the processor that runs it.
 - The speed.

@@ -211,7 +211,7 @@ const lanes = 16
 
 // Turns what `weights.multiply` gave into the neurons' values. Those always fit, since the largest
 // sum is 65,535 * 32,768, which is 32,768 short of 2^31.
-pub simd fn Layer.shift_and_add_biases(self, edit sums: [i32]) {
+simd fn Layer.shift_and_add_biases(self, edit sums: [i32]) {
   require sums.size == @weights.output_count
   claim every output in 0..sums.size {
     sums[output] == ((old sums)[output] >> @shift) + @bias(output)

@@ -47,7 +47,8 @@ pub fn pack(input_count: Width, rows: [[Trit]]) -> List<u8> {
   })
 }
 
-pub fn Matrix.new(input_count: Width, output_count: Width, bytes: [u8]) -> Matrix {
+// It doesn't look for impossible bytes, so importers only get a Matrix from a loaded network.
+internal fn Matrix.new(input_count: Width, output_count: Width, bytes: [u8]) -> Matrix {
   require bytes.size == packed_size(input_count, output_count)
 
   Matrix { input_count, output_count, bytes }
@@ -57,7 +58,7 @@ pub fn Matrix.new(input_count: Width, output_count: Width, bytes: [u8]) -> Matri
 pub spec fn Matrix.packed(self) -> [u8] { @bytes }
 
 // Returns the position of the first byte that `pack` couldn't have written.
-pub fn Matrix.find_impossible_byte(self) -> Size? {
+internal fn Matrix.find_impossible_byte(self) -> Size? {
   claim (result is none) == has_possible_bytes(@bytes, @input_count, @output_count)
 
   short_group_start = @input_count / group_size * @output_count
