@@ -1,13 +1,7 @@
 # Notes
 
 ## Open questions about the spec
-- Is it acceptable that a whistle which quickly drops into the noise is taken for another command
-  about 4 times in 10? Once the rest is hidden, half a `flap` is a `come`. The sure remedy is a set
-  of tunes in which none is part of another.
-- Is it acceptable that a whistle which fades to near a whine is mostly missed, and taken for another
-  command about 4 times in 100? Telling the two apart would take a second rule, based on pitch.
-- Should an image have a checksum? Today, damage that leaves a possible image is loaded. Adding one
-  would change the format.
+None.
 
 ## Rules that must always hold
 1. A layer gives me exactly what plain integer multiplication would, whatever its width.

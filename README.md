@@ -62,7 +62,7 @@ fn main() {
 | `chime` | A cuckoo's call: high, a rest, low |
 | `preen` | A wolf whistle |
 
-**A clean cuckoo's call is `chime` or is ignored,** in any key and with any fall. That's two held notes, high and then low, that each last at least a quarter of the whistle, with a silent rest of at least a tenth between them. A note counts as held if it stays within one semitone. A call that falls by under 5 semitones, as a real cuckoo's does, is usually ignored, and so is one whose notes are very uneven. If an echo or noise fills the rest, the call can still pass for `stay`. And a narrow `stay` with a break of over a tenth is now and then ignored, since it can look like two held notes.
+**A clean cuckoo's call is `chime` or is ignored,** in any key and with any fall. That's two held notes, high and then low, that each last at least a quarter of the whistle, with a silent rest of at least a tenth between them. A note counts as held if it stays within one semitone. A call that falls by under 5 semitones, as a real cuckoo's does, is usually ignored, and so is one with a long rest or very uneven notes. If an echo or noise fills the rest, the call can still pass for `stay`. And a narrow `stay` with a break of over a tenth is now and then ignored, since it can look like two held notes.
 
 ### How faint part of a whistle may be
 **Sound is part of the whistle if it's over a third as loud as the whistle next to it.** So an echo, a beep or a whine that's fainter than that is left out, and a whistle may swell or fade, if it does so gradually. The limit is a fade to about a thirtieth of its full volume, spread over at least half of the sound, with no rest longer than a fifth of the sound. Faint tones count toward that length. The whistle also has to stay about three times as loud as the noise. Right at these limits the parrot often misses. It's reliable with a beep, an echo or noise of up to a quarter of the whistle's volume, and a whine of up to a fifth.
