@@ -24,6 +24,9 @@ None.
 11. A byte with a weight beyond the layer's last input is impossible.
 12. A clean cuckoo's call is obeyed as `chime` or ignored, and never taken for another command.
 13. The only weights that my program can multiply by are those of an image that `load` accepted.
+14. A stream's commands and their positions don't depend on how I cut it into pieces.
+15. Reported whistles come in order and never overlap, so none is obeyed twice.
+16. No stream, however long or strange, crashes the parrot or makes it take more memory.
 
 ## Other rules
 - An image of under 11 bytes is reported as cut short, even if it doesn't begin like an image.
@@ -38,9 +41,17 @@ None.
   without them.
 - A quiet tone that's as loud at both ends of the recording is left out even if the whistle fades to
   it, unless the volume rises gradually over the first eighth and falls gradually over the last.
-- A knock that's over a third as loud as the whistle counts as part of it, and often makes the parrot
-  miss it.
+- In a recording, a knock that's over a third as loud as the whistle counts as part of it, and often
+  makes the parrot miss it.
 - A tune that spans from 2 to 5 semitones may be either obeyed or ignored.
 - Two held notes that fall with no rest between them may be `stay`, and two that rise may be `come`.
-- If a whistle is barely above the background for all of its first or last twelfth, its grid is empty
-  and it's ignored, since more of it may be hidden.
+- If a recorded whistle is barely above the background for all of its first or last twelfth, its grid
+  is empty and it's ignored, since more of it may be hidden.
+- In a stream, a rest of up to 0.3 s is inside a whistle, and a pause of 0.4 s separates two. A whistle
+  needs a pause on both sides, and is reported within 0.5 s of its end.
+- A stream's whistles of 0.2 to 2 s are obeyed, each at its own volume from an amplitude of 300 up. No
+  part of a tune of over 2.5 s is, and nor is a whistle that starts in the first 0.3 s.
+- A restart drops any unreported whistle, and then behaves exactly as a new stream.
+- Knocks, an offset, hum, and a faint echo, beep, whine or noise don't lose a stream's commands,
+  interrupt its pauses or get obeyed.
+- By default a stream keeps at most 4 KB between pieces, and allocates nothing after it's set up.
