@@ -22,7 +22,7 @@ const band_edges = List.filled_by(
 )
 
 // Loudness is measured over this many samples (8 ms), which a stray click can't dominate.
-const block_size = 128
+pub const block_size = 128
 
 // Noise has some steady cycles by chance, but seldom for this percentage of a slice.
 const min_clarity = 50
@@ -129,8 +129,8 @@ const max_drop = 3
 const tone_spacing = 8
 
 // In samples. These take in the cycles of every band.
-const shortest_cycle = 5
-const longest_cycle = 25
+pub const shortest_cycle = 5
+pub const longest_cycle = 25
 
 // Returns the whistle, and the stretch that also takes in every faint tone.
 inline fn find_whistle(recording: [i16]) -> (Stretch, Stretch) {
@@ -259,10 +259,10 @@ inline fn prefetch_block(recording: [i16], block: Size) {
   for at in 0..block_size by row_size { recording.prefetch(block * block_size + at) }
 }
 
-type Loudness = Int where 0 <= it <= 32_768
+pub type Loudness = Int where 0 <= it <= 32_768
 
 // The mean magnitude of a block's samples.
-inline fn loudness(recording: [i16], block: Size) -> Loudness {
+pub inline fn loudness(recording: [i16], block: Size) -> Loudness {
   claim if recording.all(sample => sample == 0) { result == 0 }
 
   samples = recording[block * block_size..][..block_size]

@@ -1,0 +1,93 @@
+// Boils each 8 ms of a stream down to its loudness and its pitch, which take 4 bytes instead
+// of 256.
+import ./pitch { block_size, longest_cycle, sample_rate, shortest_cycle }
+
+// Its pitch is 0 unless it's a clear tone.
+pub data Block { loudness: u16 = 0, hertz: u16 = 0 }
+
+pub fn Block.is_tone(self) -> Bool { @hertz > 0 }
+
+type Tap = i16 where -1024 <= it <= 1024
+
+// A band-pass filter, in 2,048ths, that was fitted by least squares. It passes 700 to 2,650 Hz to
+// within 5%. It stops an offset entirely, all but a thousandth of 50 or 60 Hz hum, and most of any
+// noise over 3,600 Hz. It has no feedback, so it doesn't ring after a knock.
+const taps: [Tap; overlap + 1] = [
+  30, 16, 5, 9, 19, 18, 5, -2, 2, -1, -22, -39, -29, -16, -45, -103, -115, -51, -7, -93, -248, -245,
+  60, 497, 710, 497, 60,
+  -245, -248, -93, -7, -51, -115, -103, -45, -16, -29, -39, -22, -1, 2, -2, 5, 18, 19, 9, 5, 16, 30,
+]
+
+// The filter also reads this many samples from before a block.
+pub const overlap = 48
+pub const window_size = overlap + block_size
+
+type Wave = [i16; block_size]
+
+// Measures the block at the end of this window of the stream.
+pub simd fn measure(window: [i16]) -> Block {
+  require window.size == window_size
+
+  wave = band_pass(window)
+  loudness = pitch.loudness(wave, 0)
+  Block { loudness: u16(loudness), hertz: pitch_of(wave, loudness / 2) else 0 }
+}
+
+inline fn band_pass(window: [i16]) -> Wave {
+  var sums = [i32(0); block_size]
+  for at, tap in taps {
+    samples = window[at..][..block_size]
+    for k in 0..block_size { sums[k] += i32(tap) * i32(samples[k]) }
+  }
+
+  // A shriek that was clipped comes out louder than it went in, so it's clipped again.
+  var wave = [i16(0); block_size]
+  for k in 0..block_size { wave[k] = i16((sums[k] / 2048).clamp(-32_768, 32_767)) }
+  wave
+}
+
+// Cycles are timed to this fraction of a sample, since a block has too few for errors to even out.
+const ticks_per_sample = 16
+
+// In samples. Filtered noise is somewhat like itself over any shorter time.
+const min_lag = 12
+
+// Returns the pitch in hertz, if the wave is a clear tone. A cycle starts when the wave rises
+// through zero, on its way from under `-margin` to over `margin`.
+fn pitch_of(wave: Wave, margin: Int) -> u16? {
+  var count = -1, first_start = 0, last_start = 0, rise = 0, was_low = false
+  for at in 1..block_size {
+    (before, sample) = (Int(wave[at - 1]), Int(wave[at]))
+    was_low |= before < -margin
+    if before < 0 <= sample {
+      rise = ticks_per_sample * at - ticks_per_sample * sample / (sample - before)
+    }
+
+    if not (was_low and sample > margin) { continue }
+
+    count += 1
+    if count == 0 { first_start = rise }
+    last_start = rise
+    was_low = false
+  }
+
+  if count < 1 { return none }
+  ticks = last_start - first_start
+  period = ticks / count
+  if not (shortest_cycle <= period / ticks_per_sample <= longest_cycle) { return none }
+
+  lag = ((min_lag * ticks_per_sample).round_up(period) + ticks_per_sample / 2) / ticks_per_sample
+  if repeats(wave, lag) { u16(sample_rate * ticks_per_sample * count / ticks) } else { none }
+}
+
+// Whether the wave's correlation with itself, this many samples later, is over a half.
+fn repeats(wave: Wave, lag: Size) -> Bool {
+  var product = 0, energy = 0
+  for at in lag..block_size {
+    (earlier, later) = (Int(wave[at - lag]), Int(wave[at]))
+    product += earlier * later
+    energy += earlier * earlier + later * later
+  }
+
+  4 * product > energy
+}

@@ -1,0 +1,52 @@
+import math { tau }
+import random
+
+fn sine(hertz: F64, amplitude: F64, at: Int) -> F64 {
+  amplitude * (tau * hertz * F64(at) / 16_000.0).sin()
+}
+
+fn block_of(sound: fn(Int) -> F64) -> Block {
+  measure(List.filled_by(window_size, at => i16(sound(at).round().to_int_clamped(-32_768, 32_767))))
+}
+
+test "a tone's pitch is right to a tenth of a semitone, from a whisper to a clipped shriek" {
+  amplitude = each(40.0, 6000.0, 90_000.0)
+  for hertz in 700..=2650 by 50 {
+    block = block_of(at => sine(F64(hertz), amplitude, at))
+    expect 170 * (Int(block.hertz) - hertz).abs() < hertz
+  }
+}
+
+test "a tone is as loud in any key, to within a tenth" {
+  for hertz in 700..=2650 by 50 {
+    expect 3440 < block_of(at => sine(F64(hertz), 6000.0, at)).loudness < 4200
+  }
+}
+
+test "an offset and hum are all but silent" {
+  offset = each(-8000.0, 8000.0)
+  expect block_of(_ => offset) == Block {}
+
+  hertz = each(50.0, 60.0)
+  for start in 0..320 by 20 {
+    block = block_of(at => offset + sine(hertz, 16_000.0, start + at))
+    expect block.loudness < 10 and not block.is_tone()
+  }
+}
+
+test "noise is seldom a tone" {
+  var rng = random.new(1), tone_count = 0
+  for _ in 0..500 {
+    if block_of(_ => F64(rng.between(-30_000, 30_000))).is_tone() { tone_count += 1 }
+  }
+
+  expect tone_count <= 5
+}
+
+test "a whine or a harmonic doesn't hide a tone's pitch" {
+  (other, amplitude) = each((2650.0, 1500.0), (1400.0, 3000.0), (2100.0, 2000.0))
+  for start in 0..23 {
+    block = block_of(at => sine(700.0, 6000.0, at) + sine(other, amplitude, start + at))
+    expect 680 < block.hertz < 720
+  }
+}
