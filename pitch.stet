@@ -25,7 +25,7 @@ const band_edges = List.filled_by(
 pub const block_size = 128
 
 // Noise has some steady cycles by chance, but seldom for this percentage of a slice.
-const min_clarity = 50
+pub const min_clarity = 50
 
 // Fills the grid, slice by slice, from samples at 16 kHz that are centered on zero. In a slice that
 // has a tone, the cell for its band gets the percentage of the slice for which the tone was steady.
@@ -279,7 +279,7 @@ pub inline fn loudness(recording: [i16], block: Size) -> Loudness {
   -total / block_size
 }
 
-fn band_of(hertz: Int) -> Size? {
+pub fn band_of(hertz: Int) -> Size? {
   if not (band_edges[0] <= hertz < band_edges[band_count]) { return none }
   band_edges.partition_point(edge => edge <= hertz) - 1
 }

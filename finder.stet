@@ -1,0 +1,136 @@
+// Finds the whistles in a stream of blocks.
+//
+// It follows each sound forward until a pause. Then it follows it back from its end to the pause
+// before, since only then is it known how loud the whistle was, and so what was too faint to count.
+import ./blocks { Block }
+import ./pitch { band_count, feature_count, min_clarity, slice_count }
+
+// These are all in blocks, of 8 ms each.
+const pause_size = 45  // Longer than a rest of 0.3 s, and shorter than a pause of 0.4 s.
+const min_size = 20    // A little under 0.2 s.
+const max_size = 281   // Halfway between a whistle of 2 s and a song of 2.5 s.
+const knock_size = 8   // The most that 50 ms can touch.
+const note_size = 4    // Noise isn't a tone for this long.
+const lead_size = 42   // The stream's first 0.3 s, and the 30 ms that a start may be off by.
+
+// There's room for a whistle, its pauses, and a knock that holds up the end of the second.
+const history_size = max_size + 2 * pause_size + knock_size
+
+// Blocks that are counted from the stream's beginning.
+pub data Span { first: Size, end: Size }
+
+pub type Finder {
+  // A ring of the latest blocks.
+  history: List<Block>,
+  pub readonly count: Size = 0,
+
+  // Where the last pause ended. No whistle can start before it.
+  pub readonly earliest: Size = 0,
+  follower: Follower = Follower {},
+} where history.size == history_size
+
+pub fn Finder.new() -> Finder { Finder { history: List.filled(history_size, Block {}) } }
+
+pub fn Finder.restart(edit self) {
+  @history.fill(Block {})
+  (@count, @earliest, @follower) = (0, 0, Follower {})
+}
+
+// Takes the next block. If that completes the pause after a whistle, it returns the whistle.
+pub fn Finder.add(edit self, block: Block) -> Span? {
+  @history[@count % history_size] = block
+  @count += 1
+  @follower.add(block)
+  if not @follower.has_paused() { return none }
+
+  end = @count - @follower.gap
+  first = @follow_back(end)
+  is_whistle = first >= max(@earliest, lead_size) and min_size <= end - first <= max_size
+  (@earliest, @follower) = (@count, Follower {})
+  if is_whistle { Span { first, end } } else { none }
+}
+
+fn Finder.block(self, at: Size) -> Block { @history[at % history_size] }
+
+// Returns where the sound that ends here began, and silences any fainter tones in its rests. If it
+// was already going as the last pause ended, that's before `earliest`.
+fn Finder.follow_back(edit self, end: Size) -> Size {
+  var follower = Follower {}, first = end
+  for at in reverse max(max(@earliest - 1, @count - history_size), 0)..end {
+    before = follower
+    follower.add(@block(at))
+    if follower.has_paused() { break }
+    if follower.gap > 0 { continue }
+
+    for rest in at + 1..first {
+      if not before.is_loud(@block(rest)) { @history[rest % history_size].hertz = 0 }
+    }
+
+    first = at
+  }
+
+  first
+}
+
+// Fills a grid from these blocks, as `pitch.features` does from a recording.
+pub fn Finder.draw(self, span: Span, edit grid: [i16]) {
+  require grid.size == feature_count, span.first < span.end
+
+  // Each block is cut into as many parts as there are slices, so that each slice has `size` parts.
+  size = span.end - span.first
+  grid.fill(0)
+  for slice in 0..slice_count {
+    var tone_count = 0, total_hertz = 0
+    for part in slice * size..(slice + 1) * size {
+      block = @block(span.first + part / slice_count)
+      tone_count += Int(block.is_tone())
+      total_hertz += block.hertz
+    }
+
+    clarity = 100 * tone_count / size
+    if clarity < min_clarity { continue }
+    band = pitch.band_of(total_hertz / tone_count) else continue
+    grid[slice * band_count + band] = i16(clarity)
+  }
+}
+
+// Follows one sound from its first note, either forward or back.
+type Follower {
+  // How loud its notes have just been. Noise never changes it, so a knock hides nothing.
+  volume: u16 = 0,
+
+  // How many blocks have gone by since the last that was part of it.
+  gap: Size = 0,
+
+  // How many blocks in a row have been loud enough, and how many of those were an even tone.
+  loud_count: Size = 0,
+  tone_count: Size = 0,
+  last_loudness: u16 = 0,
+}
+
+// Over two fifths of the volume. An echo of a quarter can cancel that much of a held note, and is
+// then a third as loud as it.
+fn Follower.is_loud(self, block: Block) -> Bool { 5 * Int(block.loudness) > 2 * Int(@volume) }
+
+fn Follower.add(edit self, block: Block) {
+  is_loud = @is_loud(block)
+  @loud_count = if is_loud { min(@loud_count, knock_size) + 1 } else { 0 }
+
+  // A knock that rings dies away too quickly to be a note.
+  if not is_about(block.loudness, @last_loudness) { @tone_count = 0 }
+  @tone_count = if is_loud and block.is_tone() { min(@tone_count + 1, note_size) } else { 0 }
+  @last_loudness = block.loudness
+
+  // If the volume could fall much faster, it would follow a room's echoes as they die away.
+  is_note = @tone_count == note_size
+  if is_note { @volume = max(block.loudness, @volume - @volume / 16) }
+
+  // Loud noise that outlasts a knock is no pause, since it may hide part of the tune.
+  @gap = if is_note or @loud_count > knock_size or @volume == 0 { 0 } else { @gap + 1 }
+}
+
+// It waits to learn whether a loud block is a knock or the start of a note.
+fn Follower.has_paused(self) -> Bool { @gap >= pause_size and @loud_count == 0 }
+
+// Whether neither is over half as loud again as the other.
+fn is_about(a: Int, b: Int) -> Bool { 2 * max(a, b) <= 3 * min(a, b) }

@@ -1,0 +1,50 @@
+fn tone(size: Size, loudness: u16 = 4000, hertz: u16 = 1400) -> List<Block> {
+  List.filled(size, Block { loudness, hertz })
+}
+
+fn noise(size: Size, loudness: u16) -> List<Block> { List.filled(size, Block { loudness }) }
+
+fn quiet(size: Size) -> List<Block> { noise(size, 0) }
+
+// Plays the blocks from block 100, with a pause after them.
+fn found(sound: [Block]) -> List<(Int, Int)> {
+  var finder = Finder.new(), spans = List<(Int, Int)>()
+  for block in quiet(100) + sound + quiet(50) {
+    if finder.add(block) is some(span) { spans.push((span.first, span.end)) }
+  }
+
+  spans
+}
+
+test "a rest is inside a whistle, and a pause separates two of any volumes" {
+  expect found(tone(30) + quiet(39) + tone(30)) == [(100, 199)]
+  (first, second) = each((u16(20_000), u16(190)), (u16(190), u16(20_000)))
+  expect found(tone(30, first) + quiet(48) + tone(30, second)) == [(100, 130), (178, 208)]
+}
+
+test "a chirp or a song is no whistle" {
+  expect found(tone(250)) == [(100, 350)]
+  expect found(tone(each(12, 312, 1000))) == []
+}
+
+test "a knock is no part of a whistle, but a longer noise is" {
+  knock = quiet(11) + noise(8, 30_000) + quiet(11)
+  expect found(knock + tone(30) + knock + knock + tone(30)) == [(130, 160), (220, 250)]
+  expect found(tone(30) + quiet(11) + noise(9, 30_000)) == [(100, 150)]
+}
+
+test "a fainter tone on either side is no part of a whistle, however long it is" {
+  expect found(tone(500, 1000) + tone(30) + tone(each(20, 100, 500), 1000)) == [(600, 630)]
+}
+
+test "a fainter tone in a rest isn't drawn" {
+  var finder = Finder.new(), grid = [i16(7); feature_count]
+  for block in quiet(50) + tone(14) + tone(4, 1000) + tone(14, hertz: 700) + quiet(50) {
+    if finder.add(block) is some(span) { finder.draw(span, edit grid) }
+  }
+
+  for at, cell in grid {
+    (slice, band) = (at / band_count, at % band_count)
+    expect cell == if (slice < 7 and band == 12) or (slice >= 9 and band == 0) { 100 } else { 0 }
+  }
+}
