@@ -6,8 +6,12 @@
 
 pub module
 
+part stream
+
+import ./blocks { overlap, window_size }
+import ./finder { Finder, Span }
 import ./parrot { Neuron, PlainLayer, Runner, Trit, Vectors }
-import ./pitch
+import ./pitch { block_size }
 import ./runner { value_in }
 
 pub const sample_rate = pitch.sample_rate
@@ -125,12 +129,7 @@ pub fn Listener.hear(edit self, recording: [i16]) -> Command? {
 
   var grid = [i16(0); feature_count], scores = [i32(0); Command.all.size]
   faint_tones = pitch.features(recording, edit grid)
-  @runner.run(grid, edit scores)
-  best = try winner(scores)
-  if is_one_note(grid) { return none }
-
-  // Two notes that are close together lie near enough to a glide to match its template.
-  if Command.all[best] is not :chime and is_cuckoo_call(grid) { return none }
+  best = try @judge(grid, edit scores)
 
   // Faint tones may have been part of the whistle, and half of one command can be all of another.
   if faint_tones is some(doubt) {
@@ -146,7 +145,18 @@ pub fn Listener.hear(edit self, recording: [i16]) -> Command? {
   Command.all[best]
 }
 
-// This is only for the claim above, which can't make a call that edits its argument.
+// Scores the grid, and returns the position of the command that it clearly shows, if any.
+inline fn Listener.judge(edit self, grid: [i16], edit scores: [i32]) -> Size? {
+  @runner.run(grid, edit scores)
+  best = try winner(scores)
+  if is_one_note(grid) { return none }
+
+  // Two notes that are close together lie near enough to a glide to match its template.
+  if Command.all[best] is not :chime and is_cuckoo_call(grid) { return none }
+  best
+}
+
+// This is only for the claim of `hear`, which can't make a call that edits its argument.
 fn grid_of(recording: [i16]) -> [i16; feature_count] {
   var grid = [i16(0); feature_count]
   _ = pitch.features(recording, edit grid)

@@ -60,6 +60,7 @@ refuse 'layer.shift_and_add_biases(edit sums)'
 cat > offered.txt <<'END'
 data Neuron { weights: List<Trit>, bias: i16 = 0 }
 data PlainLayer { neurons: List<Neuron>, shift: Shift = 0 }
+data Report { command: Command, start: Int, end: Int }
 fn Layer.bias
 fn Listener.hear
 fn Listener.new
@@ -69,6 +70,9 @@ fn Network.layers
 fn Network.unpack
 fn Runner.new
 fn Runner.run
+fn Stream.listen
+fn Stream.new
+fn Stream.restart
 fn features
 fn load
 fn pack
@@ -78,6 +82,7 @@ type Listener { … }
 type Matrix { pub readonly input_count: Width, pub readonly output_count: Width, … }
 type Network { pub readonly input_count: Width, pub readonly output_count: Width, … }
 type Runner { pub readonly network: Network, … }
+type Stream { … }
 END
 
 cd "$package"

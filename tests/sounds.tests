@@ -1,0 +1,84 @@
+// Plain sounds to make streams of, and ways to play them to the parrot.
+import math { tau }
+import random
+import whistle { Command, Report, Stream }
+import ../demo/made_up
+
+pub type Sound = List<F64>
+
+pub fn samples_in(time: Duration) -> Size { 16 * time.ms() }
+
+pub fn silence(time: Duration) -> Sound { List.filled(samples_in(time), 0.0) }
+
+pub fn pause() -> Sound { silence(500ms) }
+
+// It spans some semitones from 1,000 Hz.
+pub fn tune(
+  command: Command,
+  time: Duration = 500ms,
+  amplitude: F64 = 6000.0,
+  span: F64 = 9.0,
+) -> Sound {
+  size = samples_in(time)
+  var phase = 0.0
+  List.filled_by(size, at => {
+    height = made_up.height_of(command, F64(at) / F64(size)) else return 0.0
+    phase += tau * 1000.0 * (span * height / 12.0).exp2() / 16_000.0
+    amplitude * phase.sin()
+  })
+}
+
+pub fn tone(hertz: F64, amplitude: F64, size: Size) -> Sound {
+  List.filled_by(size, at => amplitude * (tau * hertz * F64(at) / 16_000.0).sin())
+}
+
+pub fn noise(amplitude: Int, size: Size) -> Sound {
+  var rng = random.new(1)
+  List.filled_by(size, _ => F64(rng.between(-amplitude, amplitude)))
+}
+
+// It's as long as the first sound.
+pub fn mixed(sound: [F64], other: [F64]) -> Sound {
+  List.filled_by(sound.size, at => sound[at] + other[at])
+}
+
+pub fn echo_of(sound: [F64], volume: F64, delay: Duration) -> Sound {
+  silence(delay) + sound.map(sample => volume * sample)
+}
+
+pub fn samples_of(sound: [F64]) -> List<i16> {
+  sound.map(sample => i16(sample.round().to_int() else panic("it's finite")))
+}
+
+pub fn play(edit stream: Stream, samples: [i16]) -> List<Report> {
+  var reports = List<Report>()
+  stream.listen(samples, report => reports.push(report))
+  reports
+}
+
+pub fn reports_of(sound: [F64]) -> List<Report> {
+  var stream = Stream.new()
+  play(edit stream, samples_of(sound))
+}
+
+// Plays it as one piece, and expects the same reports from smaller ones with empty ones between.
+pub fn reports_however_cut(sound: [F64], stream: Stream = Stream.new()) -> List<Report> {
+  samples = samples_of(sound)
+  var uncut = copy stream
+  whole = play(edit uncut, samples)
+  for size in [1, 127, 256] {
+    var cut = copy stream, reports = List<Report>()
+    for piece in samples.chunks(size) { reports += play(edit cut, piece) + play(edit cut, []) }
+    expect reports == whole
+  }
+
+  whole
+}
+
+// Takes each command with its start and end, which may be off by 30 ms.
+pub fn expect_reports(reports: [Report], expected: [(Command, Int, Int)]) {
+  expect reports.map(report => report.command) == expected.map(report => report.0)
+  for at, (_, start, end) in expected {
+    expect (reports[at].start - start).abs() <= 480 and (reports[at].end - end).abs() <= 480
+  }
+}

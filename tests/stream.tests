@@ -1,0 +1,120 @@
+import whistle { Command, Stream }
+import ./sounds {
+  Sound, echo_of, expect_reports, mixed, noise, pause, play, reports_however_cut, reports_of,
+  samples_in, samples_of, silence, tone, tune,
+}
+
+fn every_command() -> Sound {
+  pause() + Command.all.flat_map(command => tune(command) + pause())
+}
+
+test "each command is reported once, in order and in time" {
+  set_time_limit(120s)
+  sound = every_command()
+  expect sound.size == 104_000
+  reports = reports_however_cut(sound)
+  expect_reports(
+    reports,
+    Command.all.map(
+      command => (command, 8000 + 16_000 * Int(command), 16_000 * (Int(command) + 1))
+    ),
+  )
+
+  expect reports_of(sound[..24_000]) == reports[..1]
+  var wide = Stream.new(:wide)
+  expect play(edit wide, samples_of(sound)) == reports
+}
+
+type Nuisance = offset | hum | whine | hiss | echo | knocks
+
+test "the room loses no command, and adds none" {
+  set_time_limit(120s)
+  sound = every_command()
+  added = match each(Nuisance.all) {
+    :offset => List.filled(sound.size, 8000.0)
+    :hum => tone(50.0, 6000.0, sound.size)
+    :whine => tone(1400.0, 600.0, sound.size)
+    :hiss => noise(1000, sound.size)
+    :echo => echo_of(sound, 0.2, 100ms)
+    :knocks => {
+      loud = noise(30_000, sound.size)
+      List.filled_by(sound.size, at => if 3840 <= at % 16_000 < 4160 { loud[at] } else { 0.0 })
+    }
+  }
+
+  expect reports_however_cut(mixed(sound, added)).map(report => report.command) == Command.all
+}
+
+test "each whistle is judged at its own volume, after a pause of just 0.4 s" {
+  set_time_limit(120s)
+  sound = pause()
+    + tune(:come, amplitude: 30_000.0)
+    + silence(400ms)
+    + tune(:stay, amplitude: 300.0)
+    + silence(400ms)
+    + tune(:stay)
+    + pause()
+  expect_reports(reports_however_cut(sound), [
+    (:come, 8000, 16_000),
+    (:stay, 22_400, 30_400),
+    (:stay, 36_800, 44_800),
+  ])
+}
+
+test "the longest and the shortest whistles are obeyed" {
+  set_time_limit(120s)
+  sound = pause() + tune(:chime, 2s) + pause() + tune(:bow, 200ms) + pause()
+  expect_reports(reports_however_cut(sound), [(:chime, 8000, 40_000), (:bow, 48_000, 51_200)])
+}
+
+test "no part of a song is obeyed" {
+  set_time_limit(120s)
+  song = List.filled(6, tune(:flap)).join(silence(200ms))
+  sound = pause() + song + pause() + tune(:bow) + pause()
+  expect_reports(reports_however_cut(sound), [(:bow, 80_000, 88_000)])
+}
+
+test "a whistle needs a pause on both sides" {
+  set_time_limit(120s)
+  sound = tune(:preen)[2800..] + pause() + tune(:stay) + pause() + tune(:flap)[..4000]
+  expect_reports(reports_however_cut(sound), [(:stay, 13_200, 21_200)])
+}
+
+test "a whistle that starts in the first 0.3 s is ignored" {
+  command = each(Command.all)
+  expect reports_of(List.filled(4799, 0.0) + tune(command) + pause()) == []
+  expect_reports(reports_of(silence(350ms) + tune(command) + pause()), [(command, 5600, 13_600)])
+}
+
+test "a restart drops half a whistle, and counts from zero again" {
+  set_time_limit(120s)
+  var stream = Stream.new()
+  expect play(edit stream, samples_of(pause() + tune(:flap)[..4000])) == []
+  stream.restart()
+
+  sound = tune(:flap)[4000..] + pause() + tune(:bow) + pause()
+  reports = reports_however_cut(sound, stream)
+  expect_reports(reports, [(:bow, 12_000, 20_000)])
+  expect reports == reports_of(sound)
+}
+
+test "a held note is ignored, and a small cuckoo's call is chime or is ignored" {
+  set_time_limit(120s)
+  sound = pause() + tone(1200.0, 6000.0, 8000) + pause() + tune(:chime, span: 3.0) + pause()
+  reports = reports_however_cut(sound)
+  expect_reports(reports, if reports.is_empty() { [] } else { [(:chime, 24_000, 32_000)] })
+}
+
+test "a knock anywhere in the closing pause doesn't make the report late" {
+  set_time_limit(120s)
+  gap = each(100ms, 330ms, 350ms, 360ms, 450ms)
+  knock = noise(32_000, samples_in(50ms))
+  sound = pause()
+    + knock
+    + silence(100ms)
+    + tune(:flap, amplitude: 300.0)
+    + silence(gap)
+    + knock
+    + silence(450ms - gap)
+  expect_reports(reports_of(sound), [(:flap, 10_400, 18_400)])
+}
