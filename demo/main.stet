@@ -1,8 +1,9 @@
 // Draws a made-up whistle for each command as the parrot hears it. Then plays it many more, with
-// some other sounds among them, and counts what it makes of each.
+// some other sounds among them, and counts what it makes of each, as a recording and in a stream.
 import random
 import ../whistle { Command, Listener, band_count, feature_count, slice_count }
 import ./made_up { Distraction }
+import ./microphone { Microphone }
 
 const default_sound_count = 45_000
 
@@ -49,11 +50,13 @@ fn draw_examples(edit listener: Listener, edit rng: random.Rng) {
   Console.print("{captions.trim_end()}\n")
 }
 
-// Prints a row for each kind of sound, and a column for each answer.
+const sounds = Command.all.map(command => command.name) + Distraction.all.map(kind => kind.name)
+const answers = Command.all.map(command => command.name) + ["ignored"]
+const ignored = Command.all.size
+
 fn count_answers(edit listener: Listener, edit rng: random.Rng, sound_count: Size) {
-  sounds = Command.all.map(command => command.name) + Distraction.all.map(kind => kind.name)
-  answers = Command.all.map(command => command.name) + ["ignored"]
-  var counts = List.filled(sounds.size, List.filled(answers.size, 0)), time_listening = 0s
+  var heard = List.filled(sounds.size, List.filled(answers.size, 0)), streamed = copy heard
+  var microphone = Microphone.new(), time_hearing = 0s, time_streaming = 0s
   for played in 0..sound_count {
     row = played % sounds.size
     recording = if row < Command.all.size {
@@ -64,16 +67,32 @@ fn count_answers(edit listener: Listener, edit rng: random.Rng, sound_count: Siz
 
     start = Clock.monotonic()
     answer = listener.hear(recording)
-    time_listening += Clock.monotonic() - start
-    counts[row][answer.map(command => Int(command)) else Command.all.size] += 1
+    middle = Clock.monotonic()
+    commands = microphone.play(recording)
+    time_hearing += middle - start
+    time_streaming += Clock.monotonic() - middle
+
+    heard[row][answer.map(command => Int(command)) else ignored] += 1
+    for command in commands { streamed[row][Int(command)] += 1 }
+    if commands.is_empty() { streamed[row][ignored] += 1 }
   }
 
-  Console.print("played  {answers.map(name => name.pad_start(9)).join("")}")
+  print_counts("played", heard)
+  Console.print(
+    "\nHeard {sound_count.with_noun("sound", "sounds")} in {time_hearing.ms()} ms, from an image of {whistle.rom.size} bytes.\n"
+  )
+
+  print_counts("streamed", streamed)
+  minutes = microphone.sample_count / (60 * whistle.sample_rate)
+  Console.print(
+    "\nListened to a stream of {minutes.with_noun("minute", "minutes")} in {time_streaming.ms()} ms."
+  )
+}
+
+// Prints a row for each kind of sound, and a column for each answer.
+fn print_counts(title: Str, counts: [List<Int>]) {
+  Console.print(title.pad_end(8) + answers.map(name => name.pad_start(9)).join(""))
   for row, name in sounds {
     Console.print(name.pad_end(8) + counts[row].map(count => "{count}".pad_start(9)).join(""))
   }
-
-  Console.print(
-    "\nHeard {sound_count.with_noun("sound", "sounds")} in {time_listening.ms()} ms, from an image of {whistle.rom.size} bytes."
-  )
 }

@@ -11,10 +11,12 @@ fn run_demo(argument: Str) -> (u8, Text) {
 }
 
 test "the parrot obeys each command, and ignores the other sounds" {
+  set_time_limit(120s)
   (code, output) = run_demo("18")
   expect code == 0
+  title = each("played  ", "streamed")
   expect output.contains("""
-    played       come     stay     flap      bow    chime    preen  ignored
+    {title}     come     stay     flap      bow    chime    preen  ignored
     come            2        0        0        0        0        0        0
     stay            0        2        0        0        0        0        0
     flap            0        0        2        0        0        0        0

@@ -32,6 +32,23 @@ awk '
   END { exit failed || rows != 9 }
 ' "$work/demo.txt"
 
+# In the stream, at least 99% of the whistles are obeyed, and at most 1 sound in 5,000 gets a wrong
+# answer or a second one.
+awk '
+  /^streamed/ { for (i = 2; i <= NF; i++) answer[i] = $i; in_table = 1; next }
+  NF == 0 { in_table = 0 }
+  in_table {
+    for (i = 2; i <= NF; i++) {
+      total += $i
+      if (answer[i] == $1) obeyed += $i; else if (answer[i] != "ignored") wrong += $i
+    }
+  }
+  END { exit total < 45000 || obeyed < 29700 || wrong + total - 45000 > 9 }
+' "$work/demo.txt"
+
+# An hour of the stream may take 3 s.
+awk '/^Listened/ { quick = $9 < 50 * $6 } END { exit !quick }' "$work/demo.txt"
+
 # Each should take about a second or less, so ten leaves room for a slow machine.
 packed_ms=$(sed -n 's/^packed: .* in \([0-9]*\) ms$/\1/p' "$work/bench.txt")
 heard_ms=$(sed -n 's/^Heard .* in \([0-9]*\) ms,.*/\1/p' "$work/demo.txt")
