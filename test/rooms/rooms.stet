@@ -1,0 +1,168 @@
+// Made-up streams of two whistles, of any length, key and volume, with one thing in their way.
+import math { pi, tau }
+import random
+import whistle { Command, Report, sample_rate }
+import ../../demo/made_up { between }
+
+// Of every 1,000 whistles, the most that may be missed, wrong, or off by over 30 ms.
+pub table Room        | max_missed: Int | max_wrong: Int | max_misplaced: Int {
+  clean               | 0               | 0              | 0
+  knocks              | 0               | 0              | 0
+  thuds               | 0               | 0              | 0
+  hum                 | 0               | 0              | 0
+  noise               | 0               | 0              | 0
+  whine               | 0               | 0              | 0
+  beep                | 0               | 0              | 0
+  echo                | 0               | 0              | 0
+  song                | 0               | 0              | 0
+  fade                | 50              | 10             | 10
+  soft_ends           | 1               | 0              | 200
+  soft_ends_and_whine | 10              | 0              | 200
+  soft_ends_and_echo  | 100             | 10             | 300
+
+  // These are beyond what the parrot follows.
+  deep_fade           | 1000            | 100            | 1000
+  fade_into_noise     | 1000            | 100            | 1000
+  drop                | 1000            | 400            | 1000
+}
+
+// Sound, and the whistles that are in it.
+pub data Take { sound: List<F64>, whistles: List<Report> }
+
+pub fn record(edit rng: random.Rng, room: Room) -> Take {
+  // A sound that lasts the whole stream is as loud as the fainter whistle allows. Nothing clips.
+  loudest = if room is :hum { 12_000.0 } else { 26_000.0 }
+  amplitudes = List.filled_by(2, _ => 300.0 * (loudest / 300.0).pow(rng.float()))
+  faintest = min(amplitudes[0], amplitudes[1])
+
+  var sound = silence(edit rng, 0.4, 1.0), whistles = List<Report>()
+  for amplitude in amplitudes {
+    command = any_command(edit rng)
+    start = sound.size
+    sound += tune(edit rng, command, amplitude, room)
+    while room is :song and sound.size - start <= 5 * sample_rate / 2 {
+      sound += silence(edit rng, 0.0, 0.3)
+      phrase = any_command(edit rng)
+      sound += tune(edit rng, phrase, amplitude, room)
+    }
+
+    if room is not :song { whistles.push(Report { command, start, end: sound.size }) }
+    sound += silence(edit rng, 0.4, 0.6)
+  }
+
+  sound += silence(edit rng, 0.6, 0.6)
+  match room {
+    :knocks | :thuds => {
+      ends = [0] + whistles.map(whistle => whistle.end)
+      starts = whistles.map(whistle => whistle.start) + [sound.size]
+      for at, end in ends {
+        add_knock(edit rng, edit sound[end..starts[at]], room is :thuds)
+      }
+    }
+
+    :hum => {
+      add_tone(
+        edit sound,
+        if rng.chance(0.5) { 50.0 } else { 60.0 },
+        max(amplitudes[0], amplitudes[1]),
+      )
+      offset = often_extreme(edit rng, -8000.0, 8000.0)
+      for edit sample in sound { sample += offset }
+    }
+
+    :noise | :fade_into_noise => {
+      for edit sample in sound { sample += faintest * between(edit rng, -0.25, 0.25) }
+    }
+
+    :whine | :soft_ends_and_whine => add_tone(edit sound, any_hertz(edit rng), faintest / 5.0)
+    :beep => {
+      size = samples_in(between(edit rng, 0.02, 1.0))
+      start = rng.below(sound.size - size)
+      add_tone(edit sound[start..][..size], any_hertz(edit rng), faintest / 4.0)
+    }
+
+    :echo | :soft_ends_and_echo => {
+      delay = samples_in(between(edit rng, 0.005, 0.3))
+      for at in reverse delay..sound.size { sound[at] += sound[at - delay] / 4.0 }
+    }
+
+    :clean | :fade | :soft_ends | :deep_fade | :drop | :song => {}
+  }
+
+  Take { sound, whistles }
+}
+
+fn tune(edit rng: random.Rng, command: Command, amplitude: F64, room: Room) -> List<F64> {
+  size = samples_in(0.2 * F64(10).pow(often_extreme(edit rng, 0.0, 1.0)))
+  span = often_extreme(edit rng, 5.0, 13.0)
+  key = often_extreme(edit rng, 0.0, 23.0 - span)
+  shape = Shape.all[rng.below(Shape.all.size)]
+  turn = between(edit rng, 0.25, 0.75)
+  is_start_faint = rng.chance(0.5)
+  ramp = min(between(edit rng, 0.005, 0.1) * F64(sample_rate) / F64(size), 0.15)
+
+  var phase = 0.0
+  List.filled_by(size, at => {
+    time = F64(at) / F64(size)
+    height = made_up.height_of(command, time) else return 0.0
+    volume = match room {
+      :fade => F64(1.0 / 8.0).pow(shape.depth(time))
+      :deep_fade | :fade_into_noise => F64(1.0 / 50.0).pow(shape.depth(time))
+      :soft_ends | :soft_ends_and_whine | :soft_ends_and_echo =>
+        0.5 - 0.5 * (pi * min(min(time, 1.0 - time) / ramp, 1.0)).cos()
+      :drop if (time < turn) == is_start_faint => 0.2
+      else => 1.0
+    }
+
+    phase += tau * 700.0 * ((key + span * height) / 12.0).exp2() / F64(sample_rate)
+    amplitude * volume * phase.sin()
+  })
+}
+
+type Shape = fades | swells | swells_and_fades | dips
+
+// From 0 where the whistle is loudest, to 1 where it's faintest.
+fn Shape.depth(self, time: F64) -> F64 {
+  match self {
+    :fades => time
+    :swells => 1.0 - time
+    :swells_and_fades => (2.0 * time - 1.0).abs()
+    :dips => 1.0 - (2.0 * time - 1.0).abs()
+  }
+}
+
+// It's at least 0.1 s from each end of the pause. A thud is mostly low frequencies.
+fn add_knock(edit rng: random.Rng, edit pause: [F64], is_thud: Bool) {
+  time = often_extreme(edit rng, 0.001, 0.05)
+  latest = F64(pause.size) / F64(sample_rate) - 0.1 - time
+  start = samples_in(often_extreme(edit rng, 0.1, latest))
+  amplitude = F64(32_000).pow(often_extreme(edit rng, 0.5, 1.0))
+  var last = 0.0
+  for edit sample in pause[start..][..samples_in(time)] {
+    next = between(edit rng, -amplitude, amplitude)
+    last = if is_thud { last + (next - last) / 8.0 } else { next }
+    sample += last
+  }
+}
+
+fn add_tone(edit sound: [F64], hertz: F64, amplitude: F64) {
+  step = tau * hertz / F64(sample_rate)
+  for at, edit sample in sound { sample += amplitude * (step * F64(at)).sin() }
+}
+
+fn any_command(edit rng: random.Rng) -> Command { Command.all[rng.below(Command.all.size)] }
+
+fn any_hertz(edit rng: random.Rng) -> F64 { between(edit rng, 500.0, 3500.0) }
+
+// A tenth of the numbers are the lowest, and a tenth are the highest.
+fn often_extreme(edit rng: random.Rng, low: F64, high: F64) -> F64 {
+  low + (high - low) * between(edit rng, -0.125, 1.125).clamp(0.0, 1.0)
+}
+
+fn silence(edit rng: random.Rng, shortest: F64, longest: F64) -> List<F64> {
+  List.filled(samples_in(often_extreme(edit rng, shortest, longest)), 0.0)
+}
+
+fn samples_in(seconds: F64) -> Size {
+  Size((seconds * F64(sample_rate)).round().to_int() else panic("it's finite"))
+}
