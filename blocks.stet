@@ -49,6 +49,9 @@ inline fn band_pass(window: [i16]) -> Wave {
 // Cycles are timed to this fraction of a sample, since a block has too few for errors to even out.
 const ticks_per_sample = 16
 
+// In samples. A tone's whole cycles take up this much of a block.
+const min_tone_size = 80
+
 // In samples. Filtered noise is somewhat like itself over any shorter time.
 const min_lag = 12
 
@@ -71,8 +74,10 @@ fn pitch_of(wave: Wave, margin: Int) -> u16? {
     was_low = false
   }
 
-  if count < 1 { return none }
+  // If a block that's half silent were a tone, a cuckoo's short rest could vanish from the grid.
   ticks = last_start - first_start
+  if count < 1 or ticks < min_tone_size * ticks_per_sample { return none }
+
   period = ticks / count
   if not (shortest_cycle <= period / ticks_per_sample <= longest_cycle) { return none }
 

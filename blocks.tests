@@ -50,3 +50,10 @@ test "a whine or a harmonic doesn't hide a tone's pitch" {
     expect 680 < block.hertz < 720
   }
 }
+
+test "a block that's half silent isn't a tone" {
+  for hertz in 700..=2650 by 50 {
+    expect not block_of(at => if at < window_size / 2 { sine(F64(hertz), 6000.0, at) } else { 0.0 })
+      .is_tone()
+  }
+}
