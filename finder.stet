@@ -19,6 +19,8 @@ const history_size = max_size + 2 * pause_size + knock_size
 // Blocks that are counted from the stream's beginning.
 pub data Span { first: Size, end: Size }
 
+pub fn Span.size(self) -> Int { @end - @first }
+
 pub type Finder {
   // A ring of the latest blocks.
   history: List<Block>,
@@ -45,10 +47,13 @@ pub fn Finder.add(edit self, block: Block) -> Span? {
 
   end = @count - @follower.gap
   first = @follow_back(end)
-  is_whistle = first >= max(@earliest, lead_size) and min_size <= end - first <= max_size
+  span = @with_soft_ends(Span { first, end })
+  is_whistle = span.first >= max(@earliest, lead_size) and min_size <= span.size() <= max_size
   (@earliest, @follower) = (@count, Follower {})
-  if is_whistle { Span { first, end } } else { none }
+  if is_whistle { span } else { none }
 }
+
+fn Finder.oldest(self) -> Size { max(@count - history_size, 0) }
 
 fn Finder.block(self, at: Size) -> Block { @history[at % history_size] }
 
@@ -56,7 +61,7 @@ fn Finder.block(self, at: Size) -> Block { @history[at % history_size] }
 // was already going as the last pause ended, that's before `earliest`.
 fn Finder.follow_back(edit self, end: Size) -> Size {
   var follower = Follower {}, first = end
-  for at in reverse max(max(@earliest - 1, @count - history_size), 0)..end {
+  for at in reverse max(@earliest - 1, @oldest())..end {
     before = follower
     follower.add(@block(at))
     if follower.has_paused() { break }
@@ -72,12 +77,31 @@ fn Finder.follow_back(edit self, end: Size) -> Size {
   first
 }
 
+// Takes in the tones on each side, for as long as they go on dying away.
+fn Finder.with_soft_ends(self, span: Span) -> Span {
+  var first = span.first, end = span.end
+  while first > max(@earliest, @oldest() + 1) and @dies_away(first, -1) { first -= 1 }
+  while end + 1 < @count and @dies_away(end - 1, 1) { end += 1 }
+  Span { first, end }
+}
+
+// Whether the next block in this direction is a fainter tone, and the one after is fainter again.
+fn Finder.dies_away(self, at: Size, step: Int) -> Bool {
+  next = @block(at + step)
+  next.is_tone() and is_fainter(next, @block(at)) and is_fainter(@block(at + 2 * step), next)
+}
+
+// It has to be by more than a steady tone wavers.
+fn is_fainter(block: Block, other: Block) -> Bool {
+  16 * Int(block.loudness) < 15 * Int(other.loudness)
+}
+
 // Fills a grid from these blocks, as `pitch.features` does from a recording.
 pub fn Finder.draw(self, span: Span, edit grid: [i16]) {
   require grid.size == feature_count, span.first < span.end
 
   // Each block is cut into as many parts as there are slices, so that each slice has `size` parts.
-  size = span.end - span.first
+  size = span.size()
   grid.fill(0)
   for slice in 0..slice_count {
     var tone_count = 0, total_hertz = 0
@@ -94,12 +118,17 @@ pub fn Finder.draw(self, span: Span, edit grid: [i16]) {
   }
 }
 
+// In blocks. A sound of any other age may fade as quickly as one of the nearer of these.
+const min_age = 20
+const max_age = 72
+
 // Follows one sound from its first note, either forward or back.
 type Follower {
   // How loud its notes have just been. Noise never changes it, so a knock hides nothing.
   volume: u16 = 0,
 
-  // How many blocks have gone by since the last that was part of it.
+  // How many blocks have gone by since it began, and since the last that was part of it.
+  age: Size = 0,
   gap: Size = 0,
 
   // How many blocks in a row have been loud enough, and how many of those were an even tone.
@@ -121,9 +150,17 @@ fn Follower.add(edit self, block: Block) {
   @tone_count = if is_loud and block.is_tone() { min(@tone_count + 1, note_size) } else { 0 }
   @last_loudness = block.loudness
 
-  // If the volume could fall much faster, it would follow a room's echoes as they die away.
   is_note = @tone_count == note_size
-  if is_note { @volume = max(block.loudness, @volume - @volume / 16) }
+  @age = min(@age + 1, max_age)
+  if is_note and block.loudness > @volume {
+    if block.loudness > 2 * Int(@volume) { @age = 0 }
+    @volume = block.loudness
+  } else if @tone_count > 0 and block.loudness < @volume {
+    // A short whistle fades quickly. If a long one's volume could fall as fast, it would slide
+    // down a soft ending and go on to follow an echo or a whine.
+    @volume =
+      u16(max(Int(block.loudness), @volume - (3 * Int(@volume)).ceil_div(max(@age, min_age))))
+  }
 
   // Loud noise that outlasts a knock is no pause, since it may hide part of the tune.
   @gap = if is_note or @loud_count > knock_size or @volume == 0 { 0 } else { @gap + 1 }

@@ -42,6 +42,11 @@ pub fn mixed(sound: [F64], other: [F64]) -> Sound {
   List.filled_by(sound.size, at => sound[at] + other[at])
 }
 
+// Its volume is a function of the fraction that has been played.
+pub fn shaped(sound: [F64], volume: fn(F64) -> F64) -> Sound {
+  List.filled_by(sound.size, at => sound[at] * volume(F64(at) / F64(sound.size)))
+}
+
 pub fn echo_of(sound: [F64], volume: F64, delay: Duration) -> Sound {
   silence(delay) + sound.map(sample => volume * sample)
 }

@@ -1,7 +1,7 @@
 import whistle { Command, Stream }
 import ./sounds {
   Sound, echo_of, expect_reports, mixed, noise, pause, play, reports_however_cut, reports_of,
-  samples_in, samples_of, silence, tone, tune,
+  samples_in, samples_of, shaped, silence, tone, tune,
 }
 
 fn every_command() -> Sound {
@@ -117,4 +117,18 @@ test "a knock anywhere in the closing pause doesn't make the report late" {
     + knock
     + silence(450ms - gap)
   expect_reports(reports_of(sound), [(:flap, 10_400, 18_400)])
+}
+
+test "a whistle that fades to an eighth, or swells from it, is obeyed" {
+  set_time_limit(120s)
+  command = each(Command.all)
+  faint_end = each(0.0, 1.0)
+  steady = tune(command, each(200ms, 2s), 300.0)
+  fading = shaped(steady, time => F64(0.125).pow(1.0 - (time - faint_end).abs()))
+  expect_reports(reports_of(pause() + fading + pause()), [(command, 8000, 8000 + steady.size)])
+}
+
+test "a whistle's soft start and end are part of it" {
+  soft = shaped(tune(:flap, 1s), time => min(10.0 * min(time, 1.0 - time), 1.0).powi(2))
+  expect_reports(reports_of(pause() + soft + pause()), [(:flap, 8000, 24_000)])
 }

@@ -13,12 +13,12 @@ pub table Room        | max_missed: Int | max_wrong: Int | max_misplaced: Int {
   noise               | 0               | 0              | 0
   whine               | 0               | 0              | 0
   beep                | 0               | 0              | 0
-  echo                | 0               | 0              | 0
+  echo                | 1               | 0              | 0
   song                | 0               | 0              | 0
-  fade                | 50              | 10             | 10
-  soft_ends           | 1               | 0              | 200
-  soft_ends_and_whine | 10              | 0              | 200
-  soft_ends_and_echo  | 100             | 10             | 300
+  fade                | 0               | 0              | 0
+  soft_ends           | 0               | 0              | 0
+  soft_ends_and_whine | 5               | 0              | 100
+  soft_ends_and_echo  | 10              | 1              | 100
 
   // These are beyond what the parrot follows.
   deep_fade           | 1000            | 100            | 1000
