@@ -2,6 +2,9 @@
 //
 // It follows each sound forward until a pause. Then it follows it back from its end to the pause
 // before, since only then is it known how loud the whistle was, and so what was too faint to count.
+
+part doubts
+
 import ./blocks { Block }
 import ./pitch { band_count, feature_count, min_clarity, slice_count }
 
@@ -21,6 +24,9 @@ pub data Span { first: Size, end: Size }
 
 pub fn Span.size(self) -> Int { @end - @first }
 
+// A whistle, and the most that it could really have been, with the faint tones around it.
+pub data Found { whistle: Span, every_tone: Span }
+
 pub type Finder {
   // A ring of the latest blocks.
   history: List<Block>,
@@ -39,18 +45,25 @@ pub fn Finder.restart(edit self) {
 }
 
 // Takes the next block. If that completes the pause after a whistle, it returns the whistle.
-pub fn Finder.add(edit self, block: Block) -> Span? {
+pub fn Finder.add(edit self, block: Block) -> Found? {
   @history[@count % history_size] = block
   @count += 1
   @follower.add(block)
   if not @follower.has_paused() { return none }
 
-  end = @count - @follower.gap
-  first = @follow_back(end)
-  span = @with_soft_ends(Span { first, end })
-  is_whistle = span.first >= max(@earliest, lead_size) and min_size <= span.size() <= max_size
+  found = @whistle_until(@count - @follower.gap)
   (@earliest, @follower) = (@count, Follower {})
-  if is_whistle { span } else { none }
+  found
+}
+
+// Returns the sound that ends here, if it's a whistle with a pause on both sides.
+fn Finder.whistle_until(edit self, end: Size) -> Found? {
+  first = @follow_back(end)
+  whistle = @with_soft_ends(Span { first, end })
+  if whistle.first < max(@earliest, lead_size) { return none }
+  if not (min_size <= whistle.size() <= max_size) { return none }
+  if @begins_faintly(whistle) or @goes_on_faintly(whistle) { return none }
+  Found { whistle, every_tone: @with_faint_tones(whistle) }
 }
 
 fn Finder.oldest(self) -> Size { max(@count - history_size, 0) }

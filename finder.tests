@@ -10,7 +10,7 @@ fn quiet(size: Size) -> List<Block> { noise(size, 0) }
 fn found(sound: [Block]) -> List<(Int, Int)> {
   var finder = Finder.new(), spans = List<(Int, Int)>()
   for block in quiet(100) + sound + quiet(50) {
-    if finder.add(block) is some(span) { spans.push((span.first, span.end)) }
+    if finder.add(block) is some(Found { whistle, .. }) { spans.push((whistle.first, whistle.end)) }
   }
 
   spans
@@ -40,7 +40,7 @@ test "a fainter tone on either side is no part of a whistle, however long it is"
 test "a fainter tone in a rest isn't drawn" {
   var finder = Finder.new(), grid = [i16(7); feature_count]
   for block in quiet(50) + tone(14) + tone(4, 1000) + tone(14, hertz: 700) + quiet(50) {
-    if finder.add(block) is some(span) { finder.draw(span, edit grid) }
+    if finder.add(block) is some(Found { whistle, .. }) { finder.draw(whistle, edit grid) }
   }
 
   for at, cell in grid {

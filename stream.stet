@@ -55,16 +55,24 @@ fn Stream.end_block(edit self) -> Report? {
   @window.copy_items(block_size, 0, overlap)
   @filled = overlap
 
-  span = try @finder.add(block)
+  found = try @finder.add(block)
   Report {
-    command: try @command_in(span),
-    start: span.first * block_size,
-    end: span.end * block_size,
+    command: try @listener.command_in(found, @finder),
+    start: found.whistle.first * block_size,
+    end: found.whistle.end * block_size,
   }
 }
 
-fn Stream.command_in(edit self, span: Span) -> Command? {
+// It has the same rules as `Listener.hear`.
+fn Listener.command_in(edit self, found: Found, source: Finder) -> Command? {
   var grid = [i16(0); feature_count], scores = [i32(0); Command.all.size]
-  @finder.draw(span, edit grid)
-  Command.all[try @listener.judge(grid, edit scores)]
+  source.draw(found.whistle, edit grid)
+  best = try @judge(grid, edit scores)
+  best_score = scores[best]
+  is_unclear = source.any_wider_grid(found, edit grid, wider => {
+    @runner.run(wider, edit scores)
+    has_rival(scores, best, best_score)
+  })
+
+  if is_unclear { none } else { Command.all[best] }
 }

@@ -9,7 +9,7 @@ pub module
 part stream
 
 import ./blocks { overlap, window_size }
-import ./finder { Finder, Span }
+import ./finder { Finder, Found }
 import ./parrot { Neuron, PlainLayer, Runner, Trit, Vectors }
 import ./pitch { block_size }
 import ./runner { value_in }

@@ -132,3 +132,30 @@ test "a whistle's soft start and end are part of it" {
   soft = shaped(tune(:flap, 1s), time => min(10.0 * min(time, 1.0 - time), 1.0).powi(2))
   expect_reports(reports_of(pause() + soft + pause()), [(:flap, 8000, 24_000)])
 }
+
+test "a whistle with a suddenly fainter half is never taken for another command" {
+  set_time_limit(120s)
+  command = each(Command.flap, Command.bow, Command.preen)
+  (first, second) = each((1.0, 0.25), (0.25, 1.0), (1.0, 0.02), (0.02, 1.0))
+  turn = if command is :preen { 0.36 } else { 0.5 }
+  sound =
+    shaped(tune(command, each(300ms, 500ms, 1s)), time => if time < turn { first } else { second })
+  expect reports_of(pause() + sound + pause()).all(report => report.command == command)
+}
+
+test "a song's loudest phrase isn't obeyed" {
+  set_time_limit(120s)
+  loudest = each(Command.come, Command.flap, Command.preen)
+  phrases = [Command.come, :stay, :flap, :bow, :preen].map(
+    command => tune(command, amplitude: if command == loudest { 20_000.0 } else { 2000.0 })
+  )
+  expect reports_of(pause() + phrases.join(silence(200ms)) + pause()) == []
+}
+
+test "an echo that outlasts the pause isn't obeyed" {
+  set_time_limit(120s)
+  command = each(Command.all)
+  sound = pause() + tune(command) + silence(1200ms)
+  echo = echo_of(sound, 0.25, each(500ms, 680ms))
+  expect_reports(reports_of(mixed(sound, echo)), [(command, 8000, 16_000)])
+}

@@ -34,7 +34,7 @@ fn Mistakes.are_allowed_in(self, room: Room) -> Bool {
   1000 * @missed <= room.max_missed * whistle_count
     and 1000 * @wrong <= room.max_wrong * whistle_count
     and 1000 * @misplaced <= room.max_misplaced * whistle_count
-    and @late == 0
+    and 1000 * @late <= room.max_late * whistle_count
 }
 
 fn Mistakes.add(edit self, edit stream: Stream, played: Take) {

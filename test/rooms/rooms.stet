@@ -1,29 +1,32 @@
-// Made-up streams of two whistles, of any length, key and volume, with one thing in their way.
+// Made-up streams of two whistles, of any length, key and volume, with something in their way.
 import math { pi, tau }
 import random
 import whistle { Command, Report, sample_rate }
 import ../../demo/made_up { between }
 
-// Of every 1,000 whistles, the most that may be missed, wrong, or off by over 30 ms.
-pub table Room        | max_missed: Int | max_wrong: Int | max_misplaced: Int {
-  clean               | 0               | 0              | 0
-  knocks              | 0               | 0              | 0
-  thuds               | 0               | 0              | 0
-  hum                 | 0               | 0              | 0
-  noise               | 0               | 0              | 0
-  whine               | 0               | 0              | 0
-  beep                | 0               | 0              | 0
-  echo                | 1               | 0              | 0
-  song                | 0               | 0              | 0
-  fade                | 0               | 0              | 0
-  soft_ends           | 0               | 0              | 0
-  soft_ends_and_whine | 5               | 0              | 100
-  soft_ends_and_echo  | 10              | 1              | 100
+// Of every 1,000 whistles, the most that may be missed, wrong, off by over 30 ms, or late.
+pub table Room        | max_missed: Int | max_wrong: Int | max_misplaced: Int | max_late: Int {
+  clean               | 0               | 0              | 0                  | 0
+  knocks              | 0               | 0              | 0                  | 0
+  thuds               | 0               | 0              | 0                  | 0
+  hum                 | 0               | 0              | 0                  | 0
+  noise               | 0               | 0              | 0                  | 0
+  whine               | 0               | 0              | 0                  | 0
+  beep                | 0               | 0              | 0                  | 0
+  echo                | 3               | 0              | 0                  | 0
+  song                | 0               | 0              | 0                  | 0
+  fade                | 0               | 0              | 0                  | 0
+  soft_ends           | 0               | 0              | 0                  | 0
+  soft_ends_and_whine | 5               | 0              | 100                | 0
+  soft_ends_and_echo  | 10              | 1              | 100                | 0
+  late_echo           | 5               | 0              | 0                  | 0
+  all_at_once         | 30              | 1              | 10                 | 1
+  whine_and_noise     | 10              | 0              | 0                  | 0
 
   // These are beyond what the parrot follows.
-  deep_fade           | 1000            | 100            | 1000
-  fade_into_noise     | 1000            | 100            | 1000
-  drop                | 1000            | 400            | 1000
+  deep_fade           | 1000            | 10             | 1000               | 0
+  fade_into_noise     | 1000            | 10             | 1000               | 0
+  drop                | 1000            | 10             | 1000               | 0
 }
 
 // Sound, and the whistles that are in it.
@@ -31,7 +34,7 @@ pub data Take { sound: List<F64>, whistles: List<Report> }
 
 pub fn record(edit rng: random.Rng, room: Room) -> Take {
   // A sound that lasts the whole stream is as loud as the fainter whistle allows. Nothing clips.
-  loudest = if room is :hum { 12_000.0 } else { 26_000.0 }
+  loudest = if room is :hum | :whine_and_noise | :all_at_once { 12_000.0 } else { 26_000.0 }
   amplitudes = List.filled_by(2, _ => 300.0 * (loudest / 300.0).pow(rng.float()))
   faintest = min(amplitudes[0], amplitudes[1])
 
@@ -48,6 +51,7 @@ pub fn record(edit rng: random.Rng, room: Room) -> Take {
 
     if room is not :song { whistles.push(Report { command, start, end: sound.size }) }
     sound += silence(edit rng, 0.4, 0.6)
+    if room is :late_echo { sound += silence(edit rng, 1.0, 1.0) }
   }
 
   sound += silence(edit rng, 0.6, 0.6)
@@ -70,10 +74,7 @@ pub fn record(edit rng: random.Rng, room: Room) -> Take {
       for edit sample in sound { sample += offset }
     }
 
-    :noise | :fade_into_noise => {
-      for edit sample in sound { sample += faintest * between(edit rng, -0.25, 0.25) }
-    }
-
+    :noise | :fade_into_noise => add_noise(edit rng, edit sound, faintest / 4.0)
     :whine | :soft_ends_and_whine => add_tone(edit sound, any_hertz(edit rng), faintest / 5.0)
     :beep => {
       size = samples_in(between(edit rng, 0.02, 1.0))
@@ -82,8 +83,22 @@ pub fn record(edit rng: random.Rng, room: Room) -> Take {
     }
 
     :echo | :soft_ends_and_echo => {
-      delay = samples_in(between(edit rng, 0.005, 0.3))
-      for at in reverse delay..sound.size { sound[at] += sound[at - delay] / 4.0 }
+      add_echo(edit sound, samples_in(between(edit rng, 0.005, 0.3)))
+    }
+
+    // It begins before there has been a pause, or it would be a whistle of its own.
+    :late_echo => {
+      shortest = min(whistles[0].end - whistles[0].start, whistles[1].end - whistles[1].start)
+      add_echo(edit sound, samples_in(0.3) + rng.below(min(shortest, samples_in(0.7))))
+    }
+
+    :whine_and_noise | :all_at_once => {
+      if room is :all_at_once {
+        add_echo(edit sound, samples_in(between(edit rng, 0.005, 0.3)))
+      }
+
+      add_tone(edit sound, any_hertz(edit rng), faintest / 5.0)
+      add_noise(edit rng, edit sound, faintest / 4.0)
     }
 
     :clean | :fade | :soft_ends | :deep_fade | :drop | :song => {}
@@ -143,6 +158,14 @@ fn add_knock(edit rng: random.Rng, edit pause: [F64], is_thud: Bool) {
     last = if is_thud { last + (next - last) / 8.0 } else { next }
     sample += last
   }
+}
+
+fn add_noise(edit rng: random.Rng, edit sound: [F64], amplitude: F64) {
+  for edit sample in sound { sample += between(edit rng, -amplitude, amplitude) }
+}
+
+fn add_echo(edit sound: [F64], delay: Size) {
+  for at in reverse delay..sound.size { sound[at] += sound[at - delay] / 4.0 }
 }
 
 fn add_tone(edit sound: [F64], hertz: F64, amplitude: F64) {
