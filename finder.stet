@@ -5,6 +5,7 @@
 
 part doubts
 
+import hint
 import ./blocks { Block }
 import ./pitch { band_count, feature_count, min_clarity, slice_count }
 
@@ -58,6 +59,7 @@ pub fn Finder.add(edit self, block: Block) -> Found? {
 
 // Returns the sound that ends here, if it's a whistle with a pause on both sides.
 fn Finder.whistle_until(edit self, end: Size) -> Found? {
+  hint.no_inline()  // Its locals mustn't stay on the stack while the network runs.
   first = @follow_back(end)
   whistle = @with_soft_ends(Span { first, end })
   if whistle.first < max(@earliest, lead_size) { return none }
@@ -112,6 +114,8 @@ fn is_fainter(block: Block, other: Block) -> Bool {
 // Fills a grid from these blocks, as `pitch.features` does from a recording.
 pub fn Finder.draw(self, span: Span, edit grid: [i16]) {
   require grid.size == feature_count, span.first < span.end
+
+  hint.no_inline()  // As for `whistle_until`.
 
   // Each block is cut into as many parts as there are slices, so that each slice has `size` parts.
   size = span.size()

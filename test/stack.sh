@@ -1,5 +1,5 @@
 #!/bin/sh
-# Holds the optimized code's stack to the limits that README.md gives.
+# Holds the optimized code's stack, and a stream's memory, to the limits that README.md gives.
 set -e
 work=$(mktemp -d)
 trap 'rm -r "$work"' EXIT
@@ -27,8 +27,17 @@ for flags in --no-avx512 ""; do
   measure multiply default 2304
   measure run default 2304
   measure hear default 3072
+  measure listen default 3072
 done
 
 if grep -qs avx512_vbmi2 /proc/cpuinfo; then measure run wide 3328; fi
 check "run, wide, at worst" "$(bound probe run)" 6144
 check "hear, wide, at worst" "$(bound probe hear)" 7168
+check "listen, wide, at worst" "$(bound probe listen)" 7168
+
+# A stream fits in 4 KB, and listening and restarting add nothing to that.
+kept=$("$work/measure" heap 0)
+echo "a stream keeps $kept bytes, and the limit is 4096"
+[ "$kept" -gt 0 ]
+[ "$kept" -le 4096 ]
+[ "$("$work/measure" heap 1000)" -eq "$kept" ]
