@@ -12,6 +12,7 @@ pub fn Finder.any_wider_grid(
   passes: fn([i16]) -> Bool,
 ) -> Bool {
   require grid.size == feature_count
+  proved require found.is_in(self)
 
   if found.every_tone == found.whistle { return false }
   for step in [-1, 1] {
@@ -42,6 +43,9 @@ fn Span.grow(edit self, step: Int, within: Span) -> Bool {
 
 // Takes in the tones on each side, unless they're one held note, as a beep or a whine is.
 fn Finder.with_faint_tones(self, whistle: Span) -> Span {
+  claim min(whistle.first, @oldest()) <= result.first <= whistle.first
+  claim whistle.end <= result.end <= max(whistle.end, @count)
+
   var first = whistle.first, end = whistle.end
   opening = @block(whistle.first + note_size).loudness
   for at in reverse max(@earliest - pause_size, @oldest())..whistle.first {

@@ -20,6 +20,9 @@ const lead_size = 42   // The stream's first 0.3 s, and the 30 ms that a start m
 // There's room for a whistle, its pauses, and a knock that holds up the end of the second.
 const history_size = max_size + 2 * pause_size + knock_size
 
+// Positions in samples fit an Int for this many blocks, which take 9 million years.
+const max_count = 1 << 55
+
 // Blocks that are counted from the stream's beginning.
 pub data Span { first: Size, end: Size }
 
@@ -27,6 +30,13 @@ pub fn Span.size(self) -> Int { @end - @first }
 
 // A whistle, and the most that it could really have been, with the faint tones around it.
 pub data Found { whistle: Span, every_tone: Span }
+
+pub spec fn Found.is_in(self, finder: Finder) -> Bool {
+  @every_tone.first <= @whistle.first
+    and @whistle.end <= @every_tone.end <= finder.count
+    and min_size <= @whistle.size() <= max_size
+    and @every_tone.size() <= history_size
+}
 
 pub type Finder {
   // A ring of the latest blocks.
@@ -37,16 +47,39 @@ pub type Finder {
   pub readonly earliest: Size = 0,
   follower: Follower = Follower {},
 } where history.size == history_size
+  claim @earliest <= @count <= max_count
 
 pub fn Finder.new() -> Finder { Finder { history: List.filled(history_size, Block {}) } }
 
+// Whether the follower's gap is in the sound since the last pause, and isn't yet a pause itself.
+pub spec fn Finder.is_following(self) -> Bool {
+  (if @follower.volume == 0 { @follower.gap == 0 } else { @earliest + @follower.gap < @count })
+    and @follower.gap < pause_size + min(@follower.loud_count, knock_size)
+}
+
 pub fn Finder.restart(edit self) {
+  claim identical(self, Finder.new())
+
   @history.fill(Block {})
   (@count, @earliest, @follower) = (0, 0, Follower {})
 }
 
 // Takes the next block. If that completes the pause after a whistle, it returns the whistle.
 pub fn Finder.add(edit self, block: Block) -> Found? {
+  proved require @is_following()
+  claim @is_following() and @earliest >= old @earliest
+  claim @count == min(old @count + 1, max_count)
+  claim if result is some(found) {
+    found.is_in(self)
+      and max(old @earliest, lead_size) <= found.whistle.first
+      and found.whistle.end <= @earliest
+      and @count - found.whistle.end <= pause_size + knock_size
+  }
+
+  claim never panics
+  claim terminates
+
+  if @count == max_count { return none }
   @history[@count % history_size] = block
   @count += 1
   @follower.add(block)
@@ -59,6 +92,16 @@ pub fn Finder.add(edit self, block: Block) -> Found? {
 
 // Returns the sound that ends here, if it's a whistle with a pause on both sides.
 fn Finder.whistle_until(edit self, end: Size) -> Found? {
+  proved require 0 < end <= @count, @count - end <= pause_size + knock_size
+  claim @count == old @count and @earliest == old @earliest
+  claim if result is some(found) {
+    found.is_in(self)
+      and max(@earliest, lead_size) <= found.whistle.first
+      and end <= found.whistle.end
+  }
+
+  claim never panics
+
   hint.no_inline()  // Its locals mustn't stay on the stack while the network runs.
   first = @follow_back(end)
   whistle = @with_soft_ends(Span { first, end })
@@ -75,6 +118,9 @@ fn Finder.block(self, at: Size) -> Block { @history[at % history_size] }
 // Returns where the sound that ends here began, and silences any fainter tones in its rests. If it
 // was already going as the last pause ended, that's before `earliest`.
 fn Finder.follow_back(edit self, end: Size) -> Size {
+  claim result <= end and @count == old @count and @earliest == old @earliest
+  claim never panics
+
   var follower = Follower {}, first = end
   for at in reverse max(@earliest - 1, @oldest())..end {
     before = follower
@@ -94,6 +140,8 @@ fn Finder.follow_back(edit self, end: Size) -> Size {
 
 // Takes in the tones on each side, for as long as they go on dying away.
 fn Finder.with_soft_ends(self, span: Span) -> Span {
+  claim result.first <= span.first and span.end <= result.end <= max(span.end, @count)
+
   var first = span.first, end = span.end
   while first > max(@earliest, @oldest() + 1) and @dies_away(first, -1) { first -= 1 }
   while end + 1 < @count and @dies_away(end - 1, 1) { end += 1 }
@@ -113,7 +161,8 @@ fn is_fainter(block: Block, other: Block) -> Bool {
 
 // Fills a grid from these blocks, as `pitch.features` does from a recording.
 pub fn Finder.draw(self, span: Span, edit grid: [i16]) {
-  require grid.size == feature_count, span.first < span.end
+  require grid.size == feature_count, 0 < span.size() <= history_size
+  claim never panics
 
   hint.no_inline()  // As for `whistle_until`.
 
@@ -135,7 +184,7 @@ pub fn Finder.draw(self, span: Span, edit grid: [i16]) {
   }
 }
 
-// In blocks. A sound of any other age may fade as quickly as one of the nearer of these.
+// In blocks. Between these ages, the older a sound is, the more slowly it may fade.
 const min_age = 20
 const max_age = 72
 

@@ -13,21 +13,30 @@ pub type Stream {
   // The block that's being filled, after the end of the one before.
   window: List<i16>,
   filled: Size = overlap,
+
+  // Every report since the stream began. It takes no memory.
+  reports: ProofOnly<List<Report>> = proof_only([]),
 } where window.size == window_size, filled < window_size
+  claim @finder.is_following()
+  claim every report in @reports { report.start < report.end <= @finder.earliest * block_size }
+
+  // Reported whistles come in order, and never overlap.
+  claim every at in 1..@reports.size { @reports[at - 1].end <= @reports[at].start }
 
 // Allocates all the memory that it will ever need. `vectors` is as for `Listener.new`.
-pub fn Stream.new(vectors: Vectors = :narrow) -> Stream {
-  Stream {
-    listener: Listener.new(vectors),
-    finder: Finder.new(),
-    window: List.filled(window_size, 0),
-  }
+pub fn Stream.new(vectors: Vectors = :narrow) -> Stream { empty_stream(Listener.new(vectors)) }
+
+fn empty_stream(take listener: Listener) -> Stream {
+  Stream { listener, finder: Finder.new(), window: List.filled(window_size, 0) }
 }
 
 // Drops any unreported whistle, and begins a new stream in the same memory.
 pub fn Stream.restart(edit self) {
+  claim identical(self, empty_stream(old @listener))
   claim never allocates
+  claim never panics
 
+  @reports = proof_only([])
   @finder.restart()
   @window.fill(0)
   @filled = overlap
@@ -36,13 +45,43 @@ pub fn Stream.restart(edit self) {
 // Takes the stream's next samples, at `sample_rate`, and calls `obey` for each command whose
 // closing pause they complete.
 pub fn Stream.listen(edit self, piece: [i16], obey: fn(Report)) {
-  for sample in piece {
+  claim identical(self, (old self).after(piece))
+
+  for at, sample in piece {
+    invariant identical(self, (old self).after(piece[..at]))
+
     if @add(sample) is some(report) { obey(report) }
   }
 }
 
+// The stream, with all of its reports, once it has been given these samples.
+spec fn Stream.after(self, samples: [i16]) -> Stream {
+  last = samples.last() else return self
+  @after(samples[..samples.size - 1]).with_sample(last)
+}
+
+// This is only for `after`, which can't make a call that edits its argument.
+fn Stream.with_sample(take self, sample: i16) -> Stream {
+  _ = @add(sample)
+  self
+}
+
+// It makes no difference where a stream is cut into pieces.
+internal proof fn cuts_are_ignored(stream: Stream, samples: [i16], cut: Size) {
+  require cut <= samples.size
+  claim identical(stream.after(samples[..cut]).after(samples[cut..]), stream.after(samples))
+
+  if cut < samples.size { cuts_are_ignored(stream, samples[..samples.size - 1], cut) }
+}
+
 inline fn Stream.add(edit self, sample: i16) -> Report? {
+  claim @reports == if result is some(report) { old @reports + [report] } else { old @reports }
+
+  // No report starts in the first 0.3 s, or is of over 2.5 s.
+  claim if result is some(report) { report.start >= 4800 and report.end - report.start <= 40_000 }
   claim never allocates
+  claim never panics
+  claim terminates
 
   @window[@filled] = sample
   if @filled + 1 == window_size { return @end_block() }
@@ -56,15 +95,21 @@ fn Stream.end_block(edit self) -> Report? {
   @filled = overlap
 
   found = try @finder.add(block)
-  Report {
+  report = Report {
     command: try @listener.command_in(found, @finder),
     start: found.whistle.first * block_size,
     end: found.whistle.end * block_size,
   }
+
+  @reports = proof_only(@reports + [report])
+  report
 }
 
 // It has the same rules as `Listener.hear`.
 fn Listener.command_in(edit self, found: Found, source: Finder) -> Command? {
+  proved require found.is_in(source)
+  claim never panics
+
   var grid = [i16(0); feature_count], scores = [i32(0); Command.all.size]
   source.draw(found.whistle, edit grid)
   best = try @judge(grid, edit scores)
