@@ -48,3 +48,14 @@ test "a fainter tone in a rest isn't drawn" {
     expect cell == if (slice < 7 and band == 12) or (slice >= 9 and band == 0) { 100 } else { 0 }
   }
 }
+
+test "positions stay right for years, and it stops listening before they could overflow" {
+  start = each(1 << 25, 1 << 40, max_count - 200)
+  var finder = Finder { ..Finder.new(), count: start }, spans = List<Span>()
+  for block in quiet(100) + tone(30) + quiet(100) + tone(30) + quiet(50) {
+    if finder.add(block) is some(Found { whistle, .. }) { spans.push(whistle) }
+  }
+
+  expect spans[0] == Span { first: start + 100, end: start + 130 }
+  expect spans.size == if start == max_count - 200 { 1 } else { 2 }
+}

@@ -1,4 +1,5 @@
-import whistle { Command, Stream }
+import random
+import whistle { Command, Report, Stream }
 import ./sounds {
   Sound, echo_of, expect_reports, mixed, noise, pause, play, reports_however_cut, reports_of,
   samples_in, samples_of, shaped, silence, tone, tune,
@@ -158,4 +159,41 @@ test "an echo that outlasts the pause isn't obeyed" {
   sound = pause() + tune(command) + silence(1200ms)
   echo = echo_of(sound, 0.25, each(500ms, 680ms))
   expect_reports(reports_of(mixed(sound, echo)), [(command, 8000, 16_000)])
+}
+
+test "a note that stays within 1.8 semitones is ignored, whatever its shape" {
+  set_time_limit(120s)
+  expect reports_of(pause() + tune(each(Command.all), span: each(0.5, 1.8)) + pause()) == []
+}
+
+test "any stream gives the same reports, in order, however it's cut and after any restart" (
+  seed: u32,
+) {
+  set_time_limit(120s)
+  var rng = random.new(seed), sound = Sound()
+  for _ in 0..2 {
+    sound += silence(Duration.from_ms(rng.between(250, 500)))
+    time = Duration.from_ms(rng.between(100, 300))
+    sound += if rng.chance(0.8) {
+      tune(Command.all[rng.below(6)], time)
+    } else {
+      noise(32_000, samples_in(time))
+    }
+  }
+
+  samples = samples_of(sound + silence(400ms))
+  var stream = Stream.new()
+  whole = play(edit stream, samples)
+  expect every at in 1..whole.size { whole[at - 1].end <= whole[at].start }
+
+  _ = play(edit stream, samples[..rng.below(samples.size)])
+  stream.restart()
+  var reports = List<Report>(), given = 0
+  while given < samples.size {
+    size = min(rng.below(600), samples.size - given)
+    reports += play(edit stream, samples[given..][..size])
+    given += size
+  }
+
+  expect reports == whole
 }
