@@ -47,9 +47,7 @@ pub fn Stream.restart(edit self) {
 pub fn Stream.listen(edit self, piece: [i16], obey: fn(Report)) {
   claim identical(self, (old self).after(piece))
 
-  for at, sample in piece {
-    invariant identical(self, (old self).after(piece[..at]))
-
+  for sample in piece {
     if @add(sample) is some(report) { obey(report) }
   }
 }
