@@ -1,7 +1,11 @@
 # Notes
 
 ## Open questions about the spec
-None.
+- How late can an echo be? One that begins after a whole pause can't be told from the same command
+  whistled softly, which has to be obeyed. So it's obeyed too.
+- Is a song still one tune if it suddenly drops below the limit for fainter sound? If its loud first
+  phrase is a command and the next sounds like its echo, the report is due before the parrot can
+  tell. So that phrase is obeyed.
 
 ## Rules that must always hold
 1. A layer gives me exactly what plain integer multiplication would, whatever its width.
@@ -55,3 +59,12 @@ None.
 - Knocks, an offset, hum, and a faint echo, beep, whine or noise don't lose a stream's commands,
   interrupt its pauses or get obeyed.
 - By default a stream keeps at most 4 KB between pieces, and allocates nothing after it's set up.
+- Where either would do, a stream's pause takes about 0.36 s, a whistle lasts 0.16 to 2.25 s, and the
+  first may start at 0.34 s. A whistle below an amplitude of 300 may be obeyed too.
+- In a stream, noise that outlasts a knock and is over two fifths as loud as the whistle is no pause.
+  It counts as part of the whistle, and often loses it.
+- A fainter gliding tone, such as other whistling, loses a stream's command if it's in the pause
+  before it, or is still going at the end of the pause after it and isn't its echo.
+- If an echo or a beep outlasts a whistle's pause, the next whistle needs a pause after that too,
+  unless it's over two and a half times as loud.
+- A stream stops reporting after 9 million years without a restart, so that its counts can't overflow.

@@ -72,6 +72,53 @@ Beyond that limit, the parrot would rather miss a command than obey the wrong on
 ### The network
 The recording becomes a grid of 16 slices of time by 24 semitones (`whistle.features`), and 270 templates score it. The network, `whistle.rom`, holds 105,300 weights in 21,682 bytes, and needs 1.6 KB of working memory, besides the stack and the recording.
 
+## Listening to a stream
+```stet
+import toys/parrot/whistle
+
+fn main() {
+  var stream = whistle.Stream.new()  // Allocates all of its memory, once.
+  piece = [i16(0); 256]              // In place of the microphone's next samples.
+  for _ in 0..1000 {
+    stream.listen(piece, report => {
+      Console.print("{report.command.name} from {report.start} to {report.end}")
+    })
+  }
+}
+```
+| Call | What it does |
+|-|-|
+| `Stream.new(vectors = :narrow)` | Sets up a stream. `:wide` gives the same answers. |
+| `stream.listen(piece, obey)` | Takes the next 16 kHz samples, of any number, and keeps no hold on your buffer. It calls `obey` with a `Report` for each command, once and in order. |
+| `stream.restart()` | Drops any unreported whistle, and behaves as a new stream from then on. |
+
+A report's `start` and `end` count samples from the stream's beginning, and are right to within 30 ms for a clean whistle. It comes about 0.37 s after the whistle's end, or up to 0.44 s if there's a knock just then.
+
+The tunes are those above, with the same rules for a held note and a cuckoo's call. A whistle lasts 0.2 to 2 s, at any amplitude from 300 up, and may have rests of up to 0.3 s. It needs a pause of 0.4 s on both sides, so one that starts in the first 0.3 s is ignored. No part of a tune of over 2.5 s is obeyed.
+
+The parrot listens through knocks of up to 50 ms that are 0.1 s from any whistle, an offset of up to 8,000, and 50 or 60 Hz hum. As with a recording, it's reliable with a beep, an echo or noise of up to a quarter of the whistle's volume, or a whine of up to a fifth.
+
+### How faint part of a stream's whistle may be
+**In a stream, sound is part of the whistle if it's over two fifths as loud as the whistle next to it, and a gradual fade may go down to an eighth.** A recording's limits are a third and a thirtieth. The fade has to be spread over at least half of the whistle, and stay about three times as loud as any noise, whine or echo.
+
+Beyond that, the parrot nearly always sits still or gets it right. It can guess wrong as it does for a recording, and in two more ways, since it can't wait to hear what follows. If a long tune suddenly turns faint and goes on as an echo would, its loud start may be obeyed, as a `preen`'s is for `come`. And an echo that only begins after a whole pause is a whistle of its own.
+
+### Its rates, memory and speed
+Of the demo's 30,000 whistles, the stream misses 2, and it does the wrong thing for none of the 45,000 sounds. These are the scenes of test/scenes.sh, with 6,000 whistles each:
+
+| Scene | Obeyed | Taken for another |
+|-|-|-|
+| A live room or a dry one | 99.8% | None |
+| An echo, a beep or a whine | Over 99.9% | None |
+| A fall with a break | Over 99.9% | None |
+| Any clean cuckoo's call | 15% | None |
+| A part that's suddenly too faint | 12% | 0.1% |
+| The same, in the five scenes | 11% to 24% | 0.1% to 2.5% |
+
+test/rooms.sh plays 2,000 whistles of any length, key and volume against each thing in the room, at its limit. An echo loses up to 5 of them, and the others lose none. With an echo, a whine and noise all at their limits together, 44 are missed, one is wrong and one is late.
+
+A stream keeps 3,688 bytes between pieces, with the network's working memory, and allocates nothing after `Stream.new`. `listen` has the same limits on its stack as `hear`. An hour of sound takes about 0.6 s, or up to 1 s in pieces of one sample.
+
 ## Speed
 By default, a group's table stays in memory, which suits any processor. If you pass `:wide` to `Runner.new`, `Listener.new` or `multiply`, it's held in vector registers, where one instruction looks up 64 weights (planes.stet). That's quick with AVX-512, but it's **slow without it**, as on most laptops, and it takes more stack. The results are the same either way.
 
@@ -90,7 +137,7 @@ The vector code adds about 400 KB to an x86-64 program, since it has a version f
     stet build bench/main.stet -o tmp/bench && tmp/bench
     stet build bench/load.stet -o tmp/load && tmp/load
 
-The demo draws each command as the parrot hears it, and then plays it 30,000 made-up whistles and 15,000 other sounds. Listening to them takes about 0.2 s. The parrot misses 4 whistles, and never does the wrong thing. It hasn't been tried on real recordings.
+The demo draws each command as the parrot hears it, and then plays it 30,000 made-up whistles and 15,000 other sounds. Listening to them takes about 0.2 s. The parrot misses 4 whistles, and never does the wrong thing. The demo also plays them as one stream of 15 hours, with pauses, which takes under 10 s. The parrot hasn't been tried on real recordings.
 
 test/scenes.sh plays it 6,000 whistles in each of five scenes. In a room whose echoes are 10 dB below the whistle and last half a second, it obeys nearly 99%. With fainter echoes, a beep or a whine, it obeys over 99.5%. It takes none of those for another command. Of 6,000 whistles with a part that's suddenly too faint, it ignores most, and takes 13 for another. When such whistles are played in the five scenes, it takes from 0.4% to 2.4% for another. It takes none of 6,000 clean cuckoo's calls for another command, and obeys over 99% of 6,000 falls with a break of up to 15%.
 
@@ -102,21 +149,24 @@ The first benchmark runs a random network of the same size 50,000 times. That ta
 - **Packing.** `pack` accepts exactly the layers that fit together. `load` accepts every image that it makes, and `unpack` then returns the same layers, with the same weights, biases and shifts.
 - **Loading.** `load` accepts exactly the images that follow the format. It refuses inconsistent dimensions and impossible weight bytes, and a good image is refused wherever it's cut short.
 - **Hearing.** A recording of all zeros gives an empty grid, and `hear` ignores it. `hear` only returns a command if the recording's grid has tones at least three semitones apart, and the listener's network scores that command above zero and above all the others. That it ever obeys a whistle is only tested.
-- **No crashes.** No image makes `load` panic or run forever, and no recording does that to `hear` or `features`. Nor do any inputs to `multiply` or `run`. `pack`, `unpack` and `Runner.new` never panic either.
+- **Streams.** A stream's reports, and all that it keeps, are the same wherever it's cut into pieces. The reports are in order and never overlap, and none starts in the first 0.3 s or spans over 2.5 s. A restart leaves exactly a new stream, but for the network's working memory, which can't change an answer. That it ever reports a whistle, and that `listen` hands each report to your function, is only tested.
+- **No crashes.** No image makes `load` panic or run forever, and no recording does that to `hear` or `features`. Nor do any inputs to `multiply` or `run`. No sample does that to a stream, however long it has run. `pack`, `unpack`, `Runner.new` and `restart` never panic either.
 
 The proofs are about the source code, so they trust the compiler to turn it into each processor's instructions. They assume that memory doesn't run out. model.stet and proofs/ hold their terms and lemmas.
 
-The compiler also checks, on this package's own builds, that `load`, `multiply`, `run` and `hear` never allocate.
+The compiler also checks, on this package's own builds, that `load`, `multiply`, `run`, `hear`, `restart` and a stream's work on each sample never allocate.
 
 ## What's checked at run time
 - `multiply`, `run` and `features` panic if they're passed slices of the wrong sizes.
 - `weight` and `bias` panic if they're passed a position that the layer doesn't have.
-- `Listener.new` checks that the parrot's own image loads, takes a grid and gives six scores.
+- `Listener.new` and `Stream.new` check that the parrot's own image loads, takes a grid and gives six scores.
 
 ## What's only tested
 - How well the parrot hears, and that it sits still for noise, for a held note, and when faint tones would make another command. That's tried on made-up whistles that are steady, fade, swell, dip or suddenly drop, and on steady and dropping ones among echoes, beeps and whines.
 - That a clean cuckoo's call is never taken for another command. That's tried on made-up calls of any key, fall and rhythm.
 - That the features equal those of a plain version, on made-up whistles and generated sounds. No proof says which cells a tone fills.
+- How well it hears a stream: its commands, their positions, how soon they come, and that it sits still for songs, knocks and half whistles.
+- That a stream fits in 4 KB. test/stack.sh counts what it allocates.
 - Which reason a refusal gives.
 - That your program can only multiply by the weights of an image that `load` accepted. The compiler keeps it from the package's hidden names, and test/importer.sh checks that only the calls on this page are public.
 - That the optimized code, with and without AVX-512 and with both `:wide` and `:narrow`, gives the answers that it gave before it was tuned. It's also compared with plain multiplication on the benchmark's 50,000 runs.
