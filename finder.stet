@@ -5,7 +5,6 @@
 
 part doubts
 
-import hint
 import ./blocks { Block }
 import ./pitch { band_count, feature_count, min_clarity, slice_count }
 
@@ -90,8 +89,9 @@ pub fn Finder.add(edit self, block: Block) -> Found? {
   found
 }
 
-// Returns the sound that ends here, if it's a whistle with a pause on both sides.
-fn Finder.whistle_until(edit self, end: Size) -> Found? {
+// Returns the sound that ends here, if it's a whistle with a pause on both sides. Without `simd`,
+// it's inlined, and its locals stay on the stack while the network runs.
+simd fn Finder.whistle_until(edit self, end: Size) -> Found? {
   proved require 0 < end <= @count, @count - end <= pause_size + knock_size
   claim @count == old @count and @earliest == old @earliest
   claim if result is some(found) {
@@ -102,7 +102,6 @@ fn Finder.whistle_until(edit self, end: Size) -> Found? {
 
   claim never panics
 
-  hint.no_inline()  // Its locals mustn't stay on the stack while the network runs.
   first = @follow_back(end)
   whistle = @with_soft_ends(Span { first, end })
   if whistle.first < max(@earliest, lead_size) { return none }
@@ -159,12 +158,11 @@ fn is_fainter(block: Block, other: Block) -> Bool {
   16 * Int(block.loudness) < 15 * Int(other.loudness)
 }
 
-// Fills a grid from these blocks, as `pitch.features` does from a recording.
-pub fn Finder.draw(self, span: Span, edit grid: [i16]) {
+// Fills a grid from these blocks, as `pitch.features` does from a recording. It's `simd` for the
+// same reason as `whistle_until`.
+pub simd fn Finder.draw(self, span: Span, edit grid: [i16]) {
   require grid.size == feature_count, 0 < span.size() <= history_size
   claim never panics
-
-  hint.no_inline()  // As for `whistle_until`.
 
   // Each block is cut into as many parts as there are slices, so that each slice has `size` parts.
   size = span.size()
