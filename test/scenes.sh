@@ -5,4 +5,8 @@ work=$(mktemp -d)
 trap 'rm -r "$work"' EXIT
 
 stet build test/scenes/main.stet -o "$work/scenes"
-"$work/scenes"
+status=0
+"$work/scenes" recorded &
+"$work/scenes" streamed || status=1
+wait $! || status=1
+exit $status

@@ -20,7 +20,16 @@ const max_missed_with_break = whistle_count * 8 / 1000
 
 type Way = recorded | streamed
 
-fn main() -> u8 { max(play_scenes(:recorded), play_scenes(:streamed)) }
+fn main() -> u8 {
+  match Env.args() {
+    ["recorded"] => play_scenes(:recorded)
+    ["streamed"] => play_scenes(:streamed)
+    else => {
+      Log.line("usage: scenes (recorded | streamed)")
+      2
+    }
+  }
+}
 
 // Returns 1 if there were too many mistakes.
 fn play_scenes(way: Way) -> u8 {
