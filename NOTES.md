@@ -1,11 +1,9 @@
 # Notes
 
 ## Open questions about the spec
-- How late can an echo be? One that begins after a whole pause can't be told from the same command
-  whistled softly, which has to be obeyed. So it's obeyed too.
-- Is a song still one tune if it suddenly drops below the limit for fainter sound? If its loud first
-  phrase is a command and the next sounds like its echo, the report is due before the parrot can
-  tell. So that phrase is obeyed.
+- What if only part of a whistle is under the least volume? As plain silence, it would turn a fading
+  `flap` into `come`, against rule 8. So quiet sound never makes a command, but it still stops one if
+  it seems to be more of the same tune.
 
 ## Rules that must always hold
 1. A layer gives me exactly what plain integer multiplication would, whatever its width.
@@ -31,6 +29,8 @@
 14. A stream's commands and their positions don't depend on how I cut it into pieces.
 15. Reported whistles come in order and never overlap, so none is obeyed twice.
 16. No stream, however long or strange, crashes the parrot or makes it take more memory.
+17. A whistle that never rises above four fifths of the least volume is never reported.
+18. If I set no least volume, every report is exactly as it was before there was one.
 
 ## Other rules
 - An image of under 11 bytes is reported as cut short, even if it doesn't begin like an image.
@@ -53,9 +53,16 @@
   is empty and it's ignored, since more of it may be hidden.
 - In a stream, a rest of up to 0.3 s is inside a whistle, and a pause of 0.4 s separates two. A whistle
   needs a pause on both sides, and is reported within 0.5 s of its end.
-- A stream's whistles of 0.2 to 2 s are obeyed, each at its own volume from an amplitude of 300 up. No
-  part of a tune of over 2.5 s is, and nor is a whistle that starts in the first 0.3 s.
-- A restart drops any unreported whistle, and then behaves exactly as a new stream.
+- A stream's whistles of 0.2 to 2 s are obeyed, each at its own volume from an amplitude of 300 up, if
+  it's loud enough for the least volume. No part of a tune of over 2.5 s is, and nor is a whistle that
+  starts in the first 0.3 s.
+- Each stream has its own least volume, an amplitude from 0 to 32,767 that's 0 by default. No other
+  value is accepted. Any sound that's quieter counts as silence.
+- In any key, a clean, steady whistle of at least six fifths of the least volume is treated as if there
+  were none, with the same start and end, and as soon. An offset, hum, or a knock in a pause doesn't
+  make a whistle count as louder.
+- A restart drops any unreported whistle, and then behaves exactly as a new stream with the same least
+  volume.
 - Knocks, an offset, hum, and a faint echo, beep, whine or noise don't lose a stream's commands,
   interrupt its pauses or get obeyed.
 - By default a stream keeps at most 4 KB between pieces, and allocates nothing after it's set up.
