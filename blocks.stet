@@ -2,7 +2,11 @@
 // of 256.
 import ./pitch { block_size, longest_cycle, sample_rate, shortest_cycle }
 
-// Its pitch is 0 unless it's a clear tone.
+// An amplitude.
+pub type Volume = Int where 0 <= it <= 32_767
+
+// Its pitch is 0 unless it's a clear tone. If it's under the least volume, its loudness is 0, as in
+// silence. It keeps its pitch, since it may be the rest of a tune.
 pub data Block { loudness: u16 = 0, hertz: u16 = 0 }
 
 pub fn Block.is_tone(self) -> Bool { @hertz > 0 }
@@ -25,12 +29,33 @@ pub const window_size = overlap + block_size
 type Wave = [i16; block_size]
 
 // Measures the block at the end of this window of the stream.
-pub simd fn measure(window: [i16]) -> Block {
+pub simd fn measure(window: [i16], least_volume: Volume = 0) -> Block {
   require window.size == window_size
 
   wave = band_pass(window)
   loudness = pitch.loudness(wave, 0)
-  Block { loudness: u16(loudness), hertz: pitch_of(wave, loudness / 2) else 0 }
+  Block {
+    loudness: if reaches(wave, least_volume) { u16(loudness) } else { 0 },
+    hertz: pitch_of(wave, loudness / 2) else 0,
+  }
+}
+
+// In samples. It holds a cycle of the lowest tone.
+const part_size = 32
+
+// Whether any part of the wave is as loud as a sine of this amplitude. The whole block's mean would
+// cut off a whistle's first and last blocks, which it only partly fills.
+inline fn reaches(wave: Wave, volume: Volume) -> Bool {
+  for start in 0..block_size by part_size {
+    // The filter rounds toward zero, which takes a half from each sample.
+    var total = u32(part_size / 2)
+    for k in 0..part_size { total += wave[start + k].abs() }
+
+    // A sine's mean magnitude is 2 / pi of its amplitude.
+    if 11 * Int(total) >= 7 * part_size * volume { return true }
+  }
+
+  false
 }
 
 inline fn band_pass(window: [i16]) -> Wave {

@@ -5,8 +5,9 @@ fn sine(hertz: F64, amplitude: F64, at: Int) -> F64 {
   amplitude * (tau * hertz * F64(at) / 16_000.0).sin()
 }
 
-fn block_of(sound: fn(Int) -> F64) -> Block {
-  measure(List.filled_by(window_size, at => i16(sound(at).round().to_int_clamped(-32_768, 32_767))))
+fn block_of(sound: fn(Int) -> F64, least_volume: Volume = 0) -> Block {
+  window = List.filled_by(window_size, at => i16(sound(at).round().to_int_clamped(-32_768, 32_767)))
+  measure(window, least_volume)
 }
 
 test "a tone's pitch is right to a tenth of a semitone, from a whisper to a clipped shriek" {
@@ -55,5 +56,15 @@ test "a block that's half silent isn't a tone" {
   for hertz in 700..=2650 by 50 {
     expect not block_of(at => if at < window_size / 2 { sine(F64(hertz), 6000.0, at) } else { 0.0 })
       .is_tone()
+  }
+}
+
+test "a tone of six fifths of the least volume is untouched, and one of four fifths is silent" {
+  set_time_limit(120s)
+  least = each(3, 5, 10, 300, 27_000)
+  for hertz in 700..=2650 by 25 {
+    loud = block_of(at => sine(F64(hertz), 1.2 * F64(least), at + hertz), least)
+    expect loud == block_of(at => sine(F64(hertz), 1.2 * F64(least), at + hertz))
+    expect block_of(at => sine(F64(hertz), 0.8 * F64(least), at + hertz), least).loudness == 0
   }
 }

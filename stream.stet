@@ -5,10 +5,14 @@ part of whistle
 // A whistled command. Its start and end are counted in samples from the stream's beginning.
 pub data Report { command: Command, start: Int, end: Int }
 
+// An amplitude, from 0 to 32,767.
+pub type Volume = blocks.Volume
+
 // All that's kept between the pieces of a stream.
 pub type Stream {
   listener: Listener,
   finder: Finder,
+  least_volume: Volume,
 
   // The block that's being filled, after the end of the one before.
   window: List<i16>,
@@ -23,16 +27,20 @@ pub type Stream {
   // Reported whistles come in order, and never overlap.
   claim every at in 1..@reports.size { @reports[at - 1].end <= @reports[at].start }
 
-// Allocates all the memory that it will ever need. `vectors` is as for `Listener.new`.
-pub fn Stream.new(vectors: Vectors = :narrow) -> Stream { empty_stream(Listener.new(vectors)) }
-
-fn empty_stream(take listener: Listener) -> Stream {
-  Stream { listener, finder: Finder.new(), window: List.filled(window_size, 0) }
+// Allocates all the memory that it will ever need. `vectors` is as for `Listener.new`. Sound that's
+// quieter than `least_volume` counts as silence.
+pub fn Stream.new(vectors: Vectors = :narrow, least_volume: Volume = 0) -> Stream {
+  empty_stream(Listener.new(vectors), least_volume)
 }
 
-// Drops any unreported whistle, and begins a new stream in the same memory.
+fn empty_stream(take listener: Listener, least_volume: Volume) -> Stream {
+  Stream { listener, finder: Finder.new(), least_volume, window: List.filled(window_size, 0) }
+}
+
+// Drops any unreported whistle, and begins a new stream in the same memory, with the same least
+// volume.
 pub fn Stream.restart(edit self) {
-  claim identical(self, empty_stream(old @listener))
+  claim identical(self, empty_stream(old @listener, old @least_volume))
   claim never allocates
   claim never panics
 
@@ -88,7 +96,7 @@ inline fn Stream.add(edit self, sample: i16) -> Report? {
 }
 
 fn Stream.end_block(edit self) -> Report? {
-  block = blocks.measure(@window)
+  block = blocks.measure(@window, @least_volume)
   @window.copy_items(block_size, 0, overlap)
   @filled = overlap
 

@@ -54,6 +54,27 @@ refuse 'parrot.Matrix(5, 2, [250, 0]).multiply([1, 2, 3, 4, 5], edit sums)'
 refuse 'sums[layer.weights.find_impossible_byte() else 0] = 1'
 refuse 'layer.shift_and_add_biases(edit sums)'
 
+# A least volume that's out of range stops the program, even if it's only known at run time.
+cat > src/main.stet <<'END'
+import toys/parrot/whistle
+
+fn main() {
+  least = Env.args()[0].to_int() else panic("it's a number")
+  _ = whistle.Stream.new(least_volume: least)
+  Console.print("accepted")
+}
+END
+
+stet build src/main.stet --dev -o least
+for least in 0 32767; do [ "$(./least $least)" = accepted ]; done
+for least in -1 32768; do
+  if ./least $least > least.txt 2>&1 || ! grep -q "stopped: Where" least.txt; then
+    echo "A least volume of $least wasn't refused."
+    cat least.txt
+    status=1
+  fi
+done
+
 # The package lists just the calls that README.md offers. Only `load` makes weights out of bytes,
 # and none takes sums to work on. A record that ends in … has a private field, so no importer can
 # build one.

@@ -1,7 +1,7 @@
 // Plain sounds to make streams of, and ways to play them to the parrot.
 import math { tau }
 import random
-import whistle { Command, Report, Stream }
+import whistle { Command, Report, Stream, Volume }
 import ../demo/made_up
 
 pub type Sound = List<F64>
@@ -12,18 +12,19 @@ pub fn silence(time: Duration) -> Sound { List.filled(samples_in(time), 0.0) }
 
 pub fn pause() -> Sound { silence(500ms) }
 
-// It spans some semitones from 1,000 Hz.
+// It spans some semitones up from `low`, which is in hertz.
 pub fn tune(
   command: Command,
   time: Duration = 500ms,
   amplitude: F64 = 6000.0,
   span: F64 = 9.0,
+  low: F64 = 1000.0,
 ) -> Sound {
   size = samples_in(time)
   var phase = 0.0
   List.filled_by(size, at => {
     height = made_up.height_of(command, F64(at) / F64(size)) else return 0.0
-    phase += tau * 1000.0 * (span * height / 12.0).exp2() / 16_000.0
+    phase += tau * low * (span * height / 12.0).exp2() / 16_000.0
     amplitude * phase.sin()
   })
 }
@@ -61,8 +62,8 @@ pub fn play(edit stream: Stream, samples: [i16]) -> List<Report> {
   reports
 }
 
-pub fn reports_of(sound: [F64]) -> List<Report> {
-  var stream = Stream.new()
+pub fn reports_of(sound: [F64], least_volume: Volume = 0) -> List<Report> {
+  var stream = Stream.new(least_volume: least_volume)
   play(edit stream, samples_of(sound))
 }
 

@@ -41,8 +41,9 @@ static probe_I16Slice come(void) {
   return (probe_I16Slice){stream, 3 * sample_count};
 }
 
+// It listens with no least volume, and then with one that the echo is under.
 static void listen_to_come(void) {
-  if (probe_listen(come(), is_wide) != 1) exit(1);
+  if (probe_listen(come(), is_wide, 0) != 1 || probe_listen(come(), is_wide, 2000) != 1) exit(1);
 }
 
 static size_t allocated;

@@ -30,8 +30,14 @@ export fn hear(recording: [i16], is_wide: Bool) -> Bool {
 }
 
 // Returns how many commands were reported.
-export fn listen(piece: [i16], is_wide: Bool) -> Int {
-  var stream = if is_wide { Stream.new(:wide) } else { Stream.new() }, count = 0
+export fn listen(piece: [i16], is_wide: Bool, least_volume: u16) -> Int {
+  var stream = if is_wide {
+    Stream.new(:wide, least_volume)
+  } else {
+    Stream.new(least_volume: least_volume)
+  }
+
+  var count = 0
   stream.listen(piece, _ => { count += 1 })
   count
 }
@@ -39,7 +45,7 @@ export fn listen(piece: [i16], is_wide: Bool) -> Int {
 // Plays the piece and restarts, again and again. The streams are in a list so that their own fields
 // are on the heap too, where measure.c counts them.
 export fn listen_on_heap(piece: [i16], stream_count: u8, times: Int) -> Int {
-  var streams = List.filled_by(stream_count, _ => Stream.new()), count = 0
+  var streams = List.filled_by(stream_count, _ => Stream.new(least_volume: 2000)), count = 0
   for edit stream in streams {
     for _ in 0..times {
       stream.listen(piece, _ => { count += 1 })

@@ -1,0 +1,115 @@
+import whistle { Command, Report, Stream, Volume }
+import ./sounds {
+  Sound, echo_of, expect_reports, mixed, noise, pause, play, reports_however_cut, reports_of,
+  samples_of, silence, tone, tune,
+}
+
+fn heeded(sound: [F64], least_volume: Volume = 2000) -> List<Report> {
+  reports_however_cut(sound, Stream.new(least_volume: least_volume))
+}
+
+fn with_faint_stay() -> Sound {
+  pause() + tune(:come) + pause() + tune(:stay, amplitude: 600.0) + pause() + tune(:bow) + pause()
+}
+
+test "a whistle under the least volume isn't reported" {
+  set_time_limit(120s)
+  reports = heeded(with_faint_stay())
+  expect_reports(reports, [(:come, 8000, 16_000), (:bow, 40_000, 48_000)])
+
+  var wide = Stream.new(:wide, 2000)
+  expect play(edit wide, samples_of(with_faint_stay())) == reports
+}
+
+test "the default least volume is 0, which shuts nothing out" {
+  set_time_limit(120s)
+  reports = reports_however_cut(with_faint_stay())
+  expect_reports(reports, [(:come, 8000, 16_000), (:stay, 24_000, 32_000), (:bow, 40_000, 48_000)])
+  expect heeded(with_faint_stay(), 0) == reports
+}
+
+test "six fifths of the least volume is obeyed in any key, and four fifths isn't" {
+  set_time_limit(120s)
+  low = each(700.0, 1000.0, 1570.0)
+  amplitude = each(2400.0, 1600.0)
+  sound =
+    pause() + Command.all.flat_map(command => tune(command, 500ms, amplitude, low: low) + pause())
+  reports = heeded(sound)
+  if amplitude == 1600.0 {
+    expect reports == []
+    return
+  }
+
+  expect reports == reports_of(sound)
+  expect_reports(
+    reports,
+    Command.all.map(
+      command => (command, 8000 + 16_000 * Int(command), 16_000 * (Int(command) + 1))
+    ),
+  )
+}
+
+test "a late echo under the least volume isn't obeyed" {
+  set_time_limit(120s)
+  dry = pause() + tune(:come) + silence(1500ms)
+  sound = mixed(dry, echo_of(dry, 0.1, 1s))
+  expect_reports(heeded(sound), [(:come, 8000, 16_000)])
+  expect_reports(reports_however_cut(sound), [(:come, 8000, 16_000), (:come, 24_000, 32_000)])
+}
+
+type Added = nothing | offset | hum | knocks
+
+test "an offset, hum or a knock doesn't make a whistle count as louder" {
+  set_time_limit(120s)
+  sound = pause() + tune(:flap, amplitude: each(600.0, 1600.0)) + pause()
+  added = match each(Added.all) {
+    :nothing => List.filled(sound.size, 0.0)
+    :offset => List.filled(sound.size, 8000.0)
+    :hum => tone(50.0, 6000.0, sound.size)
+    :knocks => {
+      loud = noise(30_000, sound.size)
+      List.filled_by(sound.size, at => if 3840 <= at % 16_000 < 4160 { loud[at] } else { 0.0 })
+    }
+  }
+
+  expect heeded(mixed(sound, added)) == []
+}
+
+test "a much louder whistle doesn't hide the next one that's loud enough" {
+  set_time_limit(120s)
+  sound = pause()
+    + tune(:come, amplitude: 30_000.0)
+    + silence(400ms)
+    + tune(:stay, amplitude: 2400.0)
+    + pause()
+  expect_reports(heeded(sound), [(:come, 8000, 16_000), (:stay, 22_400, 30_400)])
+  expect_reports(heeded(sound, 20_000), [(:come, 8000, 16_000)])
+}
+
+test "a restart keeps the least volume" {
+  set_time_limit(120s)
+  var stream = Stream.new(least_volume: 2000)
+  expect play(edit stream, samples_of(pause() + tune(:flap)[..4000])) == []
+  stream.restart()
+  expect_reports(reports_however_cut(with_faint_stay(), stream), [
+    (:come, 8000, 16_000),
+    (:bow, 40_000, 48_000),
+  ])
+}
+
+test "each stream has its own least volume" {
+  set_time_limit(120s)
+  var streams = [2000, 0, 20_000].map(least => Stream.new(least_volume: least)), counts = [0; 3]
+  for piece in samples_of(with_faint_stay()).chunks(256) {
+    for at, edit stream in streams { counts[at] += play(edit stream, piece).size }
+  }
+
+  expect counts == [2, 3, 0]
+}
+
+// test/importer.sh checks that `Stream.new` refuses the others too.
+test "a least volume is from 0 to 32,767" {
+  set_time_limit(120s)
+  expect heeded(with_faint_stay(), 32_767) == []
+  expect Volume.of(each(-1, 32_768)) is none
+}
