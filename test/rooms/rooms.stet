@@ -29,8 +29,8 @@ pub table Room        | max_missed: Int | max_wrong: Int | max_misplaced: Int | 
   drop                | 1000            | 10             | 1000               | 0
 }
 
-// Sound, and the whistles that are in it.
-pub data Take { sound: List<F64>, whistles: List<Report> }
+// Sound, and the whistles that are in it, with their greatest amplitudes.
+pub data Take { sound: List<F64>, whistles: List<Report>, faintest: F64, loudest: F64 }
 
 pub fn record(edit rng: random.Rng, room: Room) -> Take {
   // A sound that lasts the whole stream is as loud as the fainter whistle allows. Nothing clips.
@@ -104,7 +104,7 @@ pub fn record(edit rng: random.Rng, room: Room) -> Take {
     :clean | :fade | :soft_ends | :deep_fade | :drop | :song => {}
   }
 
-  Take { sound, whistles }
+  Take { sound, whistles, faintest, loudest: max(amplitudes[0], amplitudes[1]) }
 }
 
 fn tune(edit rng: random.Rng, command: Command, amplitude: F64, room: Room) -> List<F64> {
