@@ -5,11 +5,25 @@ import ./pitch { block_size, longest_cycle, sample_rate, shortest_cycle }
 // An amplitude.
 pub type Volume = Int where 0 <= it <= 32_767
 
-// Its pitch is 0 unless it's a clear tone. If it's under the least volume, its loudness is 0, as in
-// silence. It keeps its pitch, since it may be the rest of a tune.
-pub data Block { loudness: u16 = 0, hertz: u16 = 0 }
+// Its pitch is 0 unless it's a clear tone. It's quiet if it's under the least volume.
+pub data Block { loudness: u16 = 0, hertz: Hertz = 0, is_quiet: Bool = false }
+
+pub type Hertz = u16 where it < 1 << 15
 
 pub fn Block.is_tone(self) -> Bool { @hertz > 0 }
+
+// A block in 4 bytes. At 6, a stream's blocks wouldn't fit its 4 KB.
+pub type Packed { loudness: u16, hertz_and_quiet: u16 }
+
+pub fn Block.packed(self) -> Packed {
+  claim result.unpacked() == self
+
+  Packed { loudness: @loudness, hertz_and_quiet: 2 * @hertz + u16(@is_quiet) }
+}
+
+pub fn Packed.unpacked(self) -> Block {
+  Block { loudness: @loudness, hertz: @hertz_and_quiet / 2, is_quiet: @hertz_and_quiet % 2 == 1 }
+}
 
 type Tap = i16 where -1024 <= it <= 1024
 
@@ -35,8 +49,9 @@ pub simd fn measure(window: [i16], least_volume: Volume = 0) -> Block {
   wave = band_pass(window)
   loudness = pitch.loudness(wave, 0)
   Block {
-    loudness: if reaches(wave, least_volume) { u16(loudness) } else { 0 },
+    loudness: u16(loudness),
     hertz: pitch_of(wave, loudness / 2) else 0,
+    is_quiet: not reaches(wave, least_volume),
   }
 }
 
@@ -51,8 +66,9 @@ inline fn reaches(wave: Wave, volume: Volume) -> Bool {
     var total = u32(part_size / 2)
     for k in 0..part_size { total += wave[start + k].abs() }
 
-    // A sine's mean magnitude is 2 / pi of its amplitude.
-    if 11 * Int(total) >= 7 * part_size * volume { return true }
+    // A sine's mean magnitude is 2 / pi of its amplitude. This asks for 5% more, since an echo can
+    // add to a whistle.
+    if 3 * Int(total) >= 2 * part_size * volume { return true }
   }
 
   false
@@ -82,7 +98,7 @@ const min_lag = 12
 
 // Returns the pitch in hertz, if the wave is a clear tone. A cycle starts when the wave rises
 // through zero, on its way from under `-margin` to over `margin`.
-fn pitch_of(wave: Wave, margin: Int) -> u16? {
+fn pitch_of(wave: Wave, margin: Int) -> Hertz? {
   var count = -1, first_start = 0, last_start = 0, rise = 0, was_low = false
   for at in 1..block_size {
     (before, sample) = (Int(wave[at - 1]), Int(wave[at]))

@@ -59,12 +59,12 @@ test "a block that's half silent isn't a tone" {
   }
 }
 
-test "a tone of six fifths of the least volume is untouched, and one of four fifths is silent" {
+test "a tone of six fifths of the least volume is untouched, and one of four fifths is quiet" {
   set_time_limit(120s)
   least = each(3, 5, 10, 300, 27_000)
   for hertz in 700..=2650 by 25 {
     loud = block_of(at => sine(F64(hertz), 1.2 * F64(least), at + hertz), least)
     expect loud == block_of(at => sine(F64(hertz), 1.2 * F64(least), at + hertz))
-    expect block_of(at => sine(F64(hertz), 0.8 * F64(least), at + hertz), least).loudness == 0
+    expect block_of(at => sine(F64(hertz), 0.8 * F64(least), at + hertz), least).is_quiet
   }
 }

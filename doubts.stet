@@ -98,6 +98,11 @@ fn Finder.begins_faintly(self, whistle: Span) -> Bool {
 // of a long tune's faint part has come for the network to know it.
 fn Finder.goes_on_faintly(self, whistle: Span) -> Bool {
   glide = @glide_until(@count, whistle.end) else return false
+
+  // The least volume can shut out a part that's too loud to be an echo.
+  (closing, start) = (@block(whistle.end - note_size), @block(glide.first + 1))
+  if start.is_quiet and is_above_echo(start.loudness, closing.loudness) { return true }
+
   for delay in glide.end - whistle.end..=glide.first - whistle.first + 1 {
     if @echoes(glide, delay) { return false }
   }

@@ -5,7 +5,7 @@
 
 part doubts
 
-import ./blocks { Block }
+import ./blocks { Block, Packed }
 import ./pitch { band_count, feature_count, min_clarity, slice_count }
 
 // These are all in blocks, of 8 ms each.
@@ -39,7 +39,7 @@ pub spec fn Found.is_in(self, finder: Finder) -> Bool {
 
 pub type Finder {
   // A ring of the latest blocks.
-  history: List<Block>,
+  history: List<Packed>,
   pub readonly count: Size = 0,
 
   // Where the last pause ended. No whistle can start before it.
@@ -48,7 +48,9 @@ pub type Finder {
 } where history.size == history_size
   claim @earliest <= @count <= max_count
 
-pub fn Finder.new() -> Finder { Finder { history: List.filled(history_size, Block {}) } }
+pub fn Finder.new() -> Finder {
+  Finder { history: List.filled(history_size, Block {}.packed()) }
+}
 
 // Whether the follower's gap is in the sound since the last pause, and isn't yet a pause itself.
 pub spec fn Finder.is_following(self) -> Bool {
@@ -59,7 +61,7 @@ pub spec fn Finder.is_following(self) -> Bool {
 pub fn Finder.restart(edit self) {
   claim identical(self, Finder.new())
 
-  @history.fill(Block {})
+  @history.fill(Block {}.packed())
   (@count, @earliest, @follower) = (0, 0, Follower {})
 }
 
@@ -79,7 +81,7 @@ pub fn Finder.add(edit self, block: Block) -> Found? {
   claim terminates
 
   if @count == max_count { return none }
-  @history[@count % history_size] = block
+  @history[@count % history_size] = block.packed()
   @count += 1
   @follower.add(block)
   if not @follower.has_paused() { return none }
@@ -106,13 +108,26 @@ simd fn Finder.whistle_until(edit self, end: Size) -> Found? {
   whistle = @with_soft_ends(Span { first, end })
   if whistle.first < max(@earliest, lead_size) { return none }
   if not (min_size <= whistle.size() <= max_size) { return none }
+  if not @is_loud_enough(whistle) { return none }
   if @begins_faintly(whistle) or @goes_on_faintly(whistle) { return none }
   Found { whistle, every_tone: @with_faint_tones(whistle) }
 }
 
+// Whether most of its tones reach the least volume.
+fn Finder.is_loud_enough(self, whistle: Span) -> Bool {
+  var loud_count = 0, quiet_count = 0
+  for at in whistle.first..whistle.end {
+    block = @block(at)
+    if not block.is_tone() { continue }
+    if block.is_quiet { quiet_count += 1 } else { loud_count += 1 }
+  }
+
+  loud_count > quiet_count
+}
+
 fn Finder.oldest(self) -> Size { max(@count - history_size, 0) }
 
-fn Finder.block(self, at: Size) -> Block { @history[at % history_size] }
+fn Finder.block(self, at: Size) -> Block { @history[at % history_size].unpacked() }
 
 // Returns where the sound that ends here began, and silences any fainter tones in its rests. If it
 // was already going as the last pause ended, that's before `earliest`.
@@ -128,7 +143,10 @@ fn Finder.follow_back(edit self, end: Size) -> Size {
     if follower.gap > 0 { continue }
 
     for rest in at + 1..first {
-      if not before.is_loud(@block(rest)) { @history[rest % history_size].hertz = 0 }
+      block = @block(rest)
+      if not before.is_loud(block) {
+        @history[rest % history_size] = Block { ..block, hertz: 0 }.packed()
+      }
     }
 
     first = at
@@ -198,23 +216,39 @@ type Follower {
   // How many blocks in a row have been loud enough, and how many of those were an even tone.
   loud_count: Size = 0,
   tone_count: Size = 0,
-  last_loudness: u16 = 0,
+  last: Block = Block {},
+
+  // Whether its latest note reached the least volume.
+  is_heeded: Bool = false,
+}
+
+fn Follower.is_loud(self, block: Block) -> Bool {
+  is_above_echo(block.loudness, @volume) and not @is_silence(block)
 }
 
 // Over two fifths of the volume. An echo of a quarter can cancel that much of a held note, and is
 // then a third as loud as it.
-fn Follower.is_loud(self, block: Block) -> Bool { 5 * Int(block.loudness) > 2 * Int(@volume) }
+fn is_above_echo(loudness: Int, volume: Int) -> Bool { 5 * loudness > 2 * volume }
+
+// Next to a note that reached the least volume, what's under it is silence. But half of one command
+// can be all of another, so a tune is still followed if it glides under it, or is barely fainter.
+fn Follower.is_silence(self, block: Block) -> Bool {
+  if not (block.is_quiet and @is_heeded) { return false }
+  if @gap == 0 and glides_to(@last, block) { return false }
+  5 * Int(block.loudness) < 4 * Int(@volume)
+}
 
 fn Follower.add(edit self, block: Block) {
   is_loud = @is_loud(block)
   @loud_count = if is_loud { min(@loud_count, knock_size) + 1 } else { 0 }
 
   // A knock that rings dies away too quickly to be a note.
-  if not is_about(block.loudness, @last_loudness) { @tone_count = 0 }
+  if not is_about(block.loudness, @last.loudness) { @tone_count = 0 }
   @tone_count = if is_loud and block.is_tone() { min(@tone_count + 1, note_size) } else { 0 }
-  @last_loudness = block.loudness
+  @last = block
 
   is_note = @tone_count == note_size
+  if is_note { @is_heeded = not block.is_quiet }
   @age = min(@age + 1, max_age)
   if is_note and block.loudness > @volume {
     if block.loudness > 2 * Int(@volume) { @age = 0 }

@@ -1,7 +1,7 @@
 import whistle { Command, Report, Stream, Volume }
 import ./sounds {
   Sound, echo_of, expect_reports, mixed, noise, pause, play, reports_however_cut, reports_of,
-  samples_of, silence, tone, tune,
+  samples_of, shaped, silence, tone, tune,
 }
 
 fn heeded(sound: [F64], least_volume: Volume = 2000) -> List<Report> {
@@ -112,4 +112,33 @@ test "a least volume is from 0 to 32,767" {
   set_time_limit(120s)
   expect heeded(with_faint_stay(), 32_767) == []
   expect Volume.of(each(-1, 32_768)) is none
+}
+
+test "a whistle that's mostly above the least volume is followed as it fades under it" {
+  set_time_limit(120s)
+  command = each(Command.flap, Command.bow, Command.come)
+  faint_end = each(0.0, 1.0)
+  fading = shaped(tune(command, 1s, 8000.0), time => F64(0.125).pow(1.0 - (time - faint_end).abs()))
+  expect_reports(reports_of(pause() + fading + pause(), 2000), [(command, 8000, 24_000)])
+}
+
+test "a whistle that's half under the least volume is never taken for another command" {
+  set_time_limit(120s)
+  command = each(Command.flap, Command.bow, Command.preen)
+  (first, second) = each((2400.0, 1600.0), (1600.0, 2400.0), (6000.0, 600.0), (600.0, 6000.0))
+  turn = if command is :preen { 0.36 } else { 0.5 }
+  sound =
+    shaped(tune(command, each(500ms, 1s), 1.0), time => if time < turn { first } else { second })
+  expect reports_of(pause() + sound + pause(), 2000).all(report => report.command == command)
+}
+
+test "a long preen that sinks under the least volume in its rest isn't come with an echo" {
+  sound = shaped(tune(:preen, 2s, 1.0), time => if time < 0.36 { 2400.0 } else { 1600.0 })
+  expect reports_of(pause() + sound + pause(), 2000) == []
+}
+
+test "a loud beep doesn't make a whistle count as louder" {
+  set_time_limit(120s)
+  (whistled, beep) = (tune(:come, 1s, 1600.0), tone(each(1000.0, 1680.0), 2300.0, 1600))
+  expect reports_of(pause() + each(beep + whistled, whistled + beep) + pause(), 2000) == []
 }

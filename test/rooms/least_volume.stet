@@ -2,10 +2,30 @@
 import parallel
 import random
 import whistle { Stream, Volume }
-import ./judge { Heard }
+import ./judge { Heard, Mistakes }
 import ./rooms { Room }
+import ../../demo/made_up { between }
 
 const take_count = 500
+
+// The least volume is from `low` to `high` times the fainter whistle's amplitude. Of the 1,000
+// whistles, these are the most that may be missed or wrong.
+table Trial            | room: Room | low: F64 | high: F64 | max_missed: Int | max_wrong: Int {
+  in_noise             | :noise     | 0.83     | 0.83      | 0               | 0
+  with_soft_ends       | :soft_ends | 0.83     | 0.83      | 0               | 0
+  well_above_echo      | :echo      | 0.3      | 0.6       | 3               | 0
+  well_above_late_echo | :late_echo | 0.3      | 0.6       | 5               | 0
+
+  // Some of the tune is above the least volume, and some is under it. A whole note that's under it,
+  // as when an echo cancels one of a chime's, is silence and loses the command.
+  with_echo            | :echo      | 0.83     | 0.83      | 15              | 0
+  borderline           | :clean     | 0.85     | 1.15      | 500             | 0
+  borderline_with_echo | :echo      | 0.85     | 1.15      | 500             | 0
+  borderline_song      | :song      | 0.85     | 1.15      | 0               | 0
+  shallow_fade         | :fade      | 0.125    | 0.3       | 30              | 0
+  fade                 | :fade      | 0.3      | 1.0       | 1000            | 1
+  drop                 | :drop      | 0.25     | 0.8       | 1000            | 10
+}
 
 fn main() -> u8 {
   changed_count = count_changes()
@@ -15,6 +35,12 @@ fn main() -> u8 {
   for at, count in parallel.map(steady_rooms, room => count_quiet_reports(room)) {
     Console.print("{steady_rooms[at].name}, at four fifths: {count} reports")
     if count > 0 { code = 1 }
+  }
+
+  for at, mistakes in parallel.map(Trial.all, trial => count_mistakes(trial)) {
+    trial = Trial.all[at]
+    Console.print("{trial.name}: of {2 * take_count}, {mistakes}")
+    if mistakes.missed > trial.max_missed or mistakes.wrong > trial.max_wrong { code = 1 }
   }
 
   code
@@ -51,4 +77,15 @@ fn count_quiet_reports(room: Room) -> Int {
   }
 
   count
+}
+
+fn count_mistakes(trial: Trial) -> Mistakes {
+  var rng = random.new(1), mistakes = Mistakes {}
+  for _ in 0..take_count {
+    played = rooms.record(edit rng, trial.room)
+    least = volume_of((played.faintest * between(edit rng, trial.low, trial.high)).floor())
+    mistakes.add(played.whistles, heard_with(least, played.sound))
+  }
+
+  mistakes
 }
