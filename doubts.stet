@@ -84,24 +84,31 @@ fn Finder.is_held(self, first: Int, end: Int) -> Bool {
 const min_glide_size = 12
 
 // Whether a fainter tune leads up to the whistle. One that was going as the last pause ended may be
-// a late echo of the sound before.
+// a late echo of the sound before, and one that's under the least volume is left to
+// `any_wider_grid`.
 fn Finder.begins_faintly(self, whistle: Span) -> Bool {
   limit = max(@earliest, @oldest())
   for end in max(whistle.first - pause_size, limit) + 1..=whistle.first {
-    if @glide_until(end, limit) is some(glide) and glide.first > @earliest { return true }
+    glide = @glide_until(end, limit) else continue
+    if glide.first > @earliest and not @is_quiet(glide) { return true }
   }
 
   false
 }
 
 // Whether the pause ends in a glide that isn't the whistle's echo. The report is due before enough
-// of a long tune's faint part has come for the network to know it.
+// of a long tune's faint part has come for the network to know it. A glide that's under the least
+// volume only counts if it takes up the whistle's tune.
 fn Finder.goes_on_faintly(self, whistle: Span) -> Bool {
   glide = @glide_until(@count, whistle.end) else return false
 
-  // The least volume can shut out a part that's too loud to be an echo.
-  (closing, start) = (@block(whistle.end - note_size), @block(glide.first + 1))
-  if start.is_quiet and is_above_echo(start.loudness, closing.loudness) { return true }
+  if @is_quiet(glide) {
+    if not @takes_up(whistle, glide) { return false }
+
+    // The least volume can shut out a part that's too loud to be an echo.
+    (closing, start) = (@block(whistle.end - note_size), @block(glide.first + 1))
+    if is_above_echo(start.loudness, closing.loudness) { return true }
+  }
 
   for delay in glide.end - whistle.end..=glide.first - whistle.first + 1 {
     if @echoes(glide, delay) { return false }
@@ -109,6 +116,28 @@ fn Finder.goes_on_faintly(self, whistle: Span) -> Bool {
 
   true
 }
+
+// Whether the whistle and this glide may be the start of one command. Only a rise or a fall is the
+// start of another.
+fn Finder.takes_up(self, whistle: Span, glide: Span) -> Bool {
+  (opening, closing) = (@block(whistle.first + 1).hertz, @block(whistle.end - 2).hertz)
+  if is_near(opening, closing) { return false }
+
+  // A flap or a bow runs straight on.
+  (start, rest) = (@block(glide.first).hertz, glide.first - whistle.end)
+  if rest <= 2 {
+    return is_within_semitone(min(start, closing), max(start, closing))
+  }
+
+  // A preen rests, and then rises again from where it began.
+  4 * rest > whistle.size()
+    and opening < closing
+    and is_near(start, opening)
+    and start < @block(glide.first + note_size).hertz
+}
+
+// Whether two pitches are within about two semitones.
+fn is_near(a: Int, b: Int) -> Bool { 7 * max(a, b) <= 8 * min(a, b) }
 
 // Returns the smooth glide that ends here, if there is one. It looks no further back than `limit`.
 fn Finder.glide_until(self, end: Size, limit: Size) -> Span? {

@@ -108,21 +108,21 @@ simd fn Finder.whistle_until(edit self, end: Size) -> Found? {
   whistle = @with_soft_ends(Span { first, end })
   if whistle.first < max(@earliest, lead_size) { return none }
   if not (min_size <= whistle.size() <= max_size) { return none }
-  if not @is_loud_enough(whistle) { return none }
+  if @is_quiet(whistle) { return none }
   if @begins_faintly(whistle) or @goes_on_faintly(whistle) { return none }
   Found { whistle, every_tone: @with_faint_tones(whistle) }
 }
 
-// Whether most of its tones reach the least volume.
-fn Finder.is_loud_enough(self, whistle: Span) -> Bool {
+// Whether at least half of its tones are under the least volume.
+fn Finder.is_quiet(self, span: Span) -> Bool {
   var loud_count = 0, quiet_count = 0
-  for at in whistle.first..whistle.end {
+  for at in span.first..span.end {
     block = @block(at)
     if not block.is_tone() { continue }
     if block.is_quiet { quiet_count += 1 } else { loud_count += 1 }
   }
 
-  loud_count > quiet_count
+  quiet_count >= loud_count
 }
 
 fn Finder.oldest(self) -> Size { max(@count - history_size, 0) }
@@ -216,9 +216,10 @@ type Follower {
   // How many blocks in a row have been loud enough, and how many of those were an even tone.
   loud_count: Size = 0,
   tone_count: Size = 0,
-  last: Block = Block {},
+  last_loudness: u16 = 0,
 
-  // Whether its latest note reached the least volume.
+  // How many blocks in a row have reached the least volume, and whether all of its latest note did.
+  heeded_count: Size = 0,
   is_heeded: Bool = false,
 }
 
@@ -231,11 +232,9 @@ fn Follower.is_loud(self, block: Block) -> Bool {
 fn is_above_echo(loudness: Int, volume: Int) -> Bool { 5 * loudness > 2 * volume }
 
 // Next to a note that reached the least volume, what's under it is silence. But half of one command
-// can be all of another, so a tune is still followed if it glides under it, or is barely fainter.
+// can be all of another, so a tune is still followed if it only gradually sinks under it.
 fn Follower.is_silence(self, block: Block) -> Bool {
-  if not (block.is_quiet and @is_heeded) { return false }
-  if @gap == 0 and glides_to(@last, block) { return false }
-  5 * Int(block.loudness) < 4 * Int(@volume)
+  block.is_quiet and @is_heeded and 5 * Int(block.loudness) < 4 * Int(@volume)
 }
 
 fn Follower.add(edit self, block: Block) {
@@ -243,12 +242,13 @@ fn Follower.add(edit self, block: Block) {
   @loud_count = if is_loud { min(@loud_count, knock_size) + 1 } else { 0 }
 
   // A knock that rings dies away too quickly to be a note.
-  if not is_about(block.loudness, @last.loudness) { @tone_count = 0 }
+  if not is_about(block.loudness, @last_loudness) { @tone_count = 0 }
   @tone_count = if is_loud and block.is_tone() { min(@tone_count + 1, note_size) } else { 0 }
-  @last = block
+  @last_loudness = block.loudness
 
   is_note = @tone_count == note_size
-  if is_note { @is_heeded = not block.is_quiet }
+  @heeded_count = if block.is_quiet { 0 } else { min(@heeded_count + 1, note_size) }
+  if is_note { @is_heeded = @heeded_count == note_size }
   @age = min(@age + 1, max_age)
   if is_note and block.loudness > @volume {
     if block.loudness > 2 * Int(@volume) { @age = 0 }

@@ -142,3 +142,33 @@ test "a loud beep doesn't make a whistle count as louder" {
   (whistled, beep) = (tune(:come, 1s, 1600.0), tone(each(1000.0, 1680.0), 2300.0, 1600))
   expect reports_of(pause() + each(beep + whistled, whistled + beep) + pause(), 2000) == []
 }
+
+type Neighbor = whistling | beep | hiss
+
+test "sound under the least volume is no part of a whistle, and doesn't spoil its pauses" {
+  set_time_limit(120s)
+  (loud, quiet) = each((6000.0, 600.0), (2400.0, 1600.0))
+  other = match each(Neighbor.all) {
+    :whistling => tune(:preen, amplitude: quiet)
+    :beep => tone(1400.0, quiet, 8000)
+    :hiss => noise(1600, 8000)
+  }
+
+  sound = pause()
+    + other
+    + silence(100ms)
+    + tune(:bow, amplitude: loud)
+    + silence(100ms)
+    + other
+    + pause()
+  expect_reports(reports_of(sound, 2000), [(:bow, 17_600, 25_600)])
+}
+
+// It's higher than the commands. In their key, a fall before `come` could be half of a `bow`.
+test "whistling from the next room loses no command" {
+  set_time_limit(120s)
+  command = each(Command.all)
+  song = List.filled(3, tune(:stay, 600ms, 600.0, span: 5.0, low: 1950.0)).join(silence(50ms))
+  sound = mixed(pause() + tune(command) + pause(), song)
+  expect_reports(reports_of(sound, 2000), [(command, 8000, 16_000)])
+}

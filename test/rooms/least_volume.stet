@@ -16,6 +16,10 @@ table Trial            | room: Room | low: F64 | high: F64 | max_missed: Int | m
   well_above_echo      | :echo      | 0.3      | 0.6       | 3               | 0
   well_above_late_echo | :late_echo | 0.3      | 0.6       | 5               | 0
 
+  // Someone else whistles under the least volume, in the pauses or all the time.
+  between_whistling    | :clean     | 0.83     | 0.83      | 50              | 0
+  over_whistling       | :clean     | 0.25     | 0.6       | 60              | 0
+
   // Some of the tune is above the least volume, and some is under it. A whole note that's under it,
   // as when an echo cancels one of a chime's, is silence and loses the command.
   with_echo            | :echo      | 0.83     | 0.83      | 15              | 0
@@ -82,8 +86,18 @@ fn count_quiet_reports(room: Room) -> Int {
 fn count_mistakes(trial: Trial) -> Mistakes {
   var rng = random.new(1), mistakes = Mistakes {}
   for _ in 0..take_count {
-    played = rooms.record(edit rng, trial.room)
+    var played = rooms.record(edit rng, trial.room)
     least = volume_of((played.faintest * between(edit rng, trial.low, trial.high)).floor())
+    if trial is :over_whistling {
+      rooms.add_whistling(edit rng, edit played.sound, played.faintest / 5.0)
+    }
+
+    if trial is :between_whistling {
+      for (start, end) in played.pauses() {
+        rooms.add_whistling(edit rng, edit played.sound[start..end], 0.8 * F64(least))
+      }
+    }
+
     mistakes.add(played.whistles, heard_with(least, played.sound))
   }
 

@@ -32,6 +32,13 @@ pub table Room        | max_missed: Int | max_wrong: Int | max_misplaced: Int | 
 // Sound, and the whistles that are in it, with their greatest amplitudes.
 pub data Take { sound: List<F64>, whistles: List<Report>, faintest: F64, loudest: F64 }
 
+// Returns the start and end of each.
+pub fn Take.pauses(self) -> List<(Int, Int)> {
+  starts = [0] + @whistles.map(whistle => whistle.end)
+  ends = @whistles.map(whistle => whistle.start) + [@sound.size]
+  List.filled_by(starts.size, at => (starts[at], ends[at]))
+}
+
 pub fn record(edit rng: random.Rng, room: Room) -> Take {
   // A sound that lasts the whole stream is as loud as the fainter whistle allows. Nothing clips.
   loudest = if room is :hum | :whine_and_noise | :all_at_once { 12_000.0 } else { 26_000.0 }
@@ -158,6 +165,18 @@ fn add_knock(edit rng: random.Rng, edit pause: [F64], is_thud: Bool) {
     last = if is_thud { last + (next - last) / 8.0 } else { next }
     sample += last
   }
+}
+
+// Someone whistles one tune after another, with short rests.
+pub fn add_whistling(edit rng: random.Rng, edit sound: [F64], amplitude: F64) {
+  var other = List<F64>()
+  while other.size < sound.size {
+    other += silence(edit rng, 0.0, 0.3)
+    command = any_command(edit rng)
+    other += tune(edit rng, command, amplitude, :clean)
+  }
+
+  for at, edit sample in sound { sample += other[at] }
 }
 
 fn add_noise(edit rng: random.Rng, edit sound: [F64], amplitude: F64) {
