@@ -45,14 +45,22 @@ type Wave = [i16; block_size]
 // Measures the block at the end of this window of the stream.
 pub simd fn measure(window: [i16], least_volume: Volume = 0) -> Block {
   require window.size == window_size
+  claim if stays_under(window, least_volume) { result.is_quiet }
+  claim if least_volume == 0 { not result.is_quiet }
 
+  // Overtones can make a wave louder than a sine that rises as high.
+  rises_enough = window.any(sample => Int(sample.abs()) >= least_volume)
   wave = band_pass(window)
   loudness = pitch.loudness(wave, 0)
   Block {
     loudness: u16(loudness),
     hertz: pitch_of(wave, loudness / 2) else 0,
-    is_quiet: not reaches(wave, least_volume),
+    is_quiet: not (rises_enough and reaches(wave, least_volume)),
   }
+}
+
+pub spec fn stays_under(samples: [i16], volume: Volume) -> Bool {
+  every sample in samples { -volume < sample < volume }
 }
 
 // In samples. It holds a cycle of the lowest tone.

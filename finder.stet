@@ -58,6 +58,11 @@ pub spec fn Finder.is_following(self) -> Bool {
     and @follower.gap < pause_size + min(@follower.loud_count, knock_size)
 }
 
+// Whether it remembers no tone that reached the least volume.
+pub spec fn Finder.is_hushed(self) -> Bool {
+  every kept in @history { kept.unpacked().is_quiet or not kept.unpacked().is_tone() }
+}
+
 pub fn Finder.restart(edit self) {
   claim identical(self, Finder.new())
 
@@ -70,6 +75,7 @@ pub fn Finder.add(edit self, block: Block) -> Found? {
   proved require @is_following()
   claim @is_following() and @earliest >= old @earliest
   claim @count == min(old @count + 1, max_count)
+  claim if (old self).is_hushed() and block.is_quiet { @is_hushed() and result is none }
   claim if result is some(found) {
     found.is_in(self)
       and max(old @earliest, lead_size) <= found.whistle.first
@@ -96,6 +102,7 @@ pub fn Finder.add(edit self, block: Block) -> Found? {
 simd fn Finder.whistle_until(edit self, end: Size) -> Found? {
   proved require 0 < end <= @count, @count - end <= pause_size + knock_size
   claim @count == old @count and @earliest == old @earliest
+  claim if (old self).is_hushed() { @is_hushed() and result is none }
   claim if result is some(found) {
     found.is_in(self)
       and max(@earliest, lead_size) <= found.whistle.first
@@ -115,6 +122,8 @@ simd fn Finder.whistle_until(edit self, end: Size) -> Found? {
 
 // Whether at least half of its tones are under the least volume.
 fn Finder.is_quiet(self, span: Span) -> Bool {
+  claim if @is_hushed() { result }
+
   var loud_count = 0, quiet_count = 0
   for at in span.first..span.end {
     block = @block(at)
@@ -133,6 +142,7 @@ fn Finder.block(self, at: Size) -> Block { @history[at % history_size].unpacked(
 // was already going as the last pause ended, that's before `earliest`.
 fn Finder.follow_back(edit self, end: Size) -> Size {
   claim result <= end and @count == old @count and @earliest == old @earliest
+  claim if (old self).is_hushed() { @is_hushed() }
   claim never panics
 
   var follower = Follower {}, first = end

@@ -30,6 +30,8 @@ pub type Stream {
 // Allocates all the memory that it will ever need. `vectors` is as for `Listener.new`. Sound that's
 // quieter than `least_volume` counts as silence.
 pub fn Stream.new(vectors: Vectors = :narrow, least_volume: Volume = 0) -> Stream {
+  claim result.least_volume == least_volume and (least_volume == 0 or result.is_hushed())
+
   empty_stream(Listener.new(vectors), least_volume)
 }
 
@@ -41,6 +43,7 @@ fn empty_stream(take listener: Listener, least_volume: Volume) -> Stream {
 // volume.
 pub fn Stream.restart(edit self) {
   claim identical(self, empty_stream(old @listener, old @least_volume))
+  claim @least_volume == 0 or @is_hushed()
   claim never allocates
   claim never panics
 
@@ -54,6 +57,12 @@ pub fn Stream.restart(edit self) {
 // closing pause they complete.
 pub fn Stream.listen(edit self, piece: [i16], obey: fn(Report)) {
   claim identical(self, (old self).after(piece))
+  claim @least_volume == old @least_volume
+
+  // From its start or a restart, it reports nothing until a sample reaches the least volume.
+  claim if (old self).is_hushed() and stays_under(piece, @least_volume) {
+    @is_hushed() and @reports == old @reports
+  }
 
   for sample in piece {
     if @add(sample) is some(report) { obey(report) }
@@ -80,7 +89,17 @@ internal proof fn cuts_are_ignored(stream: Stream, samples: [i16], cut: Size) {
   if cut < samples.size { cuts_are_ignored(stream, samples[..samples.size - 1], cut) }
 }
 
+// Whether nothing that it remembers reached the least volume.
+spec fn Stream.is_hushed(self) -> Bool {
+  @finder.is_hushed() and stays_under(@window, @least_volume)
+}
+
 inline fn Stream.add(edit self, sample: i16) -> Report? {
+  claim @least_volume == old @least_volume
+  claim if (old self).is_hushed() and -@least_volume < sample < @least_volume {
+    @is_hushed() and result is none
+  }
+
   claim @reports == if result is some(report) { old @reports + [report] } else { old @reports }
 
   // No report starts in the first 0.3 s, or is of over 2.5 s.

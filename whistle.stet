@@ -8,7 +8,7 @@ pub module
 
 part stream
 
-import ./blocks { overlap, window_size }
+import ./blocks { overlap, stays_under, window_size }
 import ./finder { Finder, Found }
 import ./parrot { Neuron, PlainLayer, Runner, Trit, Vectors }
 import ./pitch { block_size }

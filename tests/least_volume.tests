@@ -172,3 +172,9 @@ test "whistling from the next room loses no command" {
   sound = mixed(pause() + tune(command) + pause(), song)
   expect_reports(reports_of(sound, 2000), [(command, 8000, 16_000)])
 }
+
+test "a shrill whistle that never rises above four fifths isn't reported" {
+  square = tune(:flap, low: 700.0).map(sample => if sample < 0.0 { -1600.0 } else { 1600.0 })
+  expect_reports(reports_of(pause() + square + pause()), [(:flap, 8000, 16_000)])
+  expect reports_of(pause() + square + pause(), 2000) == []
+}
