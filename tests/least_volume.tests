@@ -178,3 +178,15 @@ test "a shrill whistle that never rises above four fifths isn't reported" {
   expect_reports(reports_of(pause() + square + pause()), [(:flap, 8000, 16_000)])
   expect reports_of(pause() + square + pause(), 2000) == []
 }
+
+test "a cuckoo's call around the least volume is chime or is ignored" {
+  set_time_limit(120s)
+  (high, low) = each((2400.0, 1600.0), (1600.0, 2400.0), (2150.0, 2050.0), (2050.0, 2150.0))
+  call = shaped(tune(:chime, 500ms, 1.0, each(3.0, 5.0, 13.0)), time => if time < 0.5 {
+    high
+  } else {
+    low
+  })
+
+  expect reports_of(pause() + call + pause(), 2000).all(report => report.command is :chime)
+}
