@@ -2,8 +2,12 @@
 
 ## Open questions about the spec
 - What if only part of a whistle is under the least volume? As plain silence, it would turn a fading
-  `flap` into `come`, against rule 8. So quiet sound never makes a command, but it still stops one if
-  it seems to be more of the same tune.
+  `flap` into `come`, against rule 8. So a tune that gradually sinks under it is still followed, and
+  is obeyed if most of it is loud enough. Other quiet sound only stops a command if the two could add
+  up to another.
+- Is a whistle's volume as it was whistled, or with its echo? The parrot can only measure the two
+  together. So an echo of a quarter now and then loses a `chime` of six fifths of the least volume
+  (rule 5), and very seldom lifts a whistle of four fifths over it (rule 17).
 
 ## Rules that must always hold
 1. A layer gives me exactly what plain integer multiplication would, whatever its width.
@@ -61,6 +65,8 @@
 - In any key, a clean, steady whistle of at least six fifths of the least volume is treated as if there
   were none, with the same start and end, and as soon. An offset, hum, or a knock in a pause doesn't
   make a whistle count as louder.
+- Where either would do, a whistle has to be about 5% above the least volume. A least volume that's
+  out of range panics.
 - A restart drops any unreported whistle, and then behaves exactly as a new stream with the same least
   volume.
 - Knocks, an offset, hum, and a faint echo, beep, whine or noise don't lose a stream's commands,
@@ -71,7 +77,10 @@
 - In a stream, noise that outlasts a knock and is over two fifths as loud as the whistle is no pause.
   It counts as part of the whistle, and often loses it.
 - A fainter gliding tone, such as other whistling, loses a stream's command if it's in the pause
-  before it, or is still going at the end of the pause after it and isn't its echo.
+  before it, or is still going at the end of the pause after it and isn't its echo. One that's under
+  the least volume only does if it could be more of the same tune.
+- A song's phrases that are suddenly under the least volume are silence, so a loud one between them
+  may be obeyed.
 - If an echo or a beep outlasts a whistle's pause, the next whistle needs a pause after that too,
   unless it's over two and a half times as loud.
 - A stream stops reporting after 9 million years without a restart, so that its counts can't overflow.

@@ -88,20 +88,33 @@ fn main() {
 ```
 | Call | What it does |
 |-|-|
-| `Stream.new(vectors = :narrow)` | Sets up a stream. `:wide` gives the same answers. |
+| `Stream.new(vectors = :narrow, least_volume = 0)` | Sets up a stream. `:wide` gives the same answers. |
 | `stream.listen(piece, obey)` | Takes the next 16 kHz samples, of any number, and keeps no hold on your buffer. It calls `obey` with a `Report` for each command, once and in order. |
-| `stream.restart()` | Drops any unreported whistle, and behaves as a new stream from then on. |
+| `stream.restart()` | Drops any unreported whistle, and behaves from then on as a new stream with the same least volume. |
 
 A report's `start` and `end` count samples from the stream's beginning, and are right to within 30 ms for a clean whistle. It comes about 0.37 s after the whistle's end, or up to 0.44 s if there's a knock just then.
 
-The tunes are those above, with the same rules for a held note and a cuckoo's call. A whistle lasts 0.2 to 2 s, at any amplitude from 300 up, and may have rests of up to 0.3 s. It needs a pause of 0.4 s on both sides, so one that starts in the first 0.3 s is ignored. No part of a tune of over 2.5 s is obeyed.
+The tunes are those above, with the same rules for a held note and a cuckoo's call. A whistle lasts 0.2 to 2 s, at any amplitude from 300 up, and may have rests of up to 0.3 s. It needs a pause of 0.4 s on both sides, so one that starts in the first 0.3 s is ignored. No part of a tune of over 2.5 s is obeyed, within the limits on faint sound below.
 
 The parrot listens through knocks of up to 50 ms that are 0.1 s from any whistle, an offset of up to 8,000, and 50 or 60 Hz hum. As with a recording, it's reliable with a beep, an echo or noise of up to a quarter of the whistle's volume, or a whine of up to a fifth.
 
-### How faint part of a stream's whistle may be
-**In a stream, sound is part of the whistle if it's over two fifths as loud as the whistle next to it, and a gradual fade may go down to an eighth.** A recording's limits are a third and a thirtieth. The fade has to be spread over at least half of the whistle, and stay about three times as loud as any noise, whine or echo.
+### The least volume
+By default the parrot obeys a whistle however faint it is, even from the next room or as a late echo. To have it heed only what's loud enough, give the stream a least volume:
+```stet
+var stream = whistle.Stream.new(least_volume: 2000)
+```
+It's an amplitude from 0 to 32,767, and the default of 0 shuts nothing out. Any other value panics, so check a number from outside with `whistle.Volume.of(number)`, which returns none if it's out of range. Each stream has its own, a restart keeps it, and it works with `:wide`.
 
-Beyond that, the parrot nearly always sits still or gets it right. It can guess wrong as it does for a recording, and in two more ways, since it can't wait to hear what follows. If a long tune suddenly turns faint and goes on as an echo would, its loud start may be obeyed, as a `preen`'s is for `come`. And an echo that only begins after a whole pause is a whistle of its own.
+**Sound that's quieter than the least volume counts as silence.** In any key, a clean, steady whistle of at least six fifths of it gets the same report as with none, and as soon. One of four fifths or less isn't reported, and one in between may be. An offset, hum, or a knock in a pause doesn't make a whistle count as louder. An echo that overlaps a whistle does change its volume, by up to a quarter either way, so leave room for that.
+
+Half of one command can be all of another, so there are two exceptions:
+- A tune that gradually sinks under the least volume is still followed. It's obeyed if most of it is loud enough, and usually ignored if a whole note or phrase is too quiet.
+- Quiet whistling within a pause's length of yours stops a command if the two could add up to another, as a rise and a quiet fall do to `flap`. If someone is whistling all the time, that loses 3 to 5% of your commands.
+
+### How faint part of a stream's whistle may be
+**In a stream, sound is part of the whistle if it's over two fifths as loud as the whistle next to it, and a gradual fade may go down to an eighth.** A recording's limits are a third and a thirtieth. The fade has to be spread over at least half of the whistle, and stay about three times as loud as any noise, whine or echo. With a least volume, most of the whistle has to reach that too.
+
+Beyond that, the parrot nearly always sits still or gets it right. It can guess wrong as it does for a recording, and in two more ways, since it can't wait to hear what follows. If a long tune or a song suddenly turns faint and goes on as an echo would, its loud first phrase may be obeyed, as a `preen`'s is for `come`. And an echo that only begins after a whole pause is a whistle of its own, unless it's under the least volume.
 
 ### Its rates, memory and speed
 Of the demo's 30,000 whistles, the stream misses 2, and it does the wrong thing for none of the 45,000 sounds. These are the scenes of test/scenes.sh, with 6,000 whistles each:
@@ -117,7 +130,9 @@ Of the demo's 30,000 whistles, the stream misses 2, and it does the wrong thing 
 
 test/rooms.sh plays 2,000 whistles of any length, key and volume against each thing in the room, at its limit. An echo loses up to 5 of them, and the others lose none. With an echo, a whine and noise all at their limits together, 44 are missed, one is wrong and one is late.
 
-A stream keeps 3,688 bytes between pieces, with the network's working memory, and allocates nothing after `Stream.new`. `listen` has the same limits on its stack as `hear`. An hour of sound takes about 0.6 s, or up to 1 s in pieces of one sample.
+test/least_volume.sh plays 1,000 whistles near the least volume in each trial. At six fifths of it, noise loses none and an echo of a quarter loses 14, nearly all of them a `chime` with a note that the echo cancels. At four fifths, none is reported through knocks, hum, noise, a whine or a beep. An echo of a quarter can lift such a whistle to the least volume, and about 1 in 1,000 is then reported.
+
+A stream keeps 3,704 bytes between pieces, with the network's working memory, and allocates nothing after `Stream.new`. `listen` has the same limits on its stack as `hear`. An hour of sound takes about 0.6 s, or up to 1 s in pieces of one sample.
 
 ## Speed
 By default, a group's table stays in memory, which suits any processor. If you pass `:wide` to `Runner.new`, `Listener.new` or `multiply`, it's held in vector registers, where one instruction looks up 64 weights (planes.stet). That's quick with AVX-512, but it's **slow without it**, as on most laptops, and it takes more stack. The results are the same either way.
@@ -149,7 +164,8 @@ The first benchmark runs a random network of the same size 50,000 times. That ta
 - **Packing.** `pack` accepts exactly the layers that fit together. `load` accepts every image that it makes, and `unpack` then returns the same layers, with the same weights, biases and shifts.
 - **Loading.** `load` accepts exactly the images that follow the format. It refuses inconsistent dimensions and impossible weight bytes, and a good image is refused wherever it's cut short.
 - **Hearing.** A recording of all zeros gives an empty grid, and `hear` ignores it. `hear` only returns a command if the recording's grid has tones at least three semitones apart, and the listener's network scores that command above zero and above all the others. That it ever obeys a whistle is only tested.
-- **Streams.** A stream's reports, and all that it keeps, are the same wherever it's cut into pieces. The reports are in order and never overlap, and none starts in the first 0.3 s or spans over 2.5 s. A restart leaves exactly a new stream, but for the network's working memory, which can't change an answer. That it ever reports a whistle, and that `listen` hands each report to your function, is only tested.
+- **Streams.** A stream's reports, and all that it keeps, are the same wherever it's cut into pieces. The reports are in order and never overlap, and none starts in the first 0.3 s or spans over 2.5 s. A restart leaves exactly a new stream with the same least volume, but for the network's working memory, which can't change an answer. That it ever reports a whistle, and that `listen` hands each report to your function, is only tested.
+- **The least volume.** From its start or a restart, a stream reports nothing for as long as every sample is nearer to zero than its least volume. That it ignores a quiet whistle with an offset, in hum or after a louder sound is only tested.
 - **No crashes.** No image makes `load` panic or run forever, and no recording does that to `hear` or `features`. Nor do any inputs to `multiply` or `run`. No sample does that to a stream, however long it has run. `pack`, `unpack`, `Runner.new` and `restart` never panic either.
 
 The proofs are about the source code, so they trust the compiler to turn it into each processor's instructions. They assume that memory doesn't run out. model.stet and proofs/ hold their terms and lemmas.
@@ -158,6 +174,7 @@ The compiler also checks, on this package's own builds, that `load`, `multiply`,
 
 ## What's checked at run time
 - `multiply`, `run` and `features` panic if they're passed slices of the wrong sizes.
+- `Stream.new` panics if it's passed a least volume that's out of range.
 - `weight` and `bias` panic if they're passed a position that the layer doesn't have.
 - `Listener.new` and `Stream.new` check that the parrot's own image loads, takes a grid and gives six scores.
 
@@ -166,6 +183,7 @@ The compiler also checks, on this package's own builds, that `load`, `multiply`,
 - That a clean cuckoo's call is never taken for another command. That's tried on made-up calls of any key, fall and rhythm.
 - That the features equal those of a plain version, on made-up whistles and generated sounds. No proof says which cells a tone fills.
 - How well it hears a stream: its commands, their positions, how soon they come, and that it sits still for songs, knocks and half whistles.
+- That a whistle of six fifths of the least volume gets the same report as with none, and that a stream with none reports just what it did before there was a least volume. test/rooms.sh compares a digest of its reports.
 - That a stream fits in 4 KB. test/stack.sh counts what it allocates.
 - Which reason a refusal gives.
 - That your program can only multiply by the weights of an image that `load` accepted. The compiler keeps it from the package's hidden names, and test/importer.sh checks that only the calls on this page are public.
