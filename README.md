@@ -130,7 +130,7 @@ Of the demo's 30,000 whistles, the stream misses 2, and it does the wrong thing 
 
 test/rooms.sh plays 2,000 whistles of any length, key and volume against each thing in the room, at its limit. An echo loses up to 5 of them, and the others lose none. With an echo, a whine and noise all at their limits together, 44 are missed, one is wrong and one is late.
 
-test/least_volume.sh plays 1,000 whistles near the least volume in each trial. At six fifths of it, noise loses none and an echo of a quarter loses 14, nearly all of them a `chime` with a note that the echo cancels. At four fifths, none is reported through knocks, hum, noise, a whine or a beep. An echo of a quarter can lift such a whistle to the least volume, and about 1 in 1,000 is then reported.
+test/least_volume.sh plays 1,000 whistles near the least volume in each trial. At six fifths of it, noise loses none and an echo of a quarter loses 14, as when it cancels a note of a `chime`. At four fifths, none is reported through knocks, hum, noise, a whine or a beep. An echo of a quarter can lift such a whistle to the least volume, and about 1 in 1,000 is then reported.
 
 A stream keeps 3,704 bytes between pieces, with the network's working memory, and allocates nothing after `Stream.new`. `listen` has the same limits on its stack as `hear`. An hour of sound takes about 0.6 s, or up to 1 s in pieces of one sample.
 
