@@ -163,10 +163,10 @@ The first benchmark runs a random network of the same size 50,000 times. That ta
 - **Running.** `run` gives each output the value that plain arithmetic does on the layers in the image, with their shifts and biases, and with earlier layers' values held between 0 and 32,767. Nothing that an earlier run left can change that. A runner's two buffers are no longer than the widest layer.
 - **Packing.** `pack` accepts exactly the layers that fit together. `load` accepts every image that it makes, and `unpack` then returns the same layers, with the same weights, biases and shifts.
 - **Loading.** `load` accepts exactly the images that follow the format. It refuses inconsistent dimensions and impossible weight bytes, and a good image is refused wherever it's cut short.
-- **Hearing.** A recording of all zeros gives an empty grid, and `hear` ignores it. `hear` only returns a command if the recording's grid has tones at least three semitones apart, and the listener's network scores that command above zero and above all the others. That it ever obeys a whistle is only tested.
-- **Streams.** A stream's reports, and all that it keeps, are the same wherever it's cut into pieces. The reports are in order and never overlap, and none starts in the first 0.3 s or spans over 2.5 s. A restart leaves exactly a new stream with the same least volume, but for the network's working memory, which can't change an answer. That it ever reports a whistle, and that `listen` hands each report to your function, is only tested.
-- **The least volume.** From its start or a restart, a stream reports nothing for as long as every sample is nearer to zero than its least volume. That it ignores a quiet whistle with an offset, in hum or after a louder sound is only tested.
-- **No crashes.** No image makes `load` panic or run forever, and no recording does that to `hear` or `features`. Nor do any inputs to `multiply` or `run`. No sample does that to a stream, however long it has run. `pack`, `unpack`, `Runner.new` and `restart` never panic either.
+- **Hearing.** A recording of all zeros gives an empty grid, and `hear` ignores it. `hear` only returns the command that the network scores above zero and above all the others, and only if the grid has tones at least three bands apart. Each band is a semitone wide, so a tune of just over two semitones can pass. That the grid shows the tune that was whistled, and that `hear` ever obeys, is only tested.
+- **Streams.** A stream's reports, and all that it keeps, are the same wherever it's cut into pieces. The reports are in order and never overlap, and none starts in the first 0.3 s or spans over 2.5 s. A restart leaves exactly a new stream with the same least volume, but for the network's working memory, which can't change an answer. That it ever reports a whistle, that the command is the right one, and that `listen` calls your function just once for each report, is only tested.
+- **The least volume.** Sound under the least volume should count as silence, but only part of that is proved: a new or restarted stream reports nothing until some sample reaches its least volume. After one such sample, even from a knock, an offset or hum, it's only tested that quiet sound isn't obeyed and doesn't disturb a louder whistle. REVIEWS.md has cases where both fail.
+- **No crashes.** No image makes `load` panic or run forever, and no recording does that to `hear` or `features`. Nor do any inputs of the right size to `multiply` or `run`. No sample does that to a stream, however long it has run. `pack`, `unpack`, `Runner.new` and `restart` never panic either.
 
 The proofs are about the source code, so they trust the compiler to turn it into each processor's instructions. They assume that memory doesn't run out. model.stet and proofs/ hold their terms and lemmas.
 
