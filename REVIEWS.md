@@ -40,3 +40,62 @@ README.md or NOTES.md names the first four. I saw each of them.
 - **Half a whistle can be obeyed.** A `flap` of 6,000 whose second half suddenly drops to 300, in noise of 600, is `come`, both as a recording and in a stream.
 - **A knock that rings isn't ignored.** README.md promises to listen through "knocks of up to 50 ms", while the stream's ticket spoke only of noise. A 1,000 Hz ring of 30,000 that lasts 50 ms, dies by a factor of e every 20 ms and comes 0.2 s after the whistle loses all six commands, with no least volume. Such a ring before a `flap` can make it `preen`. One that dies by e every 15 ms does no harm.
 - **A very faint whine and beep together can lose a command,** even far under the least volume. `come` from 1 s is lost with a 1,400 Hz whine of 60 throughout and a 1,600 Hz beep of 120 from 0.7 s to 0.8 s. Such pairs lost about 1 in 200. README.md only promises each alone.
+
+## 2027-01-07, at 69c3f64
+The review above looked mostly at the least volume, so this one sets none. I called the built library with made-up sound, both as a recording and as a stream.
+
+**No fault found in:**
+- 30,000 random networks, up to 65,535 layers deep, against plain arithmetic, with both `:wide` and `:narrow`, and with and without AVX-512. Each image was in read-only memory, and it, the inputs and the outputs lay against unreadable pages. Each unpacked and packed to the same bytes.
+- README.md's three programs, an image as a `const` and by `embed`, and `Volume.of`, in an importing project.
+- Whistles with overtones, vibrato, tremolo, clipping, rumble or up to 6 s of silence around them, and streams with knocks over and over. That was 5,000 of each, with at most 5 missed and none wrong.
+- Staccato songs, songs of uneven volume, long fading tunes, bursts of colored noise, repeated beeps, tunes of under 2 semitones, and soft, uneven or wavering cuckoo's calls. That was about 8,000 of each, with none wrong.
+
+Below, the tunes and pauses are those of TICKET.md's cases: amplitude 6,000, 0.5 s, and 9 semitones up from 1,000 Hz.
+
+### Bugs, worst first
+**4. A beep or an echo of a quarter changes or loses a whistle that has soft ends.** The sound is 2.5 s long, and its whistle lasts from 1 s to 1.5 s. Its volume rises evenly from zero at its start, and falls evenly to zero at its end, over the time in the first column. Alone, each of the six is obeyed both ways. The right answer is the command that was whistled.
+
+| Ends | Whistle | Add | `hear` | A stream |
+|-|-|-|-|-|
+| 0.05 s | `come` | A 1,000 Hz beep of 1,500, from 1.6 s to 1.7 s | **`flap`** | `come` |
+| 0.1 s | `come` | A 1,200 Hz beep of 1,500, from 1.6 s to 1.8 s | **`flap`** | **`flap`** from 16,128 to 28,800 |
+| 0.05 s | `flap` | An echo of a quarter, 0.3 s later | **`preen`** | `flap` |
+| 0.1 s | `flap` or `bow` | An echo of a quarter, 0.15 s later | Nothing | Nothing |
+| 0.1 s | `come`, but held at 1,500 Hz | An 1,800 Hz beep of 1,500, from 1.55 s to 1.75 s | **`come`**, for a held note | **`come`** from 16,128 to 28,032 |
+
+README.md says that both ways are reliable with a beep or an echo of up to a quarter, and so do rule 5 and the stream's ticket. README.md does warn that a tone may count as part of a whistle that fades to it. But these whistles are at full volume for all but their ends, no real whistle stops dead, and each beep comes after a silence. It isn't bug 1, since it needs no least volume, and happens at 6,000 and in recordings.
+
+These are the shares of 2,000 random whistles of 0.3 to 1 s that weren't rightly obeyed, with a beep or an echo of a quarter within 0.3 s. The shares that were taken for another command are in brackets.
+
+| Ends | Beep, `hear` | Beep, stream | Echo, `hear` | Echo, stream |
+|-|-|-|-|-|
+| Abrupt | None | None | 2% (0.1%) | None |
+| 0.05 s | 23% (1%) | 2% (0.05%) | 33% (1.4%) | 2% (0.05%) |
+| 0.1 s | 52% (2.4%) | 40% (0.8%) | 36% (1.7%) | 20% (1%) |
+
+With a beep or an echo of a tenth, the worst of those is 5%.
+
+**5. With two faint echoes, a stream obeys `preen` and then a `flap` that nobody whistled.** The stream is 3 s long, with `preen` from 0.5 s to 1 s. Add a copy of it at a fifth of the volume 0.25 s later, and another at a twentieth 0.7 s later. It reported `preen` from 8,064 to 16,000, and then **`flap` from 22,528 to 27,264**.
+
+The right answer is `preen` alone, which is what it gives with either echo by itself. The second echo begins 0.2 s after the whistle's end, so it isn't one that "only begins after a whole pause", and NOTES.md says that a faint echo doesn't get obeyed. It also happens with one wall's echo and its repeat, at a fifth after 0.34 s and a twenty-fifth after 0.68 s. With a first echo within 0.3 s, and a second that begins within 0.3 s of the whistle's end, it happened for 110 of 10,000 random whistles. All were `preen`, so that's about 1 `preen` in 15.
+
+**6. A stream obeys a held note if there's a faint whine or noise.** The stream is 1.4 s long, with a whine of amplitude 1,200 throughout, and a perfectly steady note of amplitude 6,000. Both are sines that start at phase zero.
+
+| The note | The whine | What it reported |
+|-|-|-|
+| 1,440 Hz, for 0.28 s from 0.51 s | 780 Hz | **`preen`** from 8,064 to 12,672 |
+| 1,360 Hz, for 0.26 s from 0.51 s | 840 Hz | **`flap`** from 8,064 to 12,416 |
+| 1,080 Hz, for 0.27 s from 0.505 s | 1,530 Hz | **`bow`** from 8,064 to 12,544 |
+
+The right answer is nothing, which is what `hear` gives. README.md says that a note that strays by under 2 semitones is ignored, and that a whine of a fifth is reliable. It's rare. Of 10,000 random notes of 0.2 to 0.5 s, 9 were obeyed with a whine of a fifth, 1 with a whine of a twentieth, and 5 with noise of a quarter. Of 60,000 short ones in silence, none was.
+
+**7. `hear` ignores a short, clean whistle that fades gently.** The recording is a pause, a whistle of 0.27 s that fades evenly in decibels from 6,000 to 750, and a pause. It returned none for all six commands. It does the same at 0.2 s, and for a whistle of 0.2 s that only fades to a quarter, over its second half.
+
+The right answer is the command, since README.md allows whistles from 0.2 s and fades to a thirtieth. A stream obeys all of these, and `hear` obeys the first at 0.26 s and 0.28 s. With random keys and starts, the fade to an eighth lost 27% of whistles of 0.2 s, and 9% of those of 0.25 s. If it's all in the second half, it lost 47% at 0.2 s and 13% at 0.35 s. None was lost from 0.4 s to 0.6 s, and none was taken for another command.
+
+### For the owner to decide
+- **A whistle that goes too high can be another command.** README.md gives the range as 700 to 2,650 Hz, but not what happens beyond it. In a stream, a `flap` whose low note is from 1,900 to 2,000 Hz is `preen`. And a song's first `flap` is obeyed if the five that follow, just as loud and with rests of 0.1 s, are above 3,200 Hz.
+- **A repeating echo is obeyed again and again.** Take a `come` of 0.2 s whose echo repeats every 0.3 s, each a fifth of the last. A stream reports it three times in 3 s. The second echo does begin 0.4 s after the whistle, which README.md excuses, but the first is sounding in that pause.
+- **A whine of a fifth loses a whistle with soft ends.** With ends of 0.1 s, a stream lost 23% and `hear` 9%. An earlier ticket accepted that for a whistle that fades to near a whine, but README.md's rates for a whine don't show it.
+- **A beep or a whine in a `chime`'s rest can make it `stay`** in a recording, if it falls by 5 semitones. A beep of a quarter during a random whistle gave a wrong command for 8 of 5,000. README.md only names an echo or noise.
+- **Speech may be obeyed.** A stream took 22 of 8,000 crudely made gliding vowels for commands. Nothing says what speech should do, and real speech hasn't been tried.
