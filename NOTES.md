@@ -1,14 +1,5 @@
 # Notes
 
-## Open questions about the spec
-- What if only part of a whistle is under the least volume? As plain silence, it would turn a fading
-  `flap` into `come`, against rule 8. So a tune that gradually sinks under it is still followed, and
-  is obeyed if most of it is loud enough. Other quiet sound only stops a command if the two could add
-  up to another.
-- Is a whistle's volume as it was whistled, or with its echo? The parrot can only measure the two
-  together. So an echo of a quarter now and then loses a `chime` of six fifths of the least volume
-  (rule 5), and very seldom lifts a whistle of four fifths over it (rule 17).
-
 ## Rules that must always hold
 1. A layer gives me exactly what plain integer multiplication would, whatever its width.
 2. The weights that I pack read back as I wrote them.
@@ -33,8 +24,9 @@
 14. A stream's commands and their positions don't depend on how I cut it into pieces.
 15. Reported whistles come in order and never overlap, so none is obeyed twice.
 16. No stream, however long or strange, crashes the parrot or makes it take more memory.
-17. A whistle that never rises above four fifths of the least volume is never reported.
-18. If I set no least volume, every report is exactly as it was before there was one.
+17. A whistle that never rises above four fifths of the least volume is never reported. Its volume
+    is what reaches the microphone, with any echo or whine that sounds along with it.
+18. A least volume of 0 is the same as none.
 
 ## Other rules
 - An image of under 11 bytes is reported as cut short, even if it doesn't begin like an image.

@@ -105,7 +105,7 @@ var stream = whistle.Stream.new(least_volume: 2000)
 ```
 It's an amplitude from 0 to 32,767, and the default of 0 shuts nothing out. Any other value panics, so check a number from outside with `whistle.Volume.of(number)`, which returns none if it's out of range. Each stream has its own, a restart keeps it, and it works with `:wide`.
 
-**Sound that's quieter than the least volume counts as silence.** In any key, a clean, steady whistle of at least six fifths of it gets the same report as with none, and as soon. One of four fifths or less isn't reported, and one in between may be. An offset, hum, or a knock in a pause doesn't make a whistle count as louder. An echo that overlaps a whistle does change its volume, by up to a quarter either way, so leave room for that.
+**Sound that's quieter than the least volume counts as silence.** In any key, a clean, steady whistle of at least six fifths of it gets the same report as with none, and as soon. One of four fifths or less isn't reported, and one in between may be. An offset, hum, or a knock in a pause doesn't make a whistle count as louder. But a whistle's volume is what reaches the microphone, so an echo or a whine that sounds along with it does change that. An echo of a quarter changes it by up to a quarter either way, and a whine by up to its own amplitude, even if it's under the least volume. So leave room for them.
 
 Half of one command can be all of another, so there are two exceptions:
 - A tune that gradually sinks under the least volume is still followed. It's obeyed if most of it is loud enough, and usually ignored if a whole note or phrase is too quiet.
@@ -183,7 +183,7 @@ The compiler also checks, on this package's own builds, that `load`, `multiply`,
 - That a clean cuckoo's call is never taken for another command. That's tried on made-up calls of any key, fall and rhythm.
 - That the features equal those of a plain version, on made-up whistles and generated sounds. No proof says which cells a tone fills.
 - How well it hears a stream: its commands, their positions, how soon they come, and that it sits still for songs, knocks and half whistles.
-- That a whistle of six fifths of the least volume gets the same report as with none, and that a stream with none reports just what it did before there was a least volume. test/rooms.sh compares a digest of its reports.
+- That a whistle of six fifths of the least volume gets the same report as with none, and that a least volume of 0 is the same as none.
 - That a stream fits in 4 KB. test/stack.sh counts what it allocates.
 - Which reason a refusal gives.
 - That your program can only multiply by the weights of an image that `load` accepted. The compiler keeps it from the package's hidden names, and test/importer.sh checks that only the calls on this page are public.
