@@ -1,7 +1,7 @@
 // Plain sounds to make streams of, and ways to play them to the parrot.
 import math { tau }
 import random
-import whistle { Command, Report, Stream, Volume }
+import whistle { Command, Listener, Report, Stream, Volume }
 import ../demo/made_up
 
 pub type Sound = List<F64>
@@ -54,6 +54,11 @@ pub fn echo_of(sound: [F64], volume: F64, delay: Duration) -> Sound {
 
 pub fn samples_of(sound: [F64]) -> List<i16> {
   sound.map(sample => i16(sample.round().to_int() else panic("it's finite")))
+}
+
+pub fn answer_to(sound: [F64]) -> Command? {
+  var listener = Listener.new()
+  listener.hear(samples_of(sound))
 }
 
 pub fn play(edit stream: Stream, samples: [i16]) -> List<Report> {
