@@ -192,12 +192,12 @@ fn add_tone(edit sound: [F64], hertz: F64, amplitude: F64) {
   for at, edit sample in sound { sample += amplitude * (step * F64(at)).sin() }
 }
 
-fn any_command(edit rng: random.Rng) -> Command { Command.all[rng.below(Command.all.size)] }
+pub fn any_command(edit rng: random.Rng) -> Command { Command.all[rng.below(Command.all.size)] }
 
 fn any_hertz(edit rng: random.Rng) -> F64 { between(edit rng, 500.0, 3500.0) }
 
 // A tenth of the numbers are the lowest, and a tenth are the highest.
-fn often_extreme(edit rng: random.Rng, low: F64, high: F64) -> F64 {
+pub fn often_extreme(edit rng: random.Rng, low: F64, high: F64) -> F64 {
   low + (high - low) * between(edit rng, -0.125, 1.125).clamp(0.0, 1.0)
 }
 
@@ -205,6 +205,6 @@ fn silence(edit rng: random.Rng, shortest: F64, longest: F64) -> List<F64> {
   List.filled(samples_in(often_extreme(edit rng, shortest, longest)), 0.0)
 }
 
-fn samples_in(seconds: F64) -> Size {
+pub fn samples_in(seconds: F64) -> Size {
   Size((seconds * F64(sample_rate)).round().to_int() else panic("it's finite"))
 }
