@@ -154,7 +154,19 @@ inline fn find_whistle(recording: [i16]) -> (Stretch, Stretch) {
     every_tone.listen_for_tone(recording, block, whine)
   }
 
-  every_tone.trim(recording)
+  // A quick fade can sink under the background between two of those blocks.
+  loop {
+    decreases every_tone.background
+
+    every_tone.trim(recording)
+    before = every_tone.background
+    if every_tone.end - every_tone.first < 2 { break }
+    every_tone.listen_at_end(recording, every_tone.first, -1, whine)
+    every_tone.listen_at_end(recording, every_tone.end - 1, 1, whine)
+    if every_tone.background == before { break }
+    (every_tone.first, every_tone.end) = (0, block_count)
+  }
+
   if every_tone.background == background { return (every_tone, every_tone) }
 
   // That tone may be the whistle as it swells or fades, or it may be an echo, a beep or a whine.
@@ -194,6 +206,8 @@ fn Stretch.follow(edit self, recording: [i16], peak: Size, step: Int, within: St
 
     block += step
   }
+
+  if last_heard != peak { @listen_at_end(recording, last_heard, step, whine) }
 }
 
 // If this block is a faint but clear tone, the noise must be well below it. So this lowers the
@@ -203,6 +217,12 @@ inline fn Stretch.listen_for_tone(edit self, recording: [i16], block: Size, whin
   if not (whine < level < @background) { return }
   samples = recording[block * block_size..][..block_size]
   if cycles.is_clear_tone(samples, level, shortest_cycle, longest_cycle) { @background = level }
+}
+
+// Listens to the block that's just inside this end, since the end itself may be only partly filled.
+// It has to be three times as loud as a whine, or more of the tune may be hidden under that.
+inline fn Stretch.listen_at_end(edit self, recording: [i16], end: Size, step: Int, whine: Int) {
+  @listen_for_tone(recording, end - step, 3 * whine / 2)
 }
 
 inline fn Stretch.trim(edit self, recording: [i16]) {

@@ -67,59 +67,90 @@ fn starts_with_swell(loudness: [Int]) -> Bool {
   1.25 * F64(loudness[0]) < F64(loudness[(loudness.size - 1) / 8]) < 3.0 * F64(loudness[0])
 }
 
-// Works out the background from these blocks' tones. Returns the first and the last block in their
-// range that are above it, and then the background. Takes the loudness of every block.
-fn stretch_of(recording: [i16], loudness: [Int], blocks: [Int]) -> (Int, Int, Int)? {
+// A recording, the loudness of each of its blocks, and a loudness that's just above any whine.
+type Sound { samples: [i16], loudness: List<Int>, whine: Int }
+
+fn Sound.new(samples: [i16]) -> Sound? {
+  loudness = List.filled_by(samples.size / 128, block => {
+    samples[block * 128..][..128].sum(sample => Int(sample).abs()) / 128
+  })
+
   loudest = try loudness.max()
   ends = [loudness[0], loudness[loudness.size - 1]].sorted()
   is_all_whistle = starts_with_swell(loudness) and starts_with_swell(loudness.reversed())
   has_whine = 4 * ends[1] <= 5 * ends[0] and ends[1] * 9 / 8 < loudest / 3 and not is_all_whistle
-  whine = if has_whine { ends[1] * 9 / 8 } else { 0 }
-  var background = loudest / 3
-  for block in blocks {
-    level = loudness[block] / 2
-    if block % 8 == 0 and level > whine and is_clear_tone(recording[block * 128..][..128], level) {
-      background = min(background, level)
-    }
-  }
-
-  between = numbers(try blocks.min(), (try blocks.max()) + 1)
-  loud = between.filter(block => loudness[block] > background)
-  (try loud.min(), try loud.max(), background)
+  Sound { samples, loudness, whine: if has_whine { ends[1] * 9 / 8 } else { 0 } }
 }
 
-// Takes blocks in order from the loudest, in a sound of `size` blocks. Returns those that are over
-// a third of the whistle's volume, which can only fall slowly, and is forgotten after a long rest.
-fn blocks_followed(loudness: [Int], blocks: [Int], size: Int) -> List<Int> {
-  var followed: List<Int> = [blocks[0]], volume = loudness[blocks[0]]
-  for block in blocks[1..] {
-    if (block - followed[followed.size - 1]).abs() * 5 > size { volume = loudness[blocks[0]] }
-    if 3 * loudness[block] <= volume { continue }
-    volume = max(loudness[block], ((size - 7) * volume).ceil_div(size))
-    followed.push(block)
-  }
-
-  followed
+fn Sound.is_tone(self, block: Int) -> Bool {
+  is_clear_tone(@samples[block * 128..][..128], @loudness[block] / 2)
 }
 
-fn whistle_in(recording: [i16], loudness: [Int]) -> (Int, Int, Int)? {
-  (first, last, _) = try stretch_of(recording, loudness, numbers(0, loudness.size))
-  peak = try loudness.find(try loudness.max())
-  size = last + 1 - first
-  before = blocks_followed(loudness, numbers(first, peak + 1).reversed(), size)
-  after = blocks_followed(loudness, numbers(peak, last + 1), size)
-  stretch_of(recording, loudness, before + after)
+// Lowers the background to half of any tone in these blocks. One at an end has to be further above
+// the whine.
+fn Sound.lowered(self, background: Int, blocks: [Int], at_ends: [Int]) -> Int {
+  tones = blocks.filter(block => @loudness[block] / 2 > @whine and @is_tone(block))
+    + at_ends.filter(block => @loudness[block] / 2 > 3 * @whine / 2 and @is_tone(block))
+  min(background, tones.map(block => @loudness[block] / 2).min() else background)
+}
+
+// Its first and last blocks are above its background.
+data Stretch { first: Int, last: Int, background: Int }
+
+fn Sound.stretch_in(self, first: Int, last: Int, background: Int) -> Stretch? {
+  loud = numbers(first, last + 1).filter(block => @loudness[block] > background)
+  Stretch { first: try loud.min(), last: try loud.max(), background }
+}
+
+// Listens to every eighth block, and then next to each end for as long as that finds more.
+fn Sound.every_tone(self, loud_background: Int) -> Stretch? {
+  eighths = numbers(0, @loudness.size).filter(block => block % 8 == 0)
+  var background = @lowered(loud_background, eighths, [])
+  loop {
+    found = try @stretch_in(0, @loudness.size - 1, background)
+    if found.first == found.last { return found }
+    background = @lowered(background, [], [found.first + 1, found.last - 1])
+    if background == found.background { return found }
+  }
+}
+
+// How far the whistle goes on one side, and the blocks that were listened to on the way.
+data Side { end: Int, listened: List<Int>, at_end: List<Int> }
+
+// Goes from the loudest block to one end of every tone. It follows the blocks that are over a third
+// of the whistle's volume, which can only fall slowly, and is forgotten after a long rest.
+fn Sound.side(self, peak: Int, step: Int, within: Stretch) -> Side {
+  size = within.last + 1 - within.first
+  var end = peak, volume = 0, listened = List<Int>()
+  for away in 0..=if step < 0 { peak - within.first } else { within.last - peak } {
+    block = peak + away * step
+    if (block - end).abs() * 5 > size { volume = @loudness[peak] }
+    if 3 * @loudness[block] <= volume { continue }
+    volume = max(@loudness[block], ((size - 7) * volume).ceil_div(size))
+    end = block
+    if block % 8 == 0 { listened.push(block) }
+  }
+
+  Side { end, listened, at_end: if end == peak { [] } else { [end - step] } }
+}
+
+fn Sound.whistle(self) -> Stretch? {
+  loudest = try @loudness.max()
+  every_tone = try @every_tone(loudest / 3)
+  if every_tone.background == loudest / 3 { return every_tone }
+
+  peak = try @loudness.find(loudest)
+  (before, after) = (@side(peak, -1, every_tone), @side(peak, 1, every_tone))
+  background = @lowered(loudest / 3, before.listened + after.listened, before.at_end + after.at_end)
+  @stretch_in(before.end, after.end, background)
 }
 
 pub fn features(recording: [i16]) -> List<i16> {
   var grid = List.filled(16 * 24, i16(0))
-  loudness = List.filled_by(recording.size / 128, block => {
-    recording[block * 128..][..128].sum(sample => Int(sample).abs()) / 128
-  })
-
-  (first, last, background) = whistle_in(recording, loudness) else return grid
+  sound = Sound.new(recording) else return grid
+  Stretch { first, last, background } = sound.whistle() else return grid
   margin = (last + 1 - first) / 12
-  ends = [loudness[first..first + margin + 1], loudness[last - margin..last + 1]]
+  ends = [sound.loudness[first..first + margin + 1], sound.loudness[last - margin..last + 1]]
   if ends.any(end => end.all(level => 2 * level < 3 * background)) { return grid }
 
   size = (last + 1 - first) * 128 / 16
