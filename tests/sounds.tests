@@ -48,6 +48,17 @@ pub fn shaped(sound: [F64], volume: fn(F64) -> F64) -> Sound {
   List.filled_by(sound.size, at => sound[at] * volume(F64(at) / F64(sound.size)))
 }
 
+// Its volume rises evenly from zero over this time, and falls evenly to zero over as long.
+pub fn with_ends(sound: [F64], time: Duration) -> Sound {
+  part = F64(samples_in(time)) / F64(sound.size)
+  shaped(sound, played => min(min(played, 1.0 - played) / part, 1.0))
+}
+
+// Returns a sound of this length, which is silent but for the part that begins at `start`.
+pub fn placed(part: [F64], start: Duration, length: Duration) -> Sound {
+  silence(start) + part + List.filled(samples_in(length - start) - part.size, 0.0)
+}
+
 pub fn echo_of(sound: [F64], volume: F64, delay: Duration) -> Sound {
   silence(delay) + sound.map(sample => volume * sample)
 }
@@ -86,10 +97,10 @@ pub fn reports_however_cut(sound: [F64], stream: Stream = Stream.new()) -> List<
   whole
 }
 
-// Takes each command with its start and end, which may be off by 30 ms.
-pub fn expect_reports(reports: [Report], expected: [(Command, Int, Int)]) {
+// Takes each command with its start and end, which may be off by `slack`.
+pub fn expect_reports(reports: [Report], expected: [(Command, Int, Int)], slack: Duration = 30ms) {
   expect reports.map(report => report.command) == expected.map(report => report.0)
   for at, (_, start, end) in expected {
-    expect (reports[at].start - start).abs() <= 480 and (reports[at].end - end).abs() <= 480
+    expect max((reports[at].start - start).abs(), (reports[at].end - end).abs()) <= samples_in(slack)
   }
 }
