@@ -10,8 +10,15 @@ import ../../demo/made_up { between }
 const take_count = 2000
 
 // The most takes that may be missed as recordings and as streams, and that may be wrong in all.
-table Trial  | max_unheard: Int | max_unreported: Int | max_wrong: Int {
-  short_fade | 10               | 10                  | 0
+table Trial          | max_unheard: Int | max_unreported: Int | max_wrong: Int {
+  short_fade         | 10               | 10                  | 0
+
+  // These have soft ends, and any beep or echo is a quarter as loud.
+  beep               | 10               | 2                   | 0
+  overlapping_beep   | 100              | 4                   | 0
+  echo               | 60               | 10                  | 0
+  held_note_and_beep | 0                | 0                   | 0
+  song               | 0                | 0                   | 0
 }
 
 data Mistakes { unheard: Int = 0, unreported: Int = 0, wrong: Int = 0 }
@@ -35,11 +42,11 @@ fn count_mistakes(trial: Trial) -> Mistakes {
   var listener = Listener.new(), rng = random.new(1), made = Mistakes {}
   for _ in 0..take_count {
     played = record(edit rng, trial)
-    answer = listener.hear(
-      played.sound.map(sample => i16(sample.round().to_int() else panic("it's finite")))
-    )
-    if answer != played.command {
-      if answer is none { made.unheard += 1 } else { made.wrong += 1 }
+    if trial is not :song {
+      answer = listener.hear(played.sound.map(sample => rounded(sample)))
+      if answer != played.command {
+        if answer is none { made.unheard += 1 } else { made.wrong += 1 }
+      }
     }
 
     reported = commands_in(played.sound)
@@ -52,6 +59,8 @@ fn count_mistakes(trial: Trial) -> Mistakes {
 
   made
 }
+
+fn rounded(sample: F64) -> i16 { i16(sample.round().to_int() else panic("it's finite")) }
 
 fn commands_in(sound: [F64]) -> List<Command> {
   var stream = Stream.new()
@@ -71,7 +80,72 @@ fn record(edit rng: random.Rng, trial: Trial) -> Take {
 
       Take { sound: between_pauses(edit rng, fading), command }
     }
+
+    :beep | :overlapping_beep => {
+      (whistled, other) = (soft_tune(edit rng, command, 6000.0), beep(edit rng, 1500.0))
+      gap = if trial is :beep {
+        often_extreme(edit rng, 0.0, 0.35)
+      } else {
+        between(edit rng, -0.1, 0.0)
+      }
+
+      Take { sound: beside(edit rng, whistled, other, gap), command }
+    }
+
+    :echo => {
+      whistled = soft_tune(edit rng, command, 6000.0)
+      var sound = between_pauses(edit rng, whistled)
+      add_echo(edit sound, whistled, between(edit rng, 0.005, 0.3), 0.25)
+      Take { sound, command }
+    }
+
+    :held_note_and_beep => {
+      seconds = any_length(edit rng)
+      steady = held_note(edit rng, seconds, 6000.0)
+      note = softened(edit rng, steady)
+      (other, gap) = (beep(edit rng, 1500.0), between(edit rng, -0.1, 0.35))
+      Take { sound: beside(edit rng, note, other, gap), command: none }
+    }
+
+    :song => {
+      var song = soft_tune(edit rng, command, 6000.0)
+      while song.size <= samples_in(2.6) {
+        song.grow_by(samples_in(often_extreme(edit rng, 0.0, 0.3)), 0.0)
+        phrase = any_command(edit rng)
+        song += soft_tune(edit rng, phrase, 6000.0)
+      }
+
+      Take { sound: between_pauses(edit rng, song), command: none }
+    }
   }
+}
+
+// In seconds.
+fn any_length(edit rng: random.Rng) -> F64 { 0.2 * F64(10).pow(often_extreme(edit rng, 0.0, 1.0)) }
+
+fn soft_tune(edit rng: random.Rng, command: Command, amplitude: F64) -> List<F64> {
+  seconds = any_length(edit rng)
+  steady = tune(edit rng, command, seconds, _ => amplitude)
+  softened(edit rng, steady)
+}
+
+// Each end takes up to 0.1 s, and up to a fifth of the sound. Half of them take all of that.
+fn softened(edit rng: random.Rng, sound: [F64]) -> List<F64> {
+  longest = F64(min(samples_in(0.1), sound.size / 5))
+  ends = List.filled_by(2, _ => min(between(edit rng, 1.0, 2.0 * longest), longest))
+  List.filled_by(sound.size, at => {
+    sound[at] * min(min(F64(at) / ends[0], F64(sound.size - at) / ends[1]), 1.0)
+  })
+}
+
+fn held_note(edit rng: random.Rng, seconds: F64, amplitude: F64) -> List<F64> {
+  step = tau * between(edit rng, 700.0, 2650.0) / F64(sample_rate)
+  List.filled_by(samples_in(seconds), at => amplitude * (step * F64(at)).sin())
+}
+
+fn beep(edit rng: random.Rng, amplitude: F64) -> List<F64> {
+  seconds = between(edit rng, 0.05, 0.3)
+  held_note(edit rng, seconds, amplitude)
 }
 
 // Its amplitude is a function of the fraction that has been played.
@@ -99,4 +173,19 @@ const margin = 5 * sample_rate / 4
 // The sound ends `margin` before the end, and may start anywhere in a block.
 fn between_pauses(edit rng: random.Rng, sound: [F64]) -> List<F64> {
   List.filled(margin + rng.below(1024), 0.0) + sound + List.filled(margin, 0.0)
+}
+
+// Puts the other sound before or after the whistle, with a gap in seconds that may be negative.
+fn beside(edit rng: random.Rng, whistled: [F64], other: [F64], gap: F64) -> List<F64> {
+  var sound = between_pauses(edit rng, whistled)
+  (end, apart) = (sound.size - margin, samples_in(gap.abs()) * if gap < 0.0 { -1 } else { 1 })
+  start = if rng.chance(0.5) { end + apart } else { end - whistled.size - apart - other.size }
+  for at, sample in other { sound[start + at] += sample }
+  sound
+}
+
+// Takes what `between_pauses` made of the whistle, and a delay in seconds.
+fn add_echo(edit sound: [F64], whistled: [F64], delay: F64, volume: F64) {
+  start = sound.size - margin - whistled.size + samples_in(delay)
+  for at, sample in whistled { sound[start + at] += volume * sample }
 }
