@@ -55,7 +55,7 @@ pub fn Finder.new() -> Finder {
 // Whether the follower's gap is in the sound since the last pause, and isn't yet a pause itself.
 pub spec fn Finder.is_following(self) -> Bool {
   (if @follower.volume == 0 { @follower.gap == 0 } else { @earliest + @follower.gap < @count })
-    and @follower.gap < pause_size + min(@follower.loud_count, knock_size)
+    and not @follower.has_paused()
 }
 
 // Whether it remembers no tone that reached the least volume.
@@ -89,7 +89,7 @@ pub fn Finder.add(edit self, block: Block) -> Found? {
   if @count == max_count { return none }
   @history[@count % history_size] = block.packed()
   @count += 1
-  @follower.add(block)
+  @follower.add(block, @steady_before(@count - 1, 1, @follower))
   if not @follower.has_paused() { return none }
 
   found = @whistle_until(@count - @follower.gap)
@@ -111,8 +111,7 @@ simd fn Finder.whistle_until(edit self, end: Size) -> Found? {
 
   claim never panics
 
-  first = @follow_back(end)
-  whistle = @with_soft_ends(Span { first, end })
+  whistle = Span { first: @follow_back(end), end }
   if whistle.first < max(@earliest, lead_size) { return none }
   if not (min_size <= whistle.size() <= max_size) { return none }
   if @is_quiet(whistle) { return none }
@@ -148,37 +147,33 @@ fn Finder.follow_back(edit self, end: Size) -> Size {
   var follower = Follower {}, first = end
   for at in reverse max(@earliest - 1, @oldest())..end {
     before = follower
-    follower.add(@block(at))
+    follower.add(@block(at), @steady_before(at, -1, follower))
     if follower.has_paused() { break }
-    if follower.gap > 0 { continue }
+    reached = at + follower.gap
+    if reached >= first { continue }
 
-    for rest in at + 1..first {
+    for rest in reached + 1..first {
       block = @block(rest)
       if not before.is_loud(block) {
         @history[rest % history_size] = Block { ..block, hertz: 0 }.packed()
       }
     }
 
-    first = at
+    first = reached
   }
 
   first
 }
 
-// Takes in the tones on each side, for as long as they go on dying away.
-fn Finder.with_soft_ends(self, span: Span) -> Span {
-  claim result.first <= span.first and span.end <= result.end <= max(span.end, @count)
+// Returns the sound as it was a soft end's length before this tone, going in this direction, if it
+// was a steady note then. That length is about a sixth of the sound so far, and at most 0.1 s.
+fn Finder.steady_before(self, at: Size, step: Int, follower: Follower) -> Block? {
+  size = follower.age / 6 + 1
+  if follower.gap >= size or not (@oldest() <= at - 2 * size * step < @count) { return none }
 
-  var first = span.first, end = span.end
-  while first > max(@earliest, @oldest() + 1) and @dies_away(first, -1) { first -= 1 }
-  while end + 1 < @count and @dies_away(end - 1, 1) { end += 1 }
-  Span { first, end }
-}
-
-// Whether the next block in this direction is a fainter tone, and the one after is fainter again.
-fn Finder.dies_away(self, at: Size, step: Int) -> Bool {
-  next = @block(at + step)
-  next.is_tone() and is_fainter(next, @block(at)) and is_fainter(@block(at + 2 * step), next)
+  (note, before) = (@block(at - size * step), @block(at - 2 * size * step))
+  was_fading = 2 * Int(before.loudness) > 3 * Int(note.loudness)
+  if @block(at).is_tone() and note.is_tone() and not was_fading { note } else { none }
 }
 
 // It has to be by more than a steady tone wavers.
@@ -226,7 +221,10 @@ type Follower {
   // How many blocks in a row have been loud enough, and how many of those were an even tone.
   loud_count: Size = 0,
   tone_count: Size = 0,
-  last_loudness: u16 = 0,
+
+  // The block before, and which way it was going if it was a tone.
+  last: Block = Block {},
+  trend: Trend = :level,
 
   // How many blocks in a row have reached the least volume, and whether all of its latest note did.
   heeded_count: Size = 0,
@@ -247,14 +245,21 @@ fn Follower.is_silence(self, block: Block) -> Bool {
   block.is_quiet and @is_heeded and 5 * Int(block.loudness) < 4 * Int(@volume)
 }
 
-fn Follower.add(edit self, block: Block) {
+// `earlier` is the steady note that this block would be the soft end of, if any.
+fn Follower.add(edit self, block: Block, earlier: Block?) {
+  // A fade is never this quick, so the note is ending. What follows has to be loud enough for the
+  // note as it was, and not just for the last of it.
+  var is_ending = false
+  if earlier is some(note) and not is_above_echo(block.loudness, note.loudness) {
+    (@volume, is_ending) = (max(@volume, note.loudness), true)
+  }
+
   is_loud = @is_loud(block)
   @loud_count = if is_loud { min(@loud_count, knock_size) + 1 } else { 0 }
 
   // A knock that rings dies away too quickly to be a note.
-  if not is_about(block.loudness, @last_loudness) { @tone_count = 0 }
+  if not is_about(block.loudness, @last.loudness) { @tone_count = 0 }
   @tone_count = if is_loud and block.is_tone() { min(@tone_count + 1, note_size) } else { 0 }
-  @last_loudness = block.loudness
 
   is_note = @tone_count == note_size
   @heeded_count = if block.is_quiet { 0 } else { min(@heeded_count + 1, note_size) }
@@ -263,7 +268,7 @@ fn Follower.add(edit self, block: Block) {
   if is_note and block.loudness > @volume {
     if block.loudness > 2 * Int(@volume) { @age = 0 }
     @volume = block.loudness
-  } else if @tone_count > 0 and block.loudness < @volume {
+  } else if @tone_count > 0 and block.loudness < @volume and not is_ending {
     // A short whistle fades quickly. If a long one's volume could fall as fast, it would slide
     // down a soft ending and go on to follow an echo or a whine.
     @volume =
@@ -272,10 +277,29 @@ fn Follower.add(edit self, block: Block) {
 
   // Loud noise that outlasts a knock is no pause, since it may hide part of the tune.
   @gap = if is_note or @loud_count > knock_size or @volume == 0 { 0 } else { @gap + 1 }
+
+  // A soft end is part of the sound for as long as the next block is fainter again.
+  if @gap == 2 and @trend is :dying and is_fainter(block, @last) { @gap = 1 }
+  (@last, @trend) = (block, trend_of(@last, block))
 }
 
-// It waits to learn whether a loud block is a knock or the start of a note.
-fn Follower.has_paused(self) -> Bool { @gap >= pause_size and @loud_count == 0 }
+type Trend = level | swelling | dying
+
+fn trend_of(last: Block, block: Block) -> Trend {
+  if not block.is_tone() { return :level }
+  if is_fainter(block, last) {
+    :dying
+  } else if is_fainter(last, block) {
+    :swelling
+  } else {
+    :level
+  }
+}
+
+// It waits to learn whether a loud block or a swelling tone is the start of a note.
+fn Follower.has_paused(self) -> Bool {
+  @gap >= pause_size + if @loud_count > 0 or @trend is :swelling { knock_size } else { 0 }
+}
 
 // Whether neither is over half as loud again as the other.
 fn is_about(a: Int, b: Int) -> Bool { 2 * max(a, b) <= 3 * min(a, b) }

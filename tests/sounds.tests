@@ -101,6 +101,7 @@ pub fn reports_however_cut(sound: [F64], stream: Stream = Stream.new()) -> List<
 pub fn expect_reports(reports: [Report], expected: [(Command, Int, Int)], slack: Duration = 30ms) {
   expect reports.map(report => report.command) == expected.map(report => report.0)
   for at, (_, start, end) in expected {
-    expect max((reports[at].start - start).abs(), (reports[at].end - end).abs()) <= samples_in(slack)
+    expect max((reports[at].start - start).abs(), (reports[at].end - end).abs())
+      <= samples_in(slack)
   }
 }
