@@ -49,7 +49,10 @@ pub simd fn features(recording: [i16], edit grid: [i16]) -> Doubt? {
     return none
   }
 
-  whistle.draw(recording, edit grid)
+  // A tone's peaks are half as high again as its loudness, so one that was left out could still be
+  // drawn in a rest.
+  margin = if every_tone.background < whistle.background { whistle.background / 4 } else { 0 }
+  Stretch { ..whistle, background: whistle.background + margin }.draw(recording, edit grid)
   if every_tone == whistle { none } else { Doubt { whistle, every_tone } }
 }
 
@@ -80,7 +83,15 @@ pub fn Doubt.any_grid(self, recording: [i16], edit grid: [i16], passes: fn([i16]
 }
 
 // The blocks from the first that's louder than the background to the last.
-type Stretch { first: Size, end: Size, background: Level }
+type Stretch {
+  first: Size,
+  end: Size,
+  background: Background,
+  has_soft_start: Bool = false,
+  has_soft_end: Bool = false,
+}
+
+type Background = Level where it <= 32_768 / max_drop
 
 spec fn Stretch.is_in(self, recording: [i16]) -> Bool {
   @first <= @end <= recording.size / block_size
@@ -128,6 +139,9 @@ const max_drop = 3
 // In blocks. A note lasts far longer, so there's no need to listen to each block for one.
 const tone_spacing = 8
 
+// In blocks. A whistle's start or end may take 0.1 s.
+const max_soft_size = 13
+
 // In samples. These take in the cycles of every band.
 pub const shortest_cycle = 5
 pub const longest_cycle = 25
@@ -146,7 +160,7 @@ inline fn find_whistle(recording: [i16]) -> (Stretch, Stretch) {
   }
 
   // Anything under a third of the loudest block is background, unless some of it is a clear tone.
-  background = Level(loudest / max_drop)
+  background = Background(loudest / max_drop)
   steady = steady_background(recording)
   whine = if steady < background { steady } else { 0 }
   var every_tone = Stretch { first: 0, end: block_count, background }
@@ -173,14 +187,41 @@ inline fn find_whistle(recording: [i16]) -> (Stretch, Stretch) {
   var peak = every_tone.first
   while peak < every_tone.end and loudness(recording, peak) < loudest { peak += 1 }
   var whistle = Stretch { first: peak, end: peak, background }
-  for step in [-1, 1] { whistle.follow(recording, peak, step, every_tone, whine) }
+  soft_size = soft_size_of(recording, every_tone, background)
+  whistle.has_soft_start = whistle.follow(recording, peak, -1, every_tone, whine, soft_size)
+  whistle.has_soft_end = whistle.follow(recording, peak, 1, every_tone, whine, soft_size)
   whistle.trim(recording)
+
+  // If only the last of its soft ends would be left out, there's nothing to doubt.
+  is_soft = whistle.has_soft_start or whistle.has_soft_end
+  left_out = max(whistle.first - every_tone.first, every_tone.end - whistle.end)
+  if is_soft and 2 * left_out <= soft_size { return (every_tone, every_tone) }
   (whistle, every_tone)
 }
 
-// Takes in the whistle on one side of its loudest block. A whistle's volume changes gradually,
-// even across a rest, while there's a sudden drop from it to an echo, a beep or a whine.
-fn Stretch.follow(edit self, recording: [i16], peak: Size, step: Int, within: Stretch, whine: Int) {
+// Returns how many blocks a soft end may take: 0.1 s, or a quarter as many as are loud if that's
+// fewer.
+fn soft_size_of(recording: [i16], within: Stretch, background: Level) -> Size {
+  var loud_count = 0
+  for block in within.first..within.end {
+    if loudness(recording, block) > background { loud_count += 1 }
+  }
+
+  min(loud_count / 4, max_soft_size)
+}
+
+// Takes in the whistle on one side of its loudest block, and returns whether it ends softly there.
+// A whistle's volume changes gradually, even across a rest, while there's a sudden drop from it to
+// an echo, a beep or a whine.
+fn Stretch.follow(
+  edit self,
+  recording: [i16],
+  peak: Size,
+  step: Int,
+  within: Stretch,
+  whine: Int,
+  soft_size: Size,
+) -> Bool {
   require step is -1 | 1, within.first <= peak <= within.end
   proved require @is_in(recording), within.is_in(recording)
   claim @is_in(recording)
@@ -188,6 +229,7 @@ fn Stretch.follow(edit self, recording: [i16], peak: Size, step: Int, within: St
 
   size = within.end - within.first
   var block: Int = peak, last_heard: Int = peak, volume: Loudness = 0
+  var ending: Size = 0, is_soft = false
   while within.first <= block < within.end {
     decreases if step > 0 { within.end - block } else { block + 1 }
     invariant @is_in(recording) and (peak < within.end or block == peak)
@@ -196,27 +238,61 @@ fn Stretch.follow(edit self, recording: [i16], peak: Size, step: Int, within: St
     if (block - last_heard).abs() > size / 5 { volume = loudness(recording, peak) }
     level = loudness(recording, block)
     if level > volume / max_drop {
-      // This lets it fall to a thirtieth in half of the sound's length. Much faster, and it would
-      // follow a room's echoes as they die away.
-      volume = max(level, volume - 7 * volume / size)
+      is_ending = ends_after(recording, block, step * soft_size, whine)
+      if ending == 0 {
+        // This lets it fall to a thirtieth in half of the sound's length. Much faster, and it would
+        // follow a room's echoes as they die away.
+        volume = max(level, volume - 7 * volume / size)
+        if is_ending or block % tone_spacing == 0 { @listen_for_tone(recording, block, whine) }
+      }
+
+      // The volume is held while a note ends, or it would slide down to whatever comes next.
+      if is_ending { ending = soft_size + 1 }
+      volume = max(volume, level)
+      is_soft = ending > 0 and 2 * level < volume
       last_heard = block
       (@first, @end) = (min(@first, block), max(@end, block + 1))
-      if block % tone_spacing == 0 { @listen_for_tone(recording, block, whine) }
     }
 
+    ending = max(ending - 1, 0)
     block += step
   }
 
-  if last_heard != peak { @listen_at_end(recording, last_heard, step, whine) }
+  if not is_soft and last_heard != peak { @listen_at_end(recording, last_heard, step, whine) }
+  is_soft
+}
+
+// Whether a note that was steady up to this block gives way to a much fainter tone within this many
+// blocks, which may be negative. A fade is slower than that, and a sudden rest has no such tone but
+// the whine.
+fn ends_after(recording: [i16], block: Size, distance: Int, whine: Int) -> Bool {
+  block_count = recording.size / block_size
+  (before, after) = (block - distance, block + distance)
+  if not (0 <= after < block_count) { return false }
+
+  level = loudness(recording, block)
+  if max_drop * loudness(recording, after) >= level { return false }
+  if 0 <= before < block_count and 2 * loudness(recording, before) > 3 * level { return false }
+  for at in min(block, after)..=max(block, after) {
+    faint = loudness(recording, at)
+    if whine < faint and max_drop * faint < level and is_tone(recording, at, Level(faint / 2)) {
+      return true
+    }
+  }
+
+  false
 }
 
 // If this block is a faint but clear tone, the noise must be well below it. So this lowers the
 // background to match, so long as that keeps it above the whine.
 inline fn Stretch.listen_for_tone(edit self, recording: [i16], block: Size, whine: Int) {
   level = Level(loudness(recording, block) / 2)
-  if not (whine < level < @background) { return }
+  if whine < level < @background and is_tone(recording, block, level) { @background = level }
+}
+
+inline fn is_tone(recording: [i16], block: Size, level: Level) -> Bool {
   samples = recording[block * block_size..][..block_size]
-  if cycles.is_clear_tone(samples, level, shortest_cycle, longest_cycle) { @background = level }
+  cycles.is_clear_tone(samples, level, shortest_cycle, longest_cycle)
 }
 
 // Listens to the block that's just inside this end, since the end itself may be only partly filled.
@@ -251,10 +327,12 @@ fn swells(from: Loudness, to: Loudness) -> Bool { 5 * from < 4 * to and to < max
 
 // Whether it's barely above the background for all of its first or last twelfth. Then more of the
 // tune may be hidden, and half of one command can be the whole of another. One quiet block says
-// little, since echoes make the volume waver.
+// little, since echoes make the volume waver. A soft end hides nothing, since it was heard to go
+// lower.
 inline fn Stretch.fades_away(self, recording: [i16]) -> Bool {
   size = (@end - @first) / 12 + 1
-  @is_faint(recording, @first, @first + size) or @is_faint(recording, @end - size, @end)
+  (not @has_soft_start and @is_faint(recording, @first, @first + size))
+    or (not @has_soft_end and @is_faint(recording, @end - size, @end))
 }
 
 inline fn Stretch.is_faint(self, recording: [i16], first: Size, end: Size) -> Bool {

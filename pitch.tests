@@ -60,6 +60,10 @@ test "any sound gives the plain version's grid" (seed: u32) {
   _ = bands_heard(plain.any_sound(edit rng, rng.below(1 << rng.below(14))))
 }
 
+test "a sound of just a few blocks may end in a fainter tone" {
+  _ = bands_heard(tone(1400.0, each(1..6) * 128) + tone(700.0, 256, 4000.0))
+}
+
 test "a quieter note is kept, unless it's suddenly under a third as loud" {
   loud = silence(1024) + tone(1400.0, 2048, 30_000.0)
   expect bands_heard(loud + tone(700.0, 2048, 10_500.0) + silence(1024))

@@ -114,45 +114,82 @@ fn Sound.every_tone(self, loud_background: Int) -> Stretch? {
   }
 }
 
+// Whether it's steady up to this block, and has a much fainter tone within this many after it.
+fn Sound.ends_after(self, block: Int, step: Int, size: Size) -> Bool {
+  level = @loudness[block]
+  (@loudness.get(block - step * size) else 0) <= 3 * level / 2
+    and 3 * (@loudness.get(block + step * size) else level) < level
+    and numbers(0, size + 1).any(away => {
+      at = block + step * away
+      @whine < @loudness[at] and 3 * @loudness[at] < level and @is_tone(at)
+    })
+}
+
 // How far the whistle goes on one side, and the blocks that were listened to on the way.
-data Side { end: Int, listened: List<Int>, at_end: List<Int> }
+data Side { end: Int, is_soft: Bool, listened: List<Int>, at_end: List<Int> }
 
 // Goes from the loudest block to one end of every tone. It follows the blocks that are over a third
-// of the whistle's volume, which can only fall slowly, and is forgotten after a long rest.
-fn Sound.side(self, peak: Int, step: Int, within: Stretch) -> Side {
+// of the whistle's volume, which can only fall slowly, is held through a soft end, and is forgotten
+// after a long rest.
+fn Sound.side(self, peak: Int, step: Int, within: Stretch, soft_size: Size) -> Side {
   size = within.last + 1 - within.first
-  var end = peak, volume = 0, listened = List<Int>()
+  var end = peak, volume = 0, held_until = -1, is_soft = false, listened = List<Int>()
   for away in 0..=if step < 0 { peak - within.first } else { within.last - peak } {
     block = peak + away * step
     if (block - end).abs() * 5 > size { volume = @loudness[peak] }
     if 3 * @loudness[block] <= volume { continue }
-    volume = max(@loudness[block], ((size - 7) * volume).ceil_div(size))
-    end = block
-    if block % 8 == 0 { listened.push(block) }
+
+    is_ending = @ends_after(block, step, soft_size)
+    if away > held_until {
+      volume = ((size - 7) * volume).ceil_div(size)
+      if is_ending or block % 8 == 0 { listened.push(block) }
+    }
+
+    if is_ending { held_until = away + soft_size }
+    (end, volume) = (block, max(volume, @loudness[block]))
+    is_soft = away <= held_until and 2 * @loudness[block] < volume
   }
 
-  Side { end, listened, at_end: if end == peak { [] } else { [end - step] } }
+  Side { end, is_soft, listened, at_end: if end == peak or is_soft { [] } else { [end - step] } }
 }
 
+// Whether it's barely above the background for its first or its last twelfth.
+fn Sound.is_faint(self, stretch: Stretch, at_start: Bool) -> Bool {
+  size = (stretch.last + 1 - stretch.first) / 12 + 1
+  first = if at_start { stretch.first } else { stretch.last + 1 - size }
+  @loudness[first..][..size].all(level => 2 * level < 3 * stretch.background)
+}
+
+fn Sound.unless_faint(self, stretch: Stretch) -> Stretch? {
+  if @is_faint(stretch, true) or @is_faint(stretch, false) { none } else { stretch }
+}
+
+// Returns what's drawn, with the level that its cycles have to pass as its background.
 fn Sound.whistle(self) -> Stretch? {
   loudest = try @loudness.max()
   every_tone = try @every_tone(loudest / 3)
-  if every_tone.background == loudest / 3 { return every_tone }
+  if every_tone.background == loudest / 3 { return @unless_faint(every_tone) }
 
   peak = try @loudness.find(loudest)
-  (before, after) = (@side(peak, -1, every_tone), @side(peak, 1, every_tone))
+  soft_size = min(@loudness.count(level => level > loudest / 3) / 4, 13)
+  (before, after) = (@side(peak, -1, every_tone, soft_size), @side(peak, 1, every_tone, soft_size))
   background = @lowered(loudest / 3, before.listened + after.listened, before.at_end + after.at_end)
-  @stretch_in(before.end, after.end, background)
+  whistle = try @stretch_in(before.end, after.end, background)
+
+  left_out = [whistle.first - every_tone.first, every_tone.last - whistle.last]
+  if (before.is_soft or after.is_soft) and left_out.all(size => size <= soft_size / 2) {
+    return @unless_faint(every_tone)
+  }
+
+  if not before.is_soft and @is_faint(whistle, true) { return none }
+  if not after.is_soft and @is_faint(whistle, false) { return none }
+  if background <= every_tone.background { return whistle }
+  Stretch { ..whistle, background: 5 * background / 4 }
 }
 
 pub fn features(recording: [i16]) -> List<i16> {
   var grid = List.filled(16 * 24, i16(0))
-  sound = Sound.new(recording) else return grid
-  Stretch { first, last, background } = sound.whistle() else return grid
-  margin = (last + 1 - first) / 12
-  ends = [sound.loudness[first..first + margin + 1], sound.loudness[last - margin..last + 1]]
-  if ends.any(end => end.all(level => 2 * level < 3 * background)) { return grid }
-
+  Stretch { first, last, background } = Sound.new(recording)?.whistle() else return grid
   size = (last + 1 - first) * 128 / 16
   for slice in 0..16 {
     (count, time) = steady_cycles(recording[first * 128 + slice * size..][..size], background)

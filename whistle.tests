@@ -230,6 +230,33 @@ test "a made-up whistle is obeyed among fainter tones, and gives the plain versi
   }
 }
 
+test "a whistle with soft ends gives the plain version's grid, alone or with fainter tones" (
+  seed: u32,
+) {
+  set_time_limit(120s)
+  var rng = random.new(seed), grid = [i16(0); feature_count]
+  (ends, faintest) = (made_up.between(edit rng, 0.01, 0.2), F64(0.2).powi(rng.below(2)))
+  soft = plain_whistle(Command.all[rng.below(Command.all.size)], time => {
+    faintest.pow(time) * min(min(time, 1.0 - time) / ends, 1.0)
+  })
+
+  var sound = silence(50ms) + soft + silence(300ms)
+  other = if rng.chance(0.5) {
+    soft.map(sample => sample / 4.0)
+  } else {
+    tone(1200.0, 1500.0, sound.size)
+  }
+
+  start = rng.below(sound.size) * rng.below(2)
+  if rng.chance(0.8) {
+    for at, sample in other.first_items(sound.size - start) { sound[start + at] += sample }
+  }
+
+  recording = sound.map(sample => i16(sample.round().to_int() else panic("it's finite")))
+  features(recording, edit grid)
+  expect grid[..] == plain.features(recording)
+}
+
 // The volumes of a whistle that fades, swells, does both, or dips.
 fn changing_volumes(quietest: F64, noise: F64) -> List<Volumes> {
   [

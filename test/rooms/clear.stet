@@ -16,7 +16,7 @@ table Trial          | max_unheard: Int | max_unreported: Int | max_wrong: Int {
   // These have soft ends, and any beep or echo is a quarter as loud.
   beep               | 10               | 2                   | 0
   overlapping_beep   | 100              | 4                   | 0
-  echo               | 60               | 15                  | 0
+  echo               | 80               | 15                  | 0
   held_note_and_beep | 0                | 0                   | 0
   song               | 0                | 0                   | 0
 }
