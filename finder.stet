@@ -166,9 +166,10 @@ fn Finder.follow_back(edit self, end: Size) -> Size {
 }
 
 // Returns the sound as it was a soft end's length before this tone, going in this direction, if it
-// was a steady note then. That length is about a sixth of the sound so far, and at most 0.1 s.
+// was a steady note then. That length is about a sixth of the sound so far, up to 0.1 s.
 fn Finder.steady_before(self, at: Size, step: Int, follower: Follower) -> Block? {
-  size = follower.age / 6 + 1
+  // The block in which another tone takes over is often no tone, so that one doesn't count.
+  size = follower.age / 6 + if follower.last.is_tone() { 1 } else { 2 }
   if follower.gap >= size or not (@oldest() <= at - 2 * size * step < @count) { return none }
 
   (note, before) = (@block(at - size * step), @block(at - 2 * size * step))
@@ -269,8 +270,8 @@ fn Follower.add(edit self, block: Block, earlier: Block?) {
     if block.loudness > 2 * Int(@volume) { @age = 0 }
     @volume = block.loudness
   } else if @tone_count > 0 and block.loudness < @volume and not is_ending {
-    // A short whistle fades quickly. If a long one's volume could fall as fast, it would slide
-    // down a soft ending and go on to follow an echo or a whine.
+    // A short whistle fades quickly. If a long one's volume could fall as fast, it would go on to
+    // follow a room's echoes.
     @volume =
       u16(max(Int(block.loudness), @volume - (3 * Int(@volume)).ceil_div(max(@age, min_age))))
   }
