@@ -190,3 +190,21 @@ test "a cuckoo's call around the least volume is chime or is ignored" {
 
   expect reports_of(pause() + call + pause(), 2000).all(report => report.command is :chime)
 }
+
+type Sinking = in_a_line | after_its_rest | before_its_rest
+
+test "a least volume doesn't turn a preen that sinks under it into another command" {
+  set_time_limit(120s)
+  (whistled, least) = match each(Sinking.all) {
+    :in_a_line =>
+      (shaped(tune(:preen, 1500ms, 1.0), time => max(8000.0 - 14_000.0 * time, 1000.0)), 1400)
+    :after_its_rest =>
+      (shaped(tune(:preen, 1s, 1.0), time => if time < 0.47 { 3000.0 } else { 1500.0 }), 2000)
+    :before_its_rest =>
+      (shaped(tune(:preen, 2s, 1.0), time => if time < 0.2 { 2400.0 } else { 1600.0 }), 2000)
+  }
+
+  sound = pause() + whistled + pause()
+  expect_reports(reports_of(sound), [(:preen, 8000, 8000 + whistled.size)])
+  expect heeded(sound, least).map(report => report.command) is [] | [:preen]
+}
