@@ -2,7 +2,7 @@
 import math { tau }
 import parallel
 import random
-import whistle { Command, Listener, Stream, sample_rate }
+import whistle { Command, Listener, Stream, Volume, sample_rate }
 import ./judge
 import ./rooms { any_command, often_extreme, samples_in }
 import ../../demo/made_up { between }
@@ -19,12 +19,16 @@ table Trial          | max_unheard: Int | max_unreported: Int | max_wrong: Int {
   echo               | 80               | 15                  | 0
   held_note_and_beep | 0                | 0                   | 0
   song               | 0                | 0                   | 0
+
+  // These are clean, and part of each is under the least volume. About half are mostly under it.
+  sinking            | 0                | 1100                | 0
+  sinking_preen      | 0                | 1100                | 0
 }
 
 data Mistakes { unheard: Int = 0, unreported: Int = 0, wrong: Int = 0 }
 
 // A sound, and the one command that's in it.
-data Take { sound: List<F64>, command: Command? }
+data Take { sound: List<F64>, command: Command?, least_volume: Volume = 0 }
 
 fn main() -> u8 {
   var code = u8(0)
@@ -42,14 +46,14 @@ fn count_mistakes(trial: Trial) -> Mistakes {
   var listener = Listener.new(), rng = random.new(1), made = Mistakes {}
   for _ in 0..take_count {
     played = record(edit rng, trial)
-    if trial is not :song {
+    if trial is not :song and played.least_volume == 0 {
       answer = listener.hear(played.sound.map(sample => rounded(sample)))
       if answer != played.command {
         if answer is none { made.unheard += 1 } else { made.wrong += 1 }
       }
     }
 
-    reported = commands_in(played.sound)
+    reported = commands_in(played.sound, played.least_volume)
     if reported.is_empty() {
       if played.command is not none { made.unreported += 1 }
     } else if reported.size > 1 or reported[0] != played.command {
@@ -62,8 +66,8 @@ fn count_mistakes(trial: Trial) -> Mistakes {
 
 fn rounded(sample: F64) -> i16 { i16(sample.round().to_int() else panic("it's finite")) }
 
-fn commands_in(sound: [F64]) -> List<Command> {
-  var stream = Stream.new()
+fn commands_in(sound: [F64], least_volume: Volume) -> List<Command> {
+  var stream = Stream.new(least_volume: least_volume)
   judge.play(edit stream, sound).map(heard => heard.report.command)
 }
 
@@ -117,6 +121,28 @@ fn record(edit rng: random.Rng, trial: Trial) -> Take {
 
       Take { sound: between_pauses(edit rng, song), command: none }
     }
+
+    :sinking => sinking(edit rng, command, shortest: 0.2)
+    :sinking_preen => sinking(edit rng, :preen, shortest: 0.8)
+  }
+}
+
+// It steps or sinks under the least volume, at either end or in the middle. It's drawn again until
+// it's one that's obeyed with no least volume.
+fn sinking(edit rng: random.Rng, command: Command, shortest: F64) -> Take {
+  loop {
+    seconds = often_extreme(edit rng, shortest, 2.0)
+    (loud, quiet) = (2100.0 * F64(4).pow(rng.float().powi(2)), between(edit rng, 800.0, 1990.0))
+    from = between(edit rng, -0.5, 0.8)
+    to = between(edit rng, max(from, 0.2), 1.5)
+    slope = if rng.chance(0.5) { 0.0001 } else { between(edit rng, 0.01, 0.5) }
+    (outside, inside) = if rng.chance(0.7) { (loud, quiet) } else { (quiet, loud) }
+    whistled = tune(edit rng, command, seconds, time => {
+      outside + (inside - outside) * (min(time - from, to - time) / slope).clamp(0.0, 1.0)
+    })
+
+    sound = between_pauses(edit rng, whistled)
+    if commands_in(sound, 0) == [command] { return Take { sound, command, least_volume: 2000 } }
   }
 }
 
