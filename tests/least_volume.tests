@@ -1,7 +1,7 @@
 import whistle { Command, Report, Stream, Volume }
 import ./sounds {
   Sound, echo_of, expect_reports, mixed, noise, pause, play, reports_however_cut, reports_of,
-  samples_of, shaped, silence, tone, tune,
+  placed, samples_of, shaped, silence, tone, tune, with_ends,
 }
 
 fn heeded(sound: [F64], least_volume: Volume = 2000) -> List<Report> {
@@ -207,4 +207,17 @@ test "a least volume doesn't turn a preen that sinks under it into another comma
   sound = pause() + whistled + pause()
   expect_reports(reports_of(sound), [(:preen, 8000, 8000 + whistled.size)])
   expect heeded(sound, least).map(report => report.command) is [] | [:preen]
+}
+
+test "sound under the least volume doesn't spoil a whistle with soft ends" {
+  set_time_limit(120s)
+  command = each(Command.all)
+  other = match each(0..3) {
+    0 => placed(tone(1000.0, 1200.0, 2400), 1600ms, 3s)
+    1 => placed(tone(1400.0, 1200.0, 3200), 1700ms, 3s)
+    else => placed(tune(:stay, amplitude: 600.0, span: 5.0, low: 1950.0), 1700ms, 3s)
+  }
+
+  whistled = placed(with_ends(tune(command, amplitude: 2400.0), 100ms), 1s, 3s)
+  expect_reports(heeded(mixed(whistled, other)), [(command, 16_000, 24_000)], 100ms)
 }
