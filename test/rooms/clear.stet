@@ -10,19 +10,24 @@ import ../../demo/made_up { between }
 const take_count = 2000
 
 // The most takes that may be missed as recordings and as streams, and that may be wrong in all.
-table Trial          | max_unheard: Int | max_unreported: Int | max_wrong: Int {
-  short_fade         | 10               | 10                  | 0
+table Trial              | max_unheard: Int | max_unreported: Int | max_wrong: Int {
+  short_fade             | 10               | 10                  | 0
 
   // These have soft ends, and any beep or echo is a quarter as loud.
-  beep               | 10               | 2                   | 0
-  overlapping_beep   | 100              | 4                   | 0
-  echo               | 80               | 15                  | 0
-  held_note_and_beep | 0                | 0                   | 0
-  song               | 0                | 0                   | 0
+  beep                   | 10               | 2                   | 0
+  overlapping_beep       | 100              | 4                   | 0
+  echo                   | 80               | 15                  | 0
+  held_note_and_beep     | 0                | 0                   | 0
+  song                   | 0                | 0                   | 0
+
+  // These have soft ends and six fifths of the least volume, and other sound has up to four fifths.
+  quiet_beep             | 0                | 4                   | 0
+  overlapping_quiet_beep | 0                | 100                 | 2
+  quiet_whistling        | 0                | 30                  | 0
 
   // These are clean, and part of each is under the least volume. About half are mostly under it.
-  sinking            | 0                | 1100                | 0
-  sinking_preen      | 0                | 1100                | 0
+  sinking                | 0                | 1100                | 0
+  sinking_preen          | 0                | 1100                | 0
 }
 
 data Mistakes { unheard: Int = 0, unreported: Int = 0, wrong: Int = 0 }
@@ -87,12 +92,7 @@ fn record(edit rng: random.Rng, trial: Trial) -> Take {
 
     :beep | :overlapping_beep => {
       (whistled, other) = (soft_tune(edit rng, command, 6000.0), beep(edit rng, 1500.0))
-      gap = if trial is :beep {
-        often_extreme(edit rng, 0.0, 0.35)
-      } else {
-        between(edit rng, -0.1, 0.0)
-      }
-
+      gap = any_gap(edit rng, trial is :overlapping_beep)
       Take { sound: beside(edit rng, whistled, other, gap), command }
     }
 
@@ -120,6 +120,19 @@ fn record(edit rng: random.Rng, trial: Trial) -> Take {
       }
 
       Take { sound: between_pauses(edit rng, song), command: none }
+    }
+
+    :quiet_beep | :overlapping_quiet_beep | :quiet_whistling => {
+      (whistled, amplitude) =
+        (soft_tune(edit rng, command, 2400.0), often_extreme(edit rng, 600.0, 1600.0))
+      other = if trial is :quiet_whistling {
+        quiet_tune(edit rng, amplitude)
+      } else {
+        beep(edit rng, amplitude)
+      }
+
+      gap = any_gap(edit rng, trial is :overlapping_quiet_beep)
+      Take { sound: beside(edit rng, whistled, other, gap), command, least_volume: 2000 }
     }
 
     :sinking => sinking(edit rng, command, shortest: 0.2)
@@ -199,6 +212,16 @@ const margin = 5 * sample_rate / 4
 // The sound ends `margin` before the end, and may start anywhere in a block.
 fn between_pauses(edit rng: random.Rng, sound: [F64]) -> List<F64> {
   List.filled(margin + rng.below(1024), 0.0) + sound + List.filled(margin, 0.0)
+}
+
+fn quiet_tune(edit rng: random.Rng, amplitude: F64) -> List<F64> {
+  (command, seconds) = (any_command(edit rng), between(edit rng, 0.2, 0.6))
+  tune(edit rng, command, seconds, _ => amplitude)
+}
+
+// In seconds.
+fn any_gap(edit rng: random.Rng, overlaps: Bool) -> F64 {
+  if overlaps { between(edit rng, -0.1, 0.0) } else { often_extreme(edit rng, 0.0, 0.35) }
 }
 
 // Puts the other sound before or after the whistle, with a gap in seconds that may be negative.
