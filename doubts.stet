@@ -102,13 +102,7 @@ fn Finder.begins_faintly(self, whistle: Span) -> Bool {
 fn Finder.goes_on_faintly(self, whistle: Span) -> Bool {
   glide = @glide_until(@count, whistle.end) else return false
 
-  if @is_quiet(glide) {
-    if not @takes_up(whistle, glide) { return false }
-
-    // The least volume can shut out a part that's too loud to be an echo.
-    (closing, start) = (@block(whistle.end - note_size), @block(glide.first + 1))
-    if is_above_echo(start.loudness, closing.loudness) { return true }
-  }
+  if @is_quiet(glide) and not @takes_up(whistle, glide.first) { return false }
 
   for delay in glide.end - whistle.end..=glide.first - whistle.first + 1 {
     if @echoes(glide, delay) { return false }
@@ -117,23 +111,38 @@ fn Finder.goes_on_faintly(self, whistle: Span) -> Bool {
   true
 }
 
-// Whether the whistle and this glide may be the start of one command. Only a rise or a fall is the
-// start of another.
-fn Finder.takes_up(self, whistle: Span, glide: Span) -> Bool {
+// Whether the tune is taken up after a rest by a tone that's under the least volume, but too loud
+// to be an echo. The report may be due just as that begins.
+fn Finder.goes_on_quietly(self, whistle: Span) -> Bool {
+  for at in whistle.end + note_size..@count - note_size {
+    // A tone's first block is only partly filled, so this looks at its second.
+    if @block(at - 2).is_tone() or not @block(at - 1).is_tone() { continue }
+    loudness = max(@block(at).loudness, @block(at + note_size).loudness)
+    if @block(at).is_quiet and 3 * Int(loudness) > @follower.volume and @takes_up(whistle, at) {
+      return true
+    }
+  }
+
+  false
+}
+
+// Whether the whistle and the tone that begins here may be the start of one command. Only a rise or
+// a fall is the start of another.
+fn Finder.takes_up(self, whistle: Span, first: Size) -> Bool {
   (opening, closing) = (@block(whistle.first + 1).hertz, @block(whistle.end - 2).hertz)
   if is_near(opening, closing) { return false }
 
   // A flap or a bow runs straight on.
-  (start, rest) = (@block(glide.first).hertz, glide.first - whistle.end)
+  (start, rest) = (@block(first).hertz, first - whistle.end)
   if rest <= 2 {
     return is_within_semitone(min(start, closing), max(start, closing))
   }
 
-  // A preen rests, and then rises again from where it began.
+  // A preen rests, and then rises again from where it began, by more than a beep wavers.
   4 * rest > whistle.size()
     and opening < closing
     and is_near(start, opening)
-    and start < @block(glide.first + note_size).hertz
+    and 101 * Int(start) < 100 * Int(@block(first + note_size).hertz)
 }
 
 // Whether two pitches are within about two semitones.

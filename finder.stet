@@ -45,6 +45,9 @@ pub type Finder {
   // Where the last pause ended. No whistle can start before it.
   pub readonly earliest: Size = 0,
   follower: Follower = Follower {},
+
+  // A whistle that starts before this may be the rest of a tune that went on quietly.
+  unfinished_until: Size = 0,
 } where history.size == history_size
   claim @earliest <= @count <= max_count
 
@@ -67,7 +70,7 @@ pub fn Finder.restart(edit self) {
   claim identical(self, Finder.new())
 
   @history.fill(Block {}.packed())
-  (@count, @earliest, @follower) = (0, 0, Follower {})
+  (@count, @earliest, @follower, @unfinished_until) = (0, 0, Follower {}, 0)
 }
 
 // Takes the next block. If that completes the pause after a whistle, it returns the whistle.
@@ -115,6 +118,8 @@ simd fn Finder.whistle_until(edit self, end: Size) -> Found? {
   if whistle.first < max(@earliest, lead_size) { return none }
   if not (min_size <= whistle.size() <= max_size) { return none }
   if @is_quiet(whistle) { return none }
+  if @goes_on_quietly(whistle) { @unfinished_until = @count + pause_size }
+  if whistle.first < @unfinished_until { return none }
   if @begins_faintly(whistle) or @goes_on_faintly(whistle) { return none }
   Found { whistle, every_tone: @with_faint_tones(whistle) }
 }
@@ -227,9 +232,12 @@ type Follower {
   last: Block = Block {},
   trend: Trend = :level,
 
-  // How many blocks in a row have reached the least volume, and whether all of its latest note did.
-  heeded_count: Size = 0,
-  is_heeded: Bool = false,
+  // How far that block's pitch moved, and whether it ran on from a note.
+  pitch_step: u16 = 0,
+  is_unbroken: Bool = false,
+
+  // How loud its latest note was before any soft end, or 0 if it had sunk under the least volume.
+  heeded_volume: u16 = 0,
 }
 
 fn Follower.is_loud(self, block: Block) -> Bool {
@@ -241,9 +249,21 @@ fn Follower.is_loud(self, block: Block) -> Bool {
 fn is_above_echo(loudness: Int, volume: Int) -> Bool { 5 * loudness > 2 * volume }
 
 // Next to a note that reached the least volume, what's under it is silence. But half of one command
-// can be all of another, so a tune is still followed if it only gradually sinks under it.
+// can be all of another, so a tune is still followed if it only gradually sinks under it, or if its
+// pitch runs straight on.
 fn Follower.is_silence(self, block: Block) -> Bool {
-  block.is_quiet and @is_heeded and 5 * Int(block.loudness) < 4 * Int(@volume)
+  block.is_quiet and 5 * Int(block.loudness) < 4 * Int(@heeded_volume) and not @runs_on(block)
+}
+
+// Whether the pitch moves from the note's about as far as it just did. Another sound seldom does.
+fn Follower.runs_on(self, block: Block) -> Bool {
+  block.is_tone()
+    and (@tone_count > 0 or @is_unbroken)
+    and (Int(@step_to(block)) - @pitch_step).abs() <= block.hertz / 100 + @pitch_step / 4
+}
+
+fn Follower.step_to(self, block: Block) -> u16 {
+  max(block.hertz, @last.hertz) - min(block.hertz, @last.hertz)
 }
 
 // `earlier` is the steady note that this block would be the soft end of, if any.
@@ -256,6 +276,7 @@ fn Follower.add(edit self, block: Block, earlier: Block?) {
   }
 
   is_loud = @is_loud(block)
+  (@is_unbroken, @pitch_step) = (@runs_on(block), @step_to(block))
   @loud_count = if is_loud { min(@loud_count, knock_size) + 1 } else { 0 }
 
   // A knock that rings dies away too quickly to be a note.
@@ -263,8 +284,6 @@ fn Follower.add(edit self, block: Block, earlier: Block?) {
   @tone_count = if is_loud and block.is_tone() { min(@tone_count + 1, note_size) } else { 0 }
 
   is_note = @tone_count == note_size
-  @heeded_count = if block.is_quiet { 0 } else { min(@heeded_count + 1, note_size) }
-  if is_note { @is_heeded = @heeded_count == note_size }
   @age = min(@age + 1, max_age)
   if is_note and block.loudness > @volume {
     if block.loudness > 2 * Int(@volume) { @age = 0 }
@@ -276,12 +295,25 @@ fn Follower.add(edit self, block: Block, earlier: Block?) {
       u16(max(Int(block.loudness), @volume - (3 * Int(@volume)).ceil_div(max(@age, min_age))))
   }
 
+  @heed(block, earlier)
+
   // Loud noise that outlasts a knock is no pause, since it may hide part of the tune.
   @gap = if is_note or @loud_count > knock_size or @volume == 0 { 0 } else { @gap + 1 }
 
   // A soft end is part of the sound for as long as the next block is fainter again.
   if @gap == 2 and @trend is :dying and is_fainter(block, @last) { @gap = 1 }
   (@last, @trend) = (block, trend_of(@last, block))
+}
+
+// A beep under the least volume may be nearly as loud as the note, so here a far smaller drop marks
+// a soft end.
+fn Follower.heed(edit self, block: Block, earlier: Block?) {
+  before = if earlier is some(note) and not note.is_quiet { note.loudness } else { 0 }
+  if 4 * Int(block.loudness) < 3 * Int(before) {
+    @heeded_volume = max(@heeded_volume, before)
+  } else if @tone_count == note_size {
+    @heeded_volume = if block.is_quiet { 0 } else { @volume }
+  }
 }
 
 type Trend = level | swelling | dying

@@ -22,7 +22,7 @@ table Trial              | max_unheard: Int | max_unreported: Int | max_wrong: I
 
   // These have soft ends and six fifths of the least volume, and other sound has up to four fifths.
   quiet_beep             | 0                | 4                   | 0
-  overlapping_quiet_beep | 0                | 100                 | 2
+  overlapping_quiet_beep | 0                | 60                  | 2
   quiet_whistling        | 0                | 30                  | 0
 
   // These are clean, and part of each is under the least volume. About half are mostly under it.
