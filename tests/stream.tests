@@ -197,3 +197,20 @@ test "any stream gives the same reports, in order, however it's cut and after an
 
   expect reports == whole
 }
+
+test "the end of a second faint echo isn't obeyed" {
+  set_time_limit(120s)
+  (near, faint, far) = each((250ms, 0.05, 700ms), (340ms, 0.04, 680ms))
+  dry = pause() + tune(:preen) + silence(2s)
+  sound = mixed(mixed(dry, echo_of(dry, 0.2, near)), echo_of(dry, faint, far))
+  expect_reports(reports_however_cut(sound), [(:preen, 8000, 16_000)])
+}
+
+test "a far fainter flap after a preen and a pause is obeyed, with or without an echo" {
+  set_time_limit(120s)
+  dry = pause() + tune(:preen) + silence(400ms) + tune(:flap, amplitude: 300.0) + pause()
+  expect_reports(reports_however_cut(mixed(dry, echo_of(dry, each(0.0, 0.2), 250ms))), [
+    (:preen, 8000, 16_000),
+    (:flap, 22_400, 30_400),
+  ])
+}
