@@ -20,6 +20,10 @@ table Trial              | max_unheard: Int | max_unreported: Int | max_wrong: I
   held_note_and_beep     | 0                | 0                   | 0
   song                   | 0                | 0                   | 0
 
+  // Each has two or three echoes, which begin at any time up to 0.3 s after the whistle's end.
+  echoes                 | 0                | 40                  | 0
+  echoes_of_preen        | 0                | 40                  | 0
+
   // These have soft ends and six fifths of the least volume, and other sound has up to four fifths.
   quiet_beep             | 0                | 4                   | 0
   overlapping_quiet_beep | 0                | 60                  | 2
@@ -51,7 +55,7 @@ fn count_mistakes(trial: Trial) -> Mistakes {
   var listener = Listener.new(), rng = random.new(1), made = Mistakes {}
   for _ in 0..take_count {
     played = record(edit rng, trial)
-    if trial is not :song and played.least_volume == 0 {
+    if trial is not :song | :echoes | :echoes_of_preen and played.least_volume == 0 {
       answer = listener.hear(played.sound.map(sample => rounded(sample)))
       if answer != played.command {
         if answer is none { made.unheard += 1 } else { made.wrong += 1 }
@@ -99,9 +103,13 @@ fn record(edit rng: random.Rng, trial: Trial) -> Take {
     :echo => {
       whistled = soft_tune(edit rng, command, 6000.0)
       var sound = between_pauses(edit rng, whistled)
-      add_echo(edit sound, whistled, between(edit rng, 0.005, 0.3), 0.25)
+      start = sound.size - margin - whistled.size + samples_in(between(edit rng, 0.005, 0.3))
+      add(edit sound[start..], whistled, 0.25)
       Take { sound, command }
     }
+
+    :echoes => with_echoes(edit rng, command)
+    :echoes_of_preen => with_echoes(edit rng, :preen)
 
     :held_note_and_beep => {
       seconds = any_length(edit rng)
@@ -138,6 +146,30 @@ fn record(edit rng: random.Rng, trial: Trial) -> Take {
     :sinking => sinking(edit rng, command, shortest: 0.2)
     :sinking_preen => sinking(edit rng, :preen, shortest: 0.8)
   }
+}
+
+// Together, the echoes are at most a quarter as loud as the whistle. Half of the whistles have soft
+// ends.
+fn with_echoes(edit rng: random.Rng, command: Command) -> Take {
+  seconds = any_length(edit rng)
+  var whistled = tune(edit rng, command, seconds, _ => 6000.0)
+  if rng.chance(0.5) { whistled = softened(edit rng, whistled) }
+
+  var sound = between_pauses(edit rng, whistled)
+  start = sound.size - margin - whistled.size
+  sound.grow_by(whistled.size, 0.0)
+  delays = [
+    between(edit rng, 0.02, 0.3),
+    seconds + often_extreme(edit rng, 0.0, 0.3),
+    between(edit rng, 0.02, seconds + 0.3),
+  ]
+
+  shares = List.filled_by(2 + rng.below(2), _ => F64(0.2).pow(rng.float()))
+  for at, share in shares {
+    add(edit sound[start + samples_in(delays[at])..], whistled, 0.25 * share / shares.sum())
+  }
+
+  Take { sound, command }
 }
 
 // It steps or sinks under the least volume, at either end or in the middle. It's drawn again until
@@ -229,12 +261,10 @@ fn beside(edit rng: random.Rng, whistled: [F64], other: [F64], gap: F64) -> List
   var sound = between_pauses(edit rng, whistled)
   (end, apart) = (sound.size - margin, samples_in(gap.abs()) * if gap < 0.0 { -1 } else { 1 })
   start = if rng.chance(0.5) { end + apart } else { end - whistled.size - apart - other.size }
-  for at, sample in other { sound[start + at] += sample }
+  add(edit sound[start..], other, 1.0)
   sound
 }
 
-// Takes what `between_pauses` made of the whistle, and a delay in seconds.
-fn add_echo(edit sound: [F64], whistled: [F64], delay: F64, volume: F64) {
-  start = sound.size - margin - whistled.size + samples_in(delay)
-  for at, sample in whistled { sound[start + at] += volume * sample }
+fn add(edit sound: [F64], other: [F64], volume: F64) {
+  for at, sample in other { sound[at] += volume * sample }
 }
