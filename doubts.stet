@@ -105,7 +105,7 @@ fn Finder.goes_on_faintly(self, whistle: Span) -> Bool {
   if @is_quiet(glide) and not @takes_up(whistle, glide.first) { return false }
 
   for delay in glide.end - whistle.end..=glide.first - whistle.first + 1 {
-    if @echoes(glide, delay) { return false }
+    if 5 * @echo_count(glide, delay) >= 4 * glide.size() { return false }
   }
 
   true
@@ -172,14 +172,52 @@ fn glides_to(from: Block, to: Block) -> Bool {
 
 fn is_within_semitone(low: u16, high: u16) -> Bool { 100 * Int(high) <= 106 * Int(low) }
 
-// Whether four fifths of these blocks have the pitch that was heard this long before. A real delay
-// isn't a whole number of blocks, so a pitch may lie between those of two, or 1% beyond.
-fn Finder.echoes(self, span: Span, delay: Size) -> Bool {
+// Whether this is the rest of a much fainter echo of the latest whistle, which began before that
+// one's pause was over. Such an echo can seem to begin later, if it rests as the pause ends or is
+// garbled by another.
+fn Finder.is_echo(self, whistle: Span) -> Bool {
+  // Soft ends blur both of these.
+  shortest_delay = max(whistle.end - @latest.end - knock_size, 1)
+  longest_delay = max(@latest.size(), whistle.size()) + pause_size + 2
+  if whistle.end - @latest.end >= longest_delay or not @was_sounding(whistle) { return false }
+
+  for delay in shortest_delay..=longest_delay {
+    // The start of the latest whistle may no longer be remembered.
+    echo = Span { first: max(whistle.first, @oldest() + delay), end: whistle.end }
+    if echo.size() < min_glide_size { continue }
+    source = Span { first: echo.first - delay, end: echo.end - delay }
+    if is_above_echo(@total_loudness(echo), @total_loudness(source)) { continue }
+    if 2 * @echo_count(echo, delay) >= echo.size() { return true }
+  }
+
+  false
+}
+
+// Whether a tone that's too loud for a whine led up to it, but for a rest of the latest whistle's.
+fn Finder.was_sounding(self, whistle: Span) -> Bool {
+  first = whistle.first - @latest.size() / 4 - note_size
+  opening = @block(whistle.first + note_size).loudness
+  for at in max(first, @latest.end + note_size)..whistle.first {
+    if @block(at).is_tone() and is_above_echo(@block(at).loudness, opening) { return true }
+  }
+
+  false
+}
+
+fn Finder.total_loudness(self, span: Span) -> Int {
+  var total = 0
+  for at in span.first..span.end { total += @block(at).loudness }
+  total
+}
+
+// Counts the blocks that have the pitch that was heard this long before. A real delay isn't a whole
+// number of blocks, so a pitch may lie between those of two, or 1% beyond.
+fn Finder.echo_count(self, span: Span, delay: Size) -> Int {
   var match_count = 0
   for at in span.first..span.end {
     (a, b) = (Int(@block(at - delay).hertz), Int(@block(at - delay + 1).hertz))
     if 99 * min(a, b) <= 100 * Int(@block(at).hertz) <= 101 * max(a, b) { match_count += 1 }
   }
 
-  5 * match_count >= 4 * span.size()
+  match_count
 }

@@ -48,6 +48,9 @@ pub type Finder {
 
   // A whistle that starts before this may be the rest of a tune that went on quietly.
   unfinished_until: Size = 0,
+
+  // The last sound that could have been a whistle, whether or not it was obeyed.
+  latest: Span = Span { first: 0, end: 0 },
 } where history.size == history_size
   claim @earliest <= @count <= max_count
 
@@ -71,6 +74,7 @@ pub fn Finder.restart(edit self) {
 
   @history.fill(Block {}.packed())
   (@count, @earliest, @follower, @unfinished_until) = (0, 0, Follower {}, 0)
+  @latest = Span { first: 0, end: 0 }
 }
 
 // Takes the next block. If that completes the pause after a whistle, it returns the whistle.
@@ -117,7 +121,9 @@ simd fn Finder.whistle_until(edit self, end: Size) -> Found? {
   whistle = Span { first: @follow_back(end), end }
   if whistle.first < max(@earliest, lead_size) { return none }
   if not (min_size <= whistle.size() <= max_size) { return none }
-  if @is_quiet(whistle) { return none }
+  if @is_quiet(whistle) or @is_echo(whistle) { return none }
+
+  @latest = whistle
   if @goes_on_quietly(whistle) { @unfinished_until = @count + pause_size }
   if whistle.first < @unfinished_until { return none }
   if @begins_faintly(whistle) or @goes_on_faintly(whistle) { return none }
