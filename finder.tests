@@ -33,6 +33,12 @@ test "a knock is no part of a whistle, but a longer noise is" {
   expect found(tone(30) + quiet(11) + noise(9, 30_000)) == [(100, 150)]
 }
 
+test "a knock that passes for a tone for a moment doesn't hide the whistle after it" {
+  whine = tone(each(0, 80), 500, 900)
+  expect found(whine + tone(1, 30_000) + tone(15, 500, 900) + tone(30))
+    == [(116 + whine.size, 146 + whine.size)]
+}
+
 test "a fainter tone on either side is no part of a whistle, however long it is" {
   expect found(tone(500, 1000) + tone(30) + tone(each(20, 100, 500), 1000)) == [(600, 630)]
 }

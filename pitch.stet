@@ -49,10 +49,7 @@ pub simd fn features(recording: [i16], edit grid: [i16]) -> Doubt? {
     return none
   }
 
-  // A tone's peaks are half as high again as its loudness, so one that was left out could still be
-  // drawn in a rest.
-  margin = if every_tone.background < whistle.background { whistle.background / 4 } else { 0 }
-  Stretch { ..whistle, background: whistle.background + margin }.draw(recording, edit grid)
+  whistle.draw(recording, edit grid, hides_tones: every_tone.background < whistle.background)
   if every_tone == whistle { none } else { Doubt { whistle, every_tone } }
 }
 
@@ -98,7 +95,7 @@ spec fn Stretch.is_in(self, recording: [i16]) -> Bool {
 }
 
 // Fills the grid as `features` does, from this stretch of the recording.
-simd fn Stretch.draw(self, recording: [i16], edit grid: [i16]) {
+simd fn Stretch.draw(self, recording: [i16], edit grid: [i16], hides_tones: Bool = false) {
   require grid.size == feature_count
   proved require @is_in(recording)
   claim never panics
@@ -109,7 +106,11 @@ simd fn Stretch.draw(self, recording: [i16], edit grid: [i16]) {
 
   samples = recording[@first * block_size..@end * block_size]
   slice_size = samples.size / slice_count
-  steady = cycles.find_steady(samples, @background)
+
+  // A tone's peaks are half as high again as its loudness, so one that's under the background could
+  // still be drawn in a rest.
+  margin = if hides_tones { @background / 4 } else { 0 }
+  steady = cycles.find_steady(samples, @background + margin)
   for slice in 0..slice_count {
     clarity = 100 * steady.times[slice] / slice_size
     if clarity < min_clarity { continue }

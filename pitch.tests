@@ -60,6 +60,11 @@ test "any sound gives the plain version's grid" (seed: u32) {
   _ = bands_heard(plain.any_sound(edit rng, rng.below(1 << rng.below(14))))
 }
 
+test "a faint tone is left out even beside the loudest shriek" {
+  expect bands_heard(tone(1400.0, 4096, 900_000.0) + tone(700.0, 2048, 5000.0))
+    == List.filled(16, 12)
+}
+
 test "a sound of just a few blocks may end in a fainter tone" {
   _ = bands_heard(tone(1400.0, each(1..6) * 128) + tone(700.0, 256, 4000.0))
 }
