@@ -163,7 +163,7 @@ inline fn find_whistle(recording: [i16]) -> (Stretch, Stretch) {
   // Anything under a third of the loudest block is background, unless some of it is a clear tone.
   background = Background(loudest / max_drop)
   steady = steady_background(recording)
-  whine = if steady < background { steady } else { 0 }
+  whine = if steady < background { Level(steady) } else { Level(0) }
   var every_tone = Stretch { first: 0, end: block_count, background }
   for block in 0..block_count by tone_spacing {
     every_tone.listen_for_tone(recording, block, whine)
@@ -203,6 +203,10 @@ inline fn find_whistle(recording: [i16]) -> (Stretch, Stretch) {
 // Returns how many blocks a soft end may take: 0.1 s, or a quarter as many as are loud if that's
 // fewer.
 fn soft_size_of(recording: [i16], within: Stretch, background: Level) -> Size {
+  proved require within.is_in(recording)
+  claim result <= max_soft_size
+  claim never panics
+
   var loud_count = 0
   for block in within.first..within.end {
     if loudness(recording, block) > background { loud_count += 1 }
@@ -220,11 +224,11 @@ fn Stretch.follow(
   peak: Size,
   step: Int,
   within: Stretch,
-  whine: Int,
+  whine: Level,
   soft_size: Size,
 ) -> Bool {
   require step is -1 | 1, within.first <= peak <= within.end
-  proved require @is_in(recording), within.is_in(recording)
+  proved require @is_in(recording), within.is_in(recording), soft_size <= max_soft_size
   claim @is_in(recording)
   claim never panics
 
@@ -234,6 +238,8 @@ fn Stretch.follow(
   while within.first <= block < within.end {
     decreases if step > 0 { within.end - block } else { block + 1 }
     invariant @is_in(recording) and (peak < within.end or block == peak)
+    invariant if step > 0 { peak <= last_heard <= block } else { block <= last_heard <= peak }
+    invariant last_heard == peak or within.first <= last_heard < within.end
 
     // A tune's rests are short. After a longer gap, only loud sound counts.
     if (block - last_heard).abs() > size / 5 { volume = loudness(recording, peak) }
@@ -266,7 +272,10 @@ fn Stretch.follow(
 // Whether a note that was steady up to this block gives way to a much fainter tone within this many
 // blocks, which may be negative. A fade is slower than that, and a sudden rest has no such tone but
 // the whine.
-fn ends_after(recording: [i16], block: Size, distance: Int, whine: Int) -> Bool {
+fn ends_after(recording: [i16], block: Size, distance: Int, whine: Level) -> Bool {
+  proved require block < recording.size / block_size, -max_soft_size <= distance <= max_soft_size
+  claim never panics
+
   block_count = recording.size / block_size
   (before, after) = (block - distance, block + distance)
   if not (0 <= after < block_count) { return false }
@@ -298,8 +307,8 @@ inline fn is_tone(recording: [i16], block: Size, level: Level) -> Bool {
 
 // Listens to the block that's just inside this end, since the end itself may be only partly filled.
 // It has to be three times as loud as a whine, or more of the tune may be hidden under that.
-inline fn Stretch.listen_at_end(edit self, recording: [i16], end: Size, step: Int, whine: Int) {
-  @listen_for_tone(recording, end - step, 3 * whine / 2)
+inline fn Stretch.listen_at_end(edit self, recording: [i16], end: Size, step: Int, whine: Level) {
+  @listen_for_tone(recording, end - step, 3 * Int(whine) / 2)
 }
 
 inline fn Stretch.trim(edit self, recording: [i16]) {
