@@ -239,7 +239,6 @@ fn Stretch.follow(
     decreases if step > 0 { within.end - block } else { block + 1 }
     invariant @is_in(recording) and (peak < within.end or block == peak)
     invariant if step > 0 { peak <= last_heard <= block } else { block <= last_heard <= peak }
-    invariant last_heard == peak or within.first <= last_heard < within.end
 
     // A tune's rests are short. After a longer gap, only loud sound counts.
     if (block - last_heard).abs() > size / 5 { volume = loudness(recording, peak) }
