@@ -155,25 +155,25 @@ fn Finder.follow_back(edit self, end: Size) -> Size {
   claim if (old self).is_hushed() { @is_hushed() }
   claim never panics
 
-  var follower = Follower {}, first = end
+  var follower = Follower {}, first = end, soft_first = end
   for at in reverse max(@earliest - 1, @oldest())..end {
     before = follower
     follower.add(@block(at), @steady_before(at, -1, follower))
     if follower.has_paused() { break }
-    reached = at + follower.gap
-    if reached >= first { continue }
+    soft_first = min(soft_first, at + follower.gap)
+    if follower.gap > 0 { continue }
 
-    for rest in reached + 1..first {
+    for rest in at + 1..first {
       block = @block(rest)
       if not before.is_loud(block) {
         @history[rest % history_size] = Block { ..block, hertz: 0 }.packed()
       }
     }
 
-    first = reached
+    first = at
   }
 
-  first
+  soft_first
 }
 
 // Returns the sound as it was a soft end's length before this tone, going in this direction, if it
