@@ -185,19 +185,36 @@ inline fn find_whistle(recording: [i16]) -> (Stretch, Stretch) {
   if every_tone.background == background { return (every_tone, every_tone) }
 
   // That tone may be the whistle as it swells or fades, or it may be an echo, a beep or a whine.
-  var peak = every_tone.first
-  while peak < every_tone.end and loudness(recording, peak) < loudest { peak += 1 }
-  var whistle = Stretch { first: peak, end: peak, background }
   soft_size = soft_size_of(recording, every_tone, background)
-  whistle.has_soft_start = whistle.follow(recording, peak, -1, every_tone, whine, soft_size)
-  whistle.has_soft_end = whistle.follow(recording, peak, 1, every_tone, whine, soft_size)
-  whistle.trim(recording)
+  whistle = every_tone.followed(recording, loudest, whine, soft_size)
 
   // If only the last of its soft ends would be left out, there's nothing to doubt.
   is_soft = whistle.has_soft_start or whistle.has_soft_end
   left_out = max(whistle.first - every_tone.first, every_tone.end - whistle.end)
   if is_soft and 2 * left_out <= soft_size { return (every_tone, every_tone) }
   (whistle, every_tone)
+}
+
+// Returns the part of this stretch that the loudest block leads to. Without `simd`, it's inlined,
+// and its locals stay on the stack while the grid is drawn.
+simd fn Stretch.followed(
+  self,
+  recording: [i16],
+  loudest: Loudness,
+  whine: Level,
+  soft_size: Size,
+) -> Stretch {
+  proved require @is_in(recording), soft_size <= max_soft_size
+  claim result.is_in(recording)
+  claim never panics
+
+  var peak = @first
+  while peak < @end and loudness(recording, peak) < loudest { peak += 1 }
+  var whistle = Stretch { first: peak, end: peak, background: Background(loudest / max_drop) }
+  whistle.has_soft_start = whistle.follow(recording, peak, -1, self, whine, soft_size)
+  whistle.has_soft_end = whistle.follow(recording, peak, 1, self, whine, soft_size)
+  whistle.trim(recording)
+  whistle
 }
 
 // Returns how many blocks a soft end may take: 0.1 s, or a quarter as many as are loud if that's
