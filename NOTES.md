@@ -27,6 +27,12 @@
 17. A whistle that never rises above four fifths of the least volume is never reported. Its volume
     is what reaches the microphone, with any echo or whine that sounds along with it.
 18. A least volume of 0 is the same as none.
+19. A whistle whose ends each take up to 0.1 s, and up to a fifth of its length, is obeyed in spite of
+    a much fainter beep or echo, or a beep under the least volume.
+20. Much fainter echoes that begin before a whistle's pause is over aren't obeyed as commands of their
+    own.
+21. A least volume may make the parrot miss a clean whistle that it would otherwise obey, but never
+    makes it obey another command in its place.
 
 ## Other rules
 - An image of under 11 bytes is reported as cut short, even if it doesn't begin like an image.
@@ -46,7 +52,7 @@
 - A tune that spans from 2 to 5 semitones may be either obeyed or ignored.
 - Two held notes that fall with no rest between them may be `stay`, and two that rise may be `come`.
 - If a recorded whistle is barely above the background for all of its first or last twelfth, its grid
-  is empty and it's ignored, since more of it may be hidden.
+  is empty and it's ignored, since more of it may be hidden. That doesn't go for a soft end.
 - In a stream, a rest of up to 0.3 s is inside a whistle, and a pause of 0.4 s separates two. A whistle
   needs a pause on both sides, and is reported within 0.5 s of its end.
 - A stream's whistles of 0.2 to 2 s are obeyed, each at its own volume from an amplitude of 300 up, if
@@ -71,6 +77,8 @@
 - A fainter gliding tone, such as other whistling, loses a stream's command if it's in the pause
   before it, or is still going at the end of the pause after it and isn't its echo. One that's under
   the least volume only does if it could be more of the same tune.
+- If a rise is ignored because a quiet one follows it as a `preen`'s would, so is any whistle that
+  starts within about 0.7 s of its end.
 - A song's phrases that are suddenly under the least volume are silence, so a loud one between them
   may be obeyed.
 - If an echo or a beep outlasts a whistle's pause, the next whistle needs a pause after that too,

@@ -67,7 +67,9 @@ fn main() {
 ### How faint part of a whistle may be
 **Sound is part of the whistle if it's over a third as loud as the whistle next to it.** So an echo, a beep or a whine that's fainter than that is left out, and a whistle may swell or fade, if it does so gradually. The limit is a fade to about a thirtieth of its full volume, spread over at least half of the sound, with no rest longer than a fifth of the sound. Faint tones count toward that length. The whistle also has to stay about three times as loud as the noise. Right at these limits the parrot often misses. It's reliable with a beep, an echo or noise of up to a quarter of the whistle's volume, and a whine of up to a fifth.
 
-Beyond that limit, the parrot would rather miss a command than obey the wrong one. It nearly always sits still if the whistle slowly sinks into the noise, or if the faint tones that it left out would make another command. It can still guess wrong, mainly in three ways. If part of a whistle quickly drops to under about three times the noise, what's left often passes for another command, as half a `flap` does for `come`. So can the middle of a whistle that fills the recording, if both of its ends are suddenly and equally faint. And if a whistle fades until another tone is a third as loud as it, that tone can count as part of the tune.
+**A whistle's ends may each take up to 0.1 s, and up to a fifth of its length.** A steady note that dies away that quickly has ended, so what comes next is measured against the volume that it had before. A slower end is a fade, and a beep or an echo may then count as part of the tune. With a quarter of the whistle's volume, a beep that sounds during a soft end or an echo loses about 1 recording in 30, most of them very short or with a rest.
+
+Beyond those limits, the parrot would rather miss a command than obey the wrong one. It nearly always sits still if the whistle slowly sinks into the noise, or if the faint tones that it left out would make another command. It can still guess wrong, mainly in three ways. If part of a whistle quickly drops to under about three times the noise, what's left often passes for another command, as half a `flap` does for `come`. So can the middle of a whistle that fills the recording, if both of its ends are suddenly and equally faint. And if a whistle fades until another tone is a third as loud as it, that tone can count as part of the tune.
 
 ### The network
 The recording becomes a grid of 16 slices of time by 24 semitones (`whistle.features`), and 270 templates score it. The network, `whistle.rom`, holds 105,300 weights in 21,682 bytes, and needs 1.6 KB of working memory, besides the stack and the recording.
@@ -92,11 +94,13 @@ fn main() {
 | `stream.listen(piece, obey)` | Takes the next 16 kHz samples, of any number, and keeps no hold on your buffer. It calls `obey` with a `Report` for each command, once and in order. |
 | `stream.restart()` | Drops any unreported whistle, and behaves from then on as a new stream with the same least volume. |
 
-A report's `start` and `end` count samples from the stream's beginning, and are right to within 30 ms for a clean whistle. It comes about 0.37 s after the whistle's end, or up to 0.44 s if there's a knock just then.
+A report's `start` and `end` count samples from the stream's beginning, and are right to within 30 ms for a clean whistle. It comes about 0.37 s after the whistle's end, or up to 0.44 s if there's a knock or a swelling tone just then. If another tone hides a soft end, the report leaves that part out.
 
 The tunes are those above, with the same rules for a held note and a cuckoo's call. A whistle lasts 0.2 to 2 s, at any amplitude from 300 up, and may have rests of up to 0.3 s. It needs a pause of 0.4 s on both sides, so one that starts in the first 0.3 s is ignored. No part of a tune of over 2.5 s is obeyed, within the limits on faint sound below.
 
-The parrot listens through knocks of up to 50 ms that are 0.1 s from any whistle, an offset of up to 8,000, and 50 or 60 Hz hum. As with a recording, it's reliable with a beep, an echo or noise of up to a quarter of the whistle's volume, or a whine of up to a fifth.
+The parrot listens through knocks of up to 50 ms that are 0.1 s from any whistle, an offset of up to 8,000, and 50 or 60 Hz hum. As with a recording, it's reliable with a beep, an echo or noise of up to a quarter of the whistle's volume, or a whine of up to a fifth, and the whistle's ends may be as soft.
+
+An echo that begins before the whistle's pause is over isn't obeyed, even if it goes on for longer. So a much fainter whistle is ignored if it repeats part of the last one, comes just after a tone as loud as itself, and ends when such an echo could. That pause takes about 0.36 s, but an echo that hides a soft end can bring it down to 0.3 s. Three echoes that garble each other still get a false report about once in 1,000 whistles.
 
 ### The least volume
 By default the parrot obeys a whistle however faint it is, even from the next room or as a late echo. To have it heed only what's loud enough, give the stream a least volume:
@@ -108,8 +112,10 @@ It's an amplitude from 0 to 32,767, and the default of 0 shuts nothing out. Any 
 **Sound that's quieter than the least volume counts as silence.** In any key, a clean, steady whistle of at least six fifths of it gets the same report as with none, and as soon. One of four fifths or less isn't reported, and one in between may be. An offset, hum, or a knock in a pause doesn't make a whistle count as louder. But a whistle's volume is what reaches the microphone, so an echo or a whine that sounds along with it does change that. An echo of a quarter changes it by up to a quarter either way, and a whine by up to its own amplitude, even if it's under the least volume. So leave room for them.
 
 Half of one command can be all of another, so there are two exceptions:
-- A tune that gradually sinks under the least volume is still followed. It's obeyed if most of it is loud enough, and usually ignored if a whole note or phrase is too quiet.
-- Quiet whistling within a pause's length of yours stops a command if the two could add up to another, as a rise and a quiet fall do to `flap`. If someone is whistling all the time, that loses 3 to 5% of your commands.
+- A tune that gradually sinks under the least volume is still followed, and so is one that steps under it while its pitch runs straight on. It's obeyed if most of it is loud enough, and usually ignored if a whole note or phrase is too quiet. So a least volume may lose a clean whistle, but doesn't turn it into another command, if its volume changes within the limits below. In noise or a whine, a step can still do that.
+- Quiet whistling within a pause's length of yours stops a command if the two could add up to another, as a rise and a quiet fall do to `flap`. If someone is whistling all the time, that loses about 5% of your commands.
+
+A beep of up to four fifths of the least volume is silence beside a soft end too. But if it sounds during that end, and is over two fifths as loud as the whistle, it can pass for more of the tune. That loses a few commands in 100, and changes about 1 in 1,000.
 
 ### How faint part of a stream's whistle may be
 **In a stream, sound is part of the whistle if it's over two fifths as loud as the whistle next to it, and a gradual fade may go down to an eighth.** A recording's limits are a third and a thirtieth. The fade has to be spread over at least half of the whistle, and stay about three times as loud as any noise, whine or echo. With a least volume, most of the whistle has to reach that too.
@@ -128,11 +134,23 @@ Of the demo's 30,000 whistles, the stream misses 2, and it does the wrong thing 
 | A part that's suddenly too faint | 12% | 0.1% |
 | The same, in the five scenes | 11% to 24% | 0.1% to 2.5% |
 
-test/rooms.sh plays 2,000 whistles of any length, key and volume against each thing in the room, at its limit. An echo loses up to 5 of them, and the others lose none. With an echo, a whine and noise all at their limits together, 44 are missed, one is wrong and one is late.
+test/rooms.sh plays 2,000 whistles of any length, key and volume against each thing in the room, at its limit. An echo loses up to 5 of them, and the others lose none. With an echo, a whine and noise all at their limits together, 21 are missed and one is wrong.
 
-test/least_volume.sh plays 1,000 whistles near the least volume in each trial. At six fifths of it, noise loses none and an echo of a quarter loses 14, as when it cancels a note of a `chime`. At four fifths, none is reported through knocks, hum, noise, a whine or a beep. An echo of a quarter can lift such a whistle to the least volume, and about 1 in 1,000 is then reported.
+test/least_volume.sh plays 1,000 whistles near the least volume in each trial. At six fifths of it, noise loses none and an echo of a quarter loses 11, as when it cancels a note of a `chime`. At four fifths, none is reported through knocks, hum, noise, a whine or a beep. An echo of a quarter can lift such a whistle to the least volume, and about 1 in 1,000 is then reported.
 
-A stream keeps 3,704 bytes between pieces, with the network's working memory, and allocates nothing after `Stream.new`. `listen` has the same limits on its stack as `hear`. An hour of sound takes about 0.6 s, or up to 1 s in pieces of one sample.
+test/clear.sh plays 2,000 whistles in each of its trials. These have soft ends. Two in the last row are taken for another command, and no others are:
+
+| Beside the whistle | Missed in a recording | Missed in a stream |
+|-|-|-|
+| A beep of a quarter, before or after it | 5 | None |
+| The same, during one of its ends | 70 | 2 |
+| An echo of a quarter | 68 | 9 |
+| A beep under the least volume, before or after it | | 1 |
+| The same, during one of its ends | | 40 |
+
+Of 4,000 streams with two or three echoes, 57 lose their whistle and none has a false report. Of 4,000 clean whistles that sink or step under the least volume, half are missed and none is changed.
+
+A stream keeps 3,728 bytes between pieces, with the network's working memory, and allocates nothing after `Stream.new`. `listen` has the same limits on its stack as `hear`. An hour of sound takes about 0.6 s, or up to 1 s in pieces of one sample.
 
 ## Speed
 By default, a group's table stays in memory, which suits any processor. If you pass `:wide` to `Runner.new`, `Listener.new` or `multiply`, it's held in vector registers, where one instruction looks up 64 weights (planes.stet). That's quick with AVX-512, but it's **slow without it**, as on most laptops, and it takes more stack. The results are the same either way.
@@ -154,7 +172,7 @@ The vector code adds about 400 KB to an x86-64 program, since it has a version f
 
 The demo draws each command as the parrot hears it, and then plays it 30,000 made-up whistles and 15,000 other sounds. Listening to them takes about 0.2 s. The parrot misses 4 whistles, and never does the wrong thing. The demo also plays them as one stream of 15 hours, with pauses, which takes under 10 s. The parrot hasn't been tried on real recordings.
 
-test/scenes.sh plays it 6,000 whistles in each of five scenes. In a room whose echoes are 10 dB below the whistle and last half a second, it obeys nearly 99%. With fainter echoes, a beep or a whine, it obeys over 99.5%. It takes none of those for another command. Of 6,000 whistles with a part that's suddenly too faint, it ignores most, and takes 13 for another. When such whistles are played in the five scenes, it takes from 0.4% to 2.4% for another. It takes none of 6,000 clean cuckoo's calls for another command, and obeys over 99% of 6,000 falls with a break of up to 15%.
+test/scenes.sh plays it 6,000 whistles in each of five scenes. In a room whose echoes are 10 dB below the whistle and last half a second, it obeys over 99%. With fainter echoes, a beep or a whine, it obeys at least 99.5%. It takes none of those for another command. Of 6,000 whistles with a part that's suddenly too faint, it ignores most, and takes 15 for another. When such whistles are played in the five scenes, it takes from 0.4% to 2.4% for another. It takes none of 6,000 clean cuckoo's calls for another command, and obeys over 99% of 6,000 falls with a break of up to 15%.
 
 The first benchmark runs a random network of the same size 50,000 times. That takes about 0.15 s with `:wide`, against 0.9 s for plain multiplication by unpacked weights. The second times the calls in the table above, and `tmp/load unusual` times tiny and huge ones. It asks for `:wide`, unless you add `--narrow`.
 
@@ -165,7 +183,7 @@ The first benchmark runs a random network of the same size 50,000 times. That ta
 - **Loading.** `load` accepts exactly the images that follow the format. It refuses inconsistent dimensions and impossible weight bytes, and a good image is refused wherever it's cut short.
 - **Hearing.** A recording of all zeros gives an empty grid, and `hear` ignores it. `hear` only returns the command that the network scores above zero and above all the others, and only if the grid has tones at least three bands apart. Each band is a semitone wide, so a tune of just over two semitones can pass. That the grid shows the tune that was whistled, and that `hear` ever obeys, is only tested.
 - **Streams.** A stream's reports, and all that it keeps, are the same wherever it's cut into pieces. The reports are in order and never overlap, and none starts in the first 0.3 s or spans over 2.5 s. A restart leaves exactly a new stream with the same least volume, but for the network's working memory, which can't change an answer. That it ever reports a whistle, that the command is the right one, and that `listen` calls your function just once for each report, is only tested.
-- **The least volume.** Sound under the least volume should count as silence, but only part of that is proved: a new or restarted stream reports nothing until some sample reaches its least volume. After one such sample, even from a knock, an offset or hum, it's only tested that quiet sound isn't obeyed and doesn't disturb a louder whistle. REVIEWS.md has cases where both fail.
+- **The least volume.** Sound under the least volume should count as silence, but only part of that is proved: a new or restarted stream reports nothing until some sample reaches its least volume. After one such sample, even from a knock, an offset or hum, it's only tested that quiet sound isn't obeyed and doesn't disturb a louder whistle.
 - **No crashes.** No image makes `load` panic or run forever, and no recording does that to `hear` or `features`. Nor do any inputs of the right size to `multiply` or `run`. No sample does that to a stream, however long it has run. `pack`, `unpack`, `Runner.new` and `restart` never panic either.
 
 The proofs are about the source code, so they trust the compiler to turn it into each processor's instructions. They assume that memory doesn't run out. model.stet and proofs/ hold their terms and lemmas.
@@ -179,11 +197,11 @@ The compiler also checks, on this package's own builds, that `load`, `multiply`,
 - `Listener.new` and `Stream.new` check that the parrot's own image loads, takes a grid and gives six scores.
 
 ## What's only tested
-- How well the parrot hears, and that it sits still for noise, for a held note, and when faint tones would make another command. That's tried on made-up whistles that are steady, fade, swell, dip or suddenly drop, and on steady and dropping ones among echoes, beeps and whines.
+- How well the parrot hears, and that it sits still for noise, for a held note, and when faint tones would make another command. That's tried on made-up whistles that are steady, fade, swell, dip or suddenly drop, and on steady, soft-ended and dropping ones among echoes, beeps and whines.
 - That a clean cuckoo's call is never taken for another command. That's tried on made-up calls of any key, fall and rhythm.
 - That the features equal those of a plain version, on made-up whistles and generated sounds. No proof says which cells a tone fills.
-- How well it hears a stream: its commands, their positions, how soon they come, and that it sits still for songs, knocks and half whistles.
-- That a whistle of six fifths of the least volume gets the same report as with none, and that a least volume of 0 is the same as none.
+- How well it hears a stream: its commands, their positions, how soon they come, and that it sits still for songs, knocks, echoes and half whistles.
+- That a whistle of six fifths of the least volume gets the same report as with none, that a least volume of 0 is the same as none, and that one never turns a clean whistle into another command.
 - That a stream fits in 4 KB. test/stack.sh counts what it allocates.
 - Which reason a refusal gives.
 - That your program can only multiply by the weights of an image that `load` accepted. The compiler keeps it from the package's hidden names, and test/importer.sh checks that only the calls on this page are public.
