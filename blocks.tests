@@ -1,13 +1,8 @@
-import math { tau }
 import random
-
-fn sine(hertz: F64, amplitude: F64, at: Int) -> F64 {
-  amplitude * (tau * hertz * F64(at) / 16_000.0).sin()
-}
+import ./demo/waves { clipped, samples_of, sine }
 
 fn block_of(sound: fn(Int) -> F64, least_volume: Volume = 0) -> Block {
-  window = List.filled_by(window_size, at => i16(sound(at).round().to_int_clamped(-32_768, 32_767)))
-  measure(window, least_volume)
+  measure(samples_of(clipped(List.filled_by(window_size, at => sound(at)))), least_volume)
 }
 
 test "a tone's pitch is right to a tenth of a semitone, from a whisper to a clipped shriek" {

@@ -1,12 +1,9 @@
-import math { tau }
 import random
+import ./demo/waves { clipped, samples_of, shaped }
 import ./plain
 
 fn tone(hertz: F64, size: Size, amplitude: F64 = 9000.0) -> List<i16> {
-  List.filled_by(size, at => {
-    wave = amplitude * (tau * hertz * F64(at) / 16_000.0).sin()
-    i16(wave.to_int_clamped(-32_768, 32_767))
-  })
+  samples_of(clipped(waves.tone(hertz, amplitude, size)))
 }
 
 fn silence(size: Size) -> List<i16> { List.filled(size, 0) }
@@ -78,12 +75,7 @@ test "a quieter note is kept, unless it's suddenly under a third as loud" {
 
 // A note whose amplitude falls evenly in decibels, from 30,000 to about 900.
 fn fading_note() -> List<i16> {
-  var note = tone(1400.0, 3584, 30_000.0)
-  for at, edit sample in note[..] {
-    sample = i16((F64(sample) * (F64(-at) / 700.0).exp2()).to_int_clamped(-30_000, 30_000))
-  }
-
-  note
+  samples_of(shaped(waves.tone(1400.0, 30_000.0, 3584), played => (-5.12 * played).exp2()))
 }
 
 test "a far quieter note is kept if the whistle fades to it, unless there's a long gap" {

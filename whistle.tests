@@ -1,26 +1,22 @@
-import math { tau }
 import random
 import ./demo/clean
 import ./demo/made_up { Distraction, Volumes }
 import ./demo/scenes { Scene }
+import ./demo/waves { Sound, samples_of, scaled, shaped, sweep, tone }
 import ./plain
+import ./tests/sounds { answer_to, beep, echo_of, mixed, silence, tune }
 
 // Plays each note for the same time. A note is in semitones above 1,000 Hz, and none is a rest.
-fn play(notes: [Int?]) -> List<i16> {
-  var recording = List<i16>(), phase = 0.0
-  for note in notes {
-    step = note.map(semitones => tau * 1000.0 * F64(2).pow(F64(semitones) / 12.0) / 16_000.0)
-    for _ in 0..6400 / notes.size {
-      phase = if step is some(radians) { phase + radians } else { 0.0 }
-      recording.push(i16((9000.0 * phase.sin()).to_int_clamped(-9000, 9000)))
-    }
-  }
+fn play(notes: [Int?]) -> Sound {
+  wave = sweep(1000.0, 6400, played => {
+    F64(try notes[waves.rounded((played * F64(notes.size)).floor())])
+  })
 
-  recording
+  scaled(wave, 9000.0)
 }
 
 fn heard(notes: [Int?]) -> Command? {
-  recording = play(notes)
+  recording = samples_of(play(notes))
   var listener = Listener.new(), wide_listener = Listener.new(:wide)
   command = listener.hear(recording)
   expect wide_listener.hear(recording) == command
@@ -47,14 +43,7 @@ test "one held note is never a command, in any key" {
 // Plays each note as `play` does, but with a volume that goes evenly in decibels from `start` to
 // `end`.
 fn heard_fading(notes: [Int?], start: F64, end: F64) -> Command? {
-  var recording = play(notes), listener = Listener.new()
-  size = F64(recording.size)
-  for at, edit sample in recording {
-    sample =
-      i16((F64(sample) * start * (end / start).pow(F64(at) / size)).to_int_clamped(-9000, 9000))
-  }
-
-  listener.hear(recording)
+  answer_to(shaped(play(notes), played => start * (end / start).pow(played)))
 }
 
 test "half of a fading flap or bow isn't taken for a rise or a fall" {
@@ -63,42 +52,10 @@ test "half of a fading flap or bow isn't taken for a rise or a fall" {
   expect heard_fading([8, 6, 4, 2, 0, 2, 4, 6, 8], start, end) == :bow
 }
 
-// Half a second of a sine wave that spans 9 semitones from 1,000 Hz. Its amplitude is 6,000 times
-// its volume, which is a function of the fraction that has been played.
-fn plain_whistle(command: Command, volume: fn(F64) -> F64) -> List<F64> {
-  var phase = 0.0
-  List.filled_by(8000, at => {
-    time = F64(at) / 8000.0
-    height = made_up.height_of(command, time) else return 0.0
-    phase += tau * 1000.0 * (9.0 * height / 12.0).exp2() / 16_000.0
-    6000.0 * volume(time) * phase.sin()
-  })
-}
-
-fn steady_whistle(command: Command) -> List<F64> { plain_whistle(command, _ => 1.0) }
-
-fn samples_in(time: Duration) -> Size { 16 * time.ms() }
-
-fn silence(time: Duration) -> List<F64> { List.filled(samples_in(time), 0.0) }
-
-fn tone(hertz: F64, amplitude: F64, size: Size) -> List<F64> {
-  List.filled_by(size, at => amplitude * (tau * hertz * F64(at) / 16_000.0).sin())
-}
-
-fn answer_to(sound: [F64]) -> Command? {
-  recording = sound.map(sample => i16(sample.round().to_int() else panic("it's finite")))
-  var listener = Listener.new()
-  listener.hear(recording)
-}
-
 // Half a second of one note. It's sharp by a number of semitones, which is a function of the
 // fraction that has been played.
-fn held_note(hertz: F64, sharpness: fn(F64) -> F64) -> List<F64> {
-  var phase = 0.0
-  List.filled_by(8000, at => {
-    phase += tau * hertz * (sharpness(F64(at) / 8000.0) / 12.0).exp2() / 16_000.0
-    6000.0 * phase.sin()
-  })
+fn held_note(hertz: F64, sharpness: fn(F64) -> F64) -> Sound {
+  scaled(sweep(hertz, 8000, played => sharpness(played)), 6000.0)
 }
 
 test "a held note that strays by half a semitone and comes back isn't a flap or a bow" {
@@ -149,34 +106,31 @@ test "a fall of 5 to 13 semitones is chime in two notes, and stay in a glide" {
 test "a whistle is obeyed in spite of an echo" {
   command = each(Command.all)
   (volume, delay) = each((0.1, 150ms), (0.2, 100ms))
-  direct = silence(500ms) + steady_whistle(command) + silence(500ms)
-  delayed = silence(delay) + direct
-  expect answer_to(List.filled_by(direct.size, at => direct[at] + volume * delayed[at])) == command
+  direct = silence(500ms) + tune(command) + silence(500ms)
+  expect answer_to(mixed(direct, echo_of(direct, volume, delay))) == command
 }
 
 test "a whistle is obeyed in spite of a faint beep before it" {
   command = each(Command.all)
-  before = silence(100ms) + tone(2000.0, 600.0, samples_in(100ms)) + silence(300ms)
-  expect answer_to(before + steady_whistle(command) + silence(500ms)) == command
+  before = silence(100ms) + beep(2000.0, 600.0, 100ms) + silence(300ms)
+  expect answer_to(before + tune(command) + silence(500ms)) == command
 }
 
 test "a whistle from the first sample is obeyed in spite of a faint whine" {
   command = each(Command.all)
-  sound = steady_whistle(command) + silence(each(150ms, 500ms))
-  whine = tone(1400.0, 750.0, sound.size)
-  expect answer_to(List.filled_by(sound.size, at => sound[at] + whine[at])) == command
+  sound = tune(command) + silence(each(150ms, 500ms))
+  expect answer_to(mixed(sound, tone(1400.0, 750.0, sound.size))) == command
 }
 
 test "a whistle that fades to an eighth is obeyed" {
   command = each(Command.all)
-  fading = plain_whistle(command, time => F64(0.125).pow(time))
+  fading = shaped(tune(command), time => F64(0.125).pow(time))
   expect answer_to(silence(500ms) + fading + silence(500ms)) == command
 }
 
 test "a whistle that swells and fades is obeyed, even with no silence around it" {
   command = each(Command.all)
-  expect answer_to(plain_whistle(command, time => F64(0.2).pow((2.0 * time - 1.0).abs())))
-    == command
+  expect answer_to(shaped(tune(command), time => F64(0.2).pow((2.0 * time - 1.0).abs()))) == command
 }
 
 test "any gradual whistle is obeyed, with or without silence on each side" (seed: u32) {
@@ -188,7 +142,7 @@ test "any gradual whistle is obeyed, with or without silence on each side" (seed
   levels = List.filled_by(3, _ => F64(0.22).powi(rng.below(3)))
   volumes = Volumes { start: levels[0], middle: levels[1], end: levels[2] }
   margins = List.filled_by(2, _ => silence(if rng.chance(0.8) { 0s } else { 50ms }))
-  expect answer_to(margins[0] + plain_whistle(command, time => volumes.at(time)) + margins[1])
+  expect answer_to(margins[0] + shaped(tune(command), time => volumes.at(time)) + margins[1])
     == command
 }
 
@@ -197,22 +151,22 @@ test "a whistle with a suddenly fainter half is never taken for another command"
   command = each(Command.all)
   (first, second) = each((1.0, 0.25), (0.25, 1.0), (1.0, 0.02), (0.02, 1.0))
   turn = if command is :preen { 0.36 } else { 0.5 }
-  sound = plain_whistle(command, time => if time < turn { first } else { second })
+  sound = shaped(tune(command), time => if time < turn { first } else { second })
   answer = answer_to(sound)
   expect answer is none or answer == command
 }
 
 test "a faint beep doesn't make the louder half of a flap or a bow pass for a command" {
   command = each(Command.flap, Command.bow)
-  sound = plain_whistle(command, time => if time < 0.5 { 1.0 } else { 0.2 })
-  beep = tone(2000.0, 60.0, samples_in(100ms))
-  expect answer_to(beep + silence(300ms) + sound + silence(100ms)) is none
+  sound = shaped(tune(command), time => if time < 0.5 { 1.0 } else { 0.2 })
+  faint = beep(2000.0, 60.0, 100ms)
+  expect answer_to(faint + silence(300ms) + sound + silence(100ms)) is none
 }
 
 test "a faint beep long before a fading flap doesn't make it pass for a rise" {
-  fading = plain_whistle(:flap, time => F64(0.04).pow(time))
-  beep = tone(2000.0, 60.0, samples_in(100ms))
-  answer = answer_to(beep + silence(2500ms) + fading + silence(100ms))
+  fading = shaped(tune(:flap), time => F64(0.04).pow(time))
+  faint = beep(2000.0, 60.0, 100ms)
+  answer = answer_to(faint + silence(2500ms) + fading + silence(100ms))
   expect answer is none or answer == :flap
 }
 
@@ -236,23 +190,18 @@ test "a whistle with soft ends gives the plain version's grid, alone or with fai
   set_time_limit(120s)
   var rng = random.new(seed), grid = [i16(0); feature_count]
   (ends, faintest) = (made_up.between(edit rng, 0.01, 0.2), F64(0.2).powi(rng.below(2)))
-  soft = plain_whistle(Command.all[rng.below(Command.all.size)], time => {
+  soft = shaped(tune(Command.all[rng.below(Command.all.size)]), time => {
     faintest.pow(time) * min(min(time, 1.0 - time) / ends, 1.0)
   })
 
   var sound = silence(50ms) + soft + silence(300ms)
-  other = if rng.chance(0.5) {
-    soft.map(sample => sample / 4.0)
-  } else {
-    tone(1200.0, 1500.0, sound.size)
-  }
+  other = if rng.chance(0.5) { scaled(soft, 0.25) } else { tone(1200.0, 1500.0, sound.size) }
 
   start = rng.below(sound.size) * rng.below(2)
-  if rng.chance(0.8) {
-    for at, sample in other.first_items(sound.size - start) { sound[start + at] += sample }
-  }
+  heard_part = other.first_items(sound.size - start)
+  if rng.chance(0.8) { waves.add(edit sound[start..], heard_part) }
 
-  recording = sound.map(sample => i16(sample.round().to_int() else panic("it's finite")))
+  recording = samples_of(sound)
   features(recording, edit grid)
   expect grid[..] == plain.features(recording)
 }

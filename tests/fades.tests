@@ -1,5 +1,6 @@
 import whistle { Command }
-import ./sounds { Sound, answer_to, expect_reports, pause, reports_of, shaped, tune }
+import ../demo/waves { Sound, shaped }
+import ./sounds { answer_to, expect_reports, pause, reports_of, tune }
 
 // It falls evenly in decibels to this fraction of its volume.
 fn fading(command: Command, time: Duration, faintest: F64) -> Sound {

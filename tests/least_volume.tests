@@ -1,7 +1,8 @@
 import whistle { Command, Report, Stream, Volume }
+import ../demo/waves { Sound, samples_of, shaped, tone }
 import ./sounds {
-  Sound, echo_of, expect_reports, mixed, noise, pause, play, reports_however_cut, reports_of,
-  placed, samples_of, shaped, silence, tone, tune, with_ends,
+  echo_of, expect_reports, mixed, noise, pause, placed, play, reports_however_cut, reports_of,
+  silence, tune, with_ends,
 }
 
 fn heeded(sound: [F64], least_volume: Volume = 2000) -> List<Report> {

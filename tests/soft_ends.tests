@@ -1,7 +1,7 @@
 import whistle { Command }
+import ../demo/waves { Sound, tone }
 import ./sounds {
-  Sound, answer_to, echo_of, expect_reports, mixed, placed, reports_however_cut, samples_in, tone,
-  tune, with_ends,
+  answer_to, beep, echo_of, expect_reports, mixed, placed, reports_however_cut, tune, with_ends,
 }
 
 // It's from 1 s to 1.5 s.
@@ -9,8 +9,8 @@ fn softly(whistled: [F64], ends: Duration) -> Sound {
   placed(with_ends(whistled, ends), 1s, 2500ms)
 }
 
-fn beep(hertz: F64, start: Duration, time: Duration) -> Sound {
-  placed(tone(hertz, 1500.0, samples_in(time)), start, 2500ms)
+fn faint_beep(hertz: F64, start: Duration, time: Duration) -> Sound {
+  placed(beep(hertz, 1500.0, time), start, 2500ms)
 }
 
 fn expect_obeyed(sound: [F64], command: Command, ends: Duration) {
@@ -21,12 +21,12 @@ fn expect_obeyed(sound: [F64], command: Command, ends: Duration) {
 test "a faint beep doesn't make a rise with soft ends into flap" {
   set_time_limit(120s)
   (ends, hertz, time) = each((100ms, 1200.0, 200ms), (50ms, 1000.0, 100ms))
-  expect_obeyed(mixed(softly(tune(:come), ends), beep(hertz, 1600ms, time)), :come, ends)
+  expect_obeyed(mixed(softly(tune(:come), ends), faint_beep(hertz, 1600ms, time)), :come, ends)
 }
 
 test "a faint beep doesn't make a held note with soft ends into come" {
   set_time_limit(120s)
-  sound = mixed(softly(tone(1500.0, 6000.0, 8000), 100ms), beep(1800.0, 1550ms, 200ms))
+  sound = mixed(softly(tone(1500.0, 6000.0, 8000), 100ms), faint_beep(1800.0, 1550ms, 200ms))
   expect reports_however_cut(sound) == []
   expect answer_to(sound) is none
 }

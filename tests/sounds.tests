@@ -1,14 +1,11 @@
-// Plain sounds to make streams of, and ways to play them to the parrot.
-import math { tau }
+// Plain sounds to make recordings and streams of, and ways to play them to the parrot.
 import random
 import whistle { Command, Listener, Report, Stream, Volume }
-import ../demo/made_up
+import ../demo/waves { Sound, samples_in, samples_of, scaled }
 
-pub type Sound = List<F64>
+fn size_of(time: Duration) -> Size { samples_in(time.float_seconds()) }
 
-pub fn samples_in(time: Duration) -> Size { 16 * time.ms() }
-
-pub fn silence(time: Duration) -> Sound { List.filled(samples_in(time), 0.0) }
+pub fn silence(time: Duration) -> Sound { List.filled(size_of(time), 0.0) }
 
 pub fn pause() -> Sound { silence(500ms) }
 
@@ -20,17 +17,11 @@ pub fn tune(
   span: F64 = 9.0,
   low: F64 = 1000.0,
 ) -> Sound {
-  size = samples_in(time)
-  var phase = 0.0
-  List.filled_by(size, at => {
-    height = made_up.height_of(command, F64(at) / F64(size)) else return 0.0
-    phase += tau * low * (span * height / 12.0).exp2() / 16_000.0
-    amplitude * phase.sin()
-  })
+  scaled(waves.whistled(command, low, size_of(time), span), amplitude)
 }
 
-pub fn tone(hertz: F64, amplitude: F64, size: Size) -> Sound {
-  List.filled_by(size, at => amplitude * (tau * hertz * F64(at) / 16_000.0).sin())
+pub fn beep(hertz: F64, amplitude: F64, time: Duration) -> Sound {
+  waves.tone(hertz, amplitude, size_of(time))
 }
 
 pub fn noise(amplitude: Int, size: Size) -> Sound {
@@ -39,32 +30,24 @@ pub fn noise(amplitude: Int, size: Size) -> Sound {
 }
 
 // It's as long as the first sound.
-pub fn mixed(sound: [F64], other: [F64]) -> Sound {
-  List.filled_by(sound.size, at => sound[at] + other[at])
-}
-
-// Its volume is a function of the fraction that has been played.
-pub fn shaped(sound: [F64], volume: fn(F64) -> F64) -> Sound {
-  List.filled_by(sound.size, at => sound[at] * volume(F64(at) / F64(sound.size)))
+pub fn mixed(take sound: Sound, other: [F64]) -> Sound {
+  heard = other[..sound.size]
+  waves.add(edit sound, heard)
+  sound
 }
 
 // Its volume rises evenly from zero over this time, and falls evenly to zero over as long.
 pub fn with_ends(sound: [F64], time: Duration) -> Sound {
-  part = F64(samples_in(time)) / F64(sound.size)
-  shaped(sound, played => min(min(played, 1.0 - played) / part, 1.0))
+  waves.ramped(sound, F64(size_of(time)), F64(size_of(time)))
 }
 
 // Returns a sound of this length, which is silent but for the part that begins at `start`.
 pub fn placed(part: [F64], start: Duration, length: Duration) -> Sound {
-  silence(start) + part + List.filled(samples_in(length - start) - part.size, 0.0)
+  silence(start) + part + List.filled(size_of(length - start) - part.size, 0.0)
 }
 
 pub fn echo_of(sound: [F64], volume: F64, delay: Duration) -> Sound {
-  silence(delay) + sound.map(sample => volume * sample)
-}
-
-pub fn samples_of(sound: [F64]) -> List<i16> {
-  sound.map(sample => i16(sample.round().to_int() else panic("it's finite")))
+  silence(delay) + scaled(sound, volume)
 }
 
 pub fn answer_to(sound: [F64]) -> Command? {
@@ -101,7 +84,6 @@ pub fn reports_however_cut(sound: [F64], stream: Stream = Stream.new()) -> List<
 pub fn expect_reports(reports: [Report], expected: [(Command, Int, Int)], slack: Duration = 30ms) {
   expect reports.map(report => report.command) == expected.map(report => report.0)
   for at, (_, start, end) in expected {
-    expect max((reports[at].start - start).abs(), (reports[at].end - end).abs())
-      <= samples_in(slack)
+    expect max((reports[at].start - start).abs(), (reports[at].end - end).abs()) <= size_of(slack)
   }
 }

@@ -1,8 +1,9 @@
 import random
 import whistle { Command, Report, Stream }
+import ../demo/waves { Sound, samples_in, samples_of, shaped, tone }
 import ./sounds {
-  Sound, echo_of, expect_reports, mixed, noise, pause, play, reports_however_cut, reports_of,
-  samples_in, samples_of, shaped, silence, tone, tune,
+  echo_of, expect_reports, mixed, noise, pause, play, reports_however_cut, reports_of, silence,
+  tune,
 }
 
 fn every_command() -> Sound {
@@ -109,7 +110,7 @@ test "a held note is ignored, and a small cuckoo's call is chime or is ignored" 
 test "a knock anywhere in the closing pause doesn't make the report late" {
   set_time_limit(120s)
   gap = each(100ms, 330ms, 350ms, 360ms, 450ms)
-  knock = noise(32_000, samples_in(50ms))
+  knock = noise(32_000, samples_in(0.05))
   sound = pause()
     + knock
     + silence(100ms)
@@ -177,7 +178,7 @@ test "any stream gives the same reports, in order, however it's cut and after an
     sound += if rng.chance(0.8) {
       tune(Command.all[rng.below(6)], time)
     } else {
-      noise(32_000, samples_in(time))
+      noise(32_000, samples_in(time.float_seconds()))
     }
   }
 
