@@ -1,8 +1,8 @@
 // Made-up tunes with a silent rest, and with no wobble or noise.
-import math { tau }
 import random
 import ../whistle { sample_rate }
 import ./made_up { between }
+import ./waves { samples_of, sweep }
 
 // Two held notes, high and then low, with a rest of at least a tenth of the whistle. Most fall only
 // a little, as a real cuckoo does, and some go beyond the parrot's range.
@@ -42,13 +42,8 @@ fn record(edit rng: random.Rng, rest: Rest, pitch: fn(F64) -> F64) -> List<i16> 
   lead = rng.below(sample_rate / 10)
   volume = between(edit rng, 1000.0, 20_000.0)
 
-  var recording = List.filled(lead + size + rng.below(sample_rate / 10), i16(0)), phase = 0.0
-  for at in 0..size {
-    time = F64(at) / F64(size)
-    if rest.start <= time < rest.end { continue }
-    phase += tau * 700.0 * (pitch(time) / 12.0).exp2() / F64(sample_rate)
-    recording[lead + at] = i16((volume * phase.sin()).to_int() else panic("it's finite"))
-  }
-
-  recording
+  wave = sweep(700.0, size, time => if rest.start <= time < rest.end { none } else { pitch(time) })
+  var sound = List.filled(lead + size + rng.below(sample_rate / 10), 0.0)
+  waves.add(edit sound[lead..], wave, volume)
+  samples_of(sound.map(sample => sample.trunc()))
 }

@@ -1,9 +1,9 @@
 // Made-up whistles among fainter tones, or with a faint part of their own. Each scene has its own
 // pitches, volumes and times.
-import math { tau }
 import random
-import ../whistle { Command, sample_rate }
+import ../whistle { Command }
 import ./made_up { Volumes, between }
+import ./waves { Sound, add, rounded, samples_in, samples_of }
 
 pub type Scene = live_room | dry_room | echo | beep | whine
 
@@ -30,31 +30,31 @@ pub fn record(
   start = if rng.chance(0.5) { 0 } else { samples_in(padding) }
   end = start + tune.size
   var sound = List.filled(end + samples_in(padding), 0.0)
-  mix(edit sound[start..], tune, 1.0)
+  add(edit sound[start..], tune)
 
   match scene {
     :live_room => add_room(edit rng, edit sound[start..], tune, decibels: -10.0, decay_time: 0.5)
     :dry_room => add_room(edit rng, edit sound[start..], tune, decibels: -15.0, decay_time: 0.3)
     :echo => {
-      delay = samples_in(between(edit rng, 0.02, 0.3))
-      mix(edit sound[start + delay..], tune, between(edit rng, 0.03, 0.2))
+      delay = any_size(edit rng, 0.02, 0.3)
+      add(edit sound[start + delay..], tune, between(edit rng, 0.03, 0.2))
     }
 
     :beep => {
-      size = samples_in(between(edit rng, 0.05, 0.3))
-      gap = samples_in(between(edit rng, 0.0, 0.4))
+      size = any_size(edit rng, 0.05, 0.3)
+      gap = any_size(edit rng, 0.0, 0.4)
       at = if start > 0 { start - gap - size } else { end + gap }
-      add_tone(edit rng, edit sound[at..][..size], volume)
+      add_faint_tone(edit rng, edit sound[at..][..size], volume)
     }
 
     :whine => {
-      sound.truncate(end + samples_in(between(edit rng, 0.0, padding)))
-      add_tone(edit rng, edit sound, volume)
+      sound.truncate(end + any_size(edit rng, 0.0, padding))
+      add_faint_tone(edit rng, edit sound, volume)
     }
   }
 
   // It's halved so that the echoes don't make it clip.
-  sound.map(sample => i16((sample / 2.0).to_int() else panic("it's finite")))
+  samples_of(sound.map(sample => (sample / 2.0).trunc()))
 }
 
 // Part of the whistle is suddenly from 4 to 50 times fainter than the rest.
@@ -72,35 +72,32 @@ fn any_part(edit rng: random.Rng, size: Size) -> (Int, Int) {
   if rng.chance(0.5) { (0, turn) } else { (turn, size) }
 }
 
-fn samples_in(seconds: F64) -> Size {
-  Size((seconds * F64(sample_rate)).to_int() else panic("it's finite"))
+// Returns a number of samples. The limits are in seconds.
+fn any_size(edit rng: random.Rng, shortest: F64, longest: F64) -> Size {
+  rounded(between(edit rng, F64(samples_in(shortest)), F64(samples_in(longest))).floor())
 }
 
-fn without_silence(recording: [i16]) -> List<F64> {
+fn without_silence(recording: [i16]) -> Sound {
   first = recording.find_where(sample => sample != 0) else panic("a whistle isn't silent")
   last = recording.find_last_where(sample => sample != 0) else panic("a whistle isn't silent")
   recording[first..last + 1].map(sample => F64(sample))
-}
-
-fn mix(edit sound: [F64], part: [F64], gain: F64) {
-  for at, sample in part { sound[at] += gain * sample }
 }
 
 const echo_count = 60
 
 // The echoes together are this loud, and die away by 60 dB in this many seconds.
 fn add_room(edit rng: random.Rng, edit sound: [F64], tune: [F64], decibels: F64, decay_time: F64) {
-  delays = List.filled_by(echo_count, _ => between(edit rng, 0.003, decay_time))
-  gains = delays.map(delay => between(edit rng, -1.0, 1.0) * F64(10).pow(-3.0 * delay / decay_time))
+  (nearest, farthest) = (F64(samples_in(0.003)), F64(samples_in(decay_time)))
+  delays = List.filled_by(echo_count, _ => between(edit rng, nearest, farthest))
+  gains = delays.map(delay => between(edit rng, -1.0, 1.0) * F64(10).pow(-3.0 * delay / farthest))
   scale = F64(10).pow(decibels / 20.0) / gains.sum(gain => gain * gain).sqrt()
   for at, delay in delays {
-    mix(edit sound[samples_in(delay)..], tune, scale * gains[at])
+    add(edit sound[rounded(delay.floor())..], tune, scale * gains[at])
   }
 }
 
 // It's in the whistles' range, and has up to an eighth of their volume.
-fn add_tone(edit rng: random.Rng, edit sound: [F64], volume: F64) {
-  step = tau * between(edit rng, 700.0, 2650.0) / F64(sample_rate)
-  amplitude = volume * between(edit rng, 0.03, 0.125)
-  for at, edit sample in sound { sample += amplitude * (step * F64(at)).sin() }
+fn add_faint_tone(edit rng: random.Rng, edit sound: [F64], volume: F64) {
+  hertz = between(edit rng, 700.0, 2650.0)
+  waves.add_tone(edit sound, hertz, volume * between(edit rng, 0.03, 0.125))
 }

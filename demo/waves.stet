@@ -57,3 +57,7 @@ pub fn ramped(sound: [F64], rise: F64, fall: F64) -> Sound {
 pub fn add(edit sound: [F64], other: [F64], volume: F64 = 1.0) {
   for at, sample in other { sound[at] += volume * sample }
 }
+
+pub fn add_tone(edit sound: [F64], hertz: F64, amplitude: F64) {
+  for at, edit sample in sound { sample += sine(hertz, amplitude, at) }
+}

@@ -1,11 +1,11 @@
 // Plays clear whistles of any length and key, and fails unless the parrot nearly always obeys.
-import math { tau }
 import parallel
 import random
 import whistle { Command, Listener, Stream, Volume, sample_rate }
 import ./judge
-import ./rooms { any_command, often_extreme, samples_in }
+import ./rooms { any_command, often_extreme }
 import ../../demo/made_up { between }
+import ../../demo/waves { Sound, add, ramped, samples_in, samples_of, shaped, tone }
 
 const take_count = 2000
 
@@ -37,7 +37,7 @@ table Trial              | max_unheard: Int | max_unreported: Int | max_wrong: I
 data Mistakes { unheard: Int = 0, unreported: Int = 0, wrong: Int = 0 }
 
 // A sound, and the one command that's in it.
-data Take { sound: List<F64>, command: Command?, least_volume: Volume = 0 }
+data Take { sound: Sound, command: Command?, least_volume: Volume = 0 }
 
 fn main() -> u8 {
   var code = u8(0)
@@ -56,7 +56,7 @@ fn count_mistakes(trial: Trial) -> Mistakes {
   for _ in 0..take_count {
     played = record(edit rng, trial)
     if trial is not :song | :echoes | :echoes_of_preen and played.least_volume == 0 {
-      answer = listener.hear(played.sound.map(sample => rounded(sample)))
+      answer = listener.hear(samples_of(played.sound))
       if answer != played.command {
         if answer is none { made.unheard += 1 } else { made.wrong += 1 }
       }
@@ -72,8 +72,6 @@ fn count_mistakes(trial: Trial) -> Mistakes {
 
   made
 }
-
-fn rounded(sample: F64) -> i16 { i16(sample.round().to_int() else panic("it's finite")) }
 
 fn commands_in(sound: [F64], least_volume: Volume) -> List<Command> {
   var stream = Stream.new(least_volume: least_volume)
@@ -194,59 +192,44 @@ fn sinking(edit rng: random.Rng, command: Command, shortest: F64) -> Take {
 // In seconds.
 fn any_length(edit rng: random.Rng) -> F64 { 0.2 * F64(10).pow(often_extreme(edit rng, 0.0, 1.0)) }
 
-fn soft_tune(edit rng: random.Rng, command: Command, amplitude: F64) -> List<F64> {
+fn soft_tune(edit rng: random.Rng, command: Command, amplitude: F64) -> Sound {
   seconds = any_length(edit rng)
   steady = tune(edit rng, command, seconds, _ => amplitude)
   softened(edit rng, steady)
 }
 
 // Each end takes up to 0.1 s, and up to a fifth of the sound. Half of them take all of that.
-fn softened(edit rng: random.Rng, sound: [F64]) -> List<F64> {
+fn softened(edit rng: random.Rng, sound: [F64]) -> Sound {
   longest = F64(min(samples_in(0.1), sound.size / 5))
   ends = List.filled_by(2, _ => min(between(edit rng, 1.0, 2.0 * longest), longest))
-  List.filled_by(sound.size, at => {
-    sound[at] * min(min(F64(at) / ends[0], F64(sound.size - at) / ends[1]), 1.0)
-  })
+  ramped(sound, ends[0], ends[1])
 }
 
-fn held_note(edit rng: random.Rng, seconds: F64, amplitude: F64) -> List<F64> {
-  step = tau * between(edit rng, 700.0, 2650.0) / F64(sample_rate)
-  List.filled_by(samples_in(seconds), at => amplitude * (step * F64(at)).sin())
+fn held_note(edit rng: random.Rng, seconds: F64, amplitude: F64) -> Sound {
+  tone(between(edit rng, 700.0, 2650.0), amplitude, samples_in(seconds))
 }
 
-fn beep(edit rng: random.Rng, amplitude: F64) -> List<F64> {
+fn beep(edit rng: random.Rng, amplitude: F64) -> Sound {
   seconds = between(edit rng, 0.05, 0.3)
   held_note(edit rng, seconds, amplitude)
 }
 
 // Its amplitude is a function of the fraction that has been played.
-fn tune(
-  edit rng: random.Rng,
-  command: Command,
-  seconds: F64,
-  amplitude: fn(F64) -> F64,
-) -> List<F64> {
+fn tune(edit rng: random.Rng, command: Command, seconds: F64, amplitude: fn(F64) -> F64) -> Sound {
   span = often_extreme(edit rng, 5.0, 13.0)
   key = between(edit rng, 0.0, 23.0 - span)
-  size = samples_in(seconds)
-  var phase = 0.0
-  List.filled_by(size, at => {
-    time = F64(at) / F64(size)
-    height = made_up.height_of(command, time) else return 0.0
-    phase += tau * 700.0 * ((key + span * height) / 12.0).exp2() / F64(sample_rate)
-    amplitude(time) * phase.sin()
-  })
+  shaped(waves.whistled(command, 700.0, samples_in(seconds), span, key), amplitude)
 }
 
 // In samples. It leaves room for a pause beyond anything that's added.
 const margin = 5 * sample_rate / 4
 
 // The sound ends `margin` before the end, and may start anywhere in a block.
-fn between_pauses(edit rng: random.Rng, sound: [F64]) -> List<F64> {
+fn between_pauses(edit rng: random.Rng, sound: [F64]) -> Sound {
   List.filled(margin + rng.below(1024), 0.0) + sound + List.filled(margin, 0.0)
 }
 
-fn quiet_tune(edit rng: random.Rng, amplitude: F64) -> List<F64> {
+fn quiet_tune(edit rng: random.Rng, amplitude: F64) -> Sound {
   (command, seconds) = (any_command(edit rng), between(edit rng, 0.2, 0.6))
   tune(edit rng, command, seconds, _ => amplitude)
 }
@@ -257,14 +240,10 @@ fn any_gap(edit rng: random.Rng, overlaps: Bool) -> F64 {
 }
 
 // Puts the other sound before or after the whistle, with a gap in seconds that may be negative.
-fn beside(edit rng: random.Rng, whistled: [F64], other: [F64], gap: F64) -> List<F64> {
+fn beside(edit rng: random.Rng, whistled: [F64], other: [F64], gap: F64) -> Sound {
   var sound = between_pauses(edit rng, whistled)
   (end, apart) = (sound.size - margin, samples_in(gap.abs()) * if gap < 0.0 { -1 } else { 1 })
   start = if rng.chance(0.5) { end + apart } else { end - whistled.size - apart - other.size }
-  add(edit sound[start..], other, 1.0)
+  add(edit sound[start..], other)
   sound
-}
-
-fn add(edit sound: [F64], other: [F64], volume: F64) {
-  for at, sample in other { sound[at] += volume * sample }
 }

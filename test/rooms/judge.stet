@@ -1,5 +1,6 @@
 // Plays a stream, and compares its reports with the whistles that were in it.
 import whistle { Report, Stream, sample_rate }
+import ../../demo/waves { samples_of }
 
 // A report is misplaced if it's off by over 30 ms, and late if it takes over 0.5 s.
 pub data Mistakes { missed: Int = 0, wrong: Int = 0, misplaced: Int = 0, late: Int = 0 }
@@ -9,10 +10,8 @@ pub data Heard { report: Report, at: Int }
 
 pub fn play(edit stream: Stream, sound: [F64]) -> List<Heard> {
   var heard = List<Heard>()
-  for at, sample in sound {
-    stream.listen([i16(sample.round().to_int() else panic("it's finite"))], report => {
-      heard.push(Heard { report, at })
-    })
+  for at, sample in samples_of(sound) {
+    stream.listen([sample], report => heard.push(Heard { report, at }))
   }
 
   heard

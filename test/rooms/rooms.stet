@@ -1,8 +1,9 @@
 // Made-up streams of two whistles, of any length, key and volume, with something in their way.
-import math { pi, tau }
+import math { pi }
 import random
 import whistle { Command, Report, sample_rate }
 import ../../demo/made_up { between }
+import ../../demo/waves { Sound, add_tone, samples_in, shaped, whistled }
 
 // Of every 1,000 whistles, the most that may be missed, wrong, off by over 30 ms, or late.
 pub table Room        | max_missed: Int | max_wrong: Int | max_misplaced: Int | max_late: Int {
@@ -30,7 +31,7 @@ pub table Room        | max_missed: Int | max_wrong: Int | max_misplaced: Int | 
 }
 
 // Sound, and the whistles that are in it, with their greatest amplitudes.
-pub data Take { sound: List<F64>, whistles: List<Report>, faintest: F64, loudest: F64 }
+pub data Take { sound: Sound, whistles: List<Report>, faintest: F64, loudest: F64 }
 
 // Returns the start and end of each.
 pub fn Take.pauses(self) -> List<(Int, Int)> {
@@ -114,7 +115,7 @@ pub fn record(edit rng: random.Rng, room: Room) -> Take {
   Take { sound, whistles, faintest, loudest: max(amplitudes[0], amplitudes[1]) }
 }
 
-fn tune(edit rng: random.Rng, command: Command, amplitude: F64, room: Room) -> List<F64> {
+fn tune(edit rng: random.Rng, command: Command, amplitude: F64, room: Room) -> Sound {
   size = samples_in(0.2 * F64(10).pow(often_extreme(edit rng, 0.0, 1.0)))
   span = often_extreme(edit rng, 5.0, 13.0)
   key = often_extreme(edit rng, 0.0, 23.0 - span)
@@ -123,10 +124,7 @@ fn tune(edit rng: random.Rng, command: Command, amplitude: F64, room: Room) -> L
   is_start_faint = rng.chance(0.5)
   ramp = min(between(edit rng, 0.005, 0.1) * F64(sample_rate) / F64(size), 0.15)
 
-  var phase = 0.0
-  List.filled_by(size, at => {
-    time = F64(at) / F64(size)
-    height = made_up.height_of(command, time) else return 0.0
+  shaped(whistled(command, 700.0, size, span, key), time => {
     volume = match room {
       :fade => F64(1.0 / 8.0).pow(shape.depth(time))
       :deep_fade | :fade_into_noise => F64(1.0 / 50.0).pow(shape.depth(time))
@@ -136,8 +134,7 @@ fn tune(edit rng: random.Rng, command: Command, amplitude: F64, room: Room) -> L
       else => 1.0
     }
 
-    phase += tau * 700.0 * ((key + span * height) / 12.0).exp2() / F64(sample_rate)
-    amplitude * volume * phase.sin()
+    amplitude * volume
   })
 }
 
@@ -169,14 +166,15 @@ fn add_knock(edit rng: random.Rng, edit pause: [F64], is_thud: Bool) {
 
 // Someone whistles one tune after another, with short rests.
 pub fn add_whistling(edit rng: random.Rng, edit sound: [F64], amplitude: F64) {
-  var other = List<F64>()
+  var other = Sound()
   while other.size < sound.size {
     other += silence(edit rng, 0.0, 0.3)
     command = any_command(edit rng)
     other += tune(edit rng, command, amplitude, :clean)
   }
 
-  for at, edit sample in sound { sample += other[at] }
+  other.truncate(sound.size)
+  waves.add(edit sound, other)
 }
 
 fn add_noise(edit rng: random.Rng, edit sound: [F64], amplitude: F64) {
@@ -184,12 +182,8 @@ fn add_noise(edit rng: random.Rng, edit sound: [F64], amplitude: F64) {
 }
 
 fn add_echo(edit sound: [F64], delay: Size) {
-  for at in reverse delay..sound.size { sound[at] += sound[at - delay] / 4.0 }
-}
-
-fn add_tone(edit sound: [F64], hertz: F64, amplitude: F64) {
-  step = tau * hertz / F64(sample_rate)
-  for at, edit sample in sound { sample += amplitude * (step * F64(at)).sin() }
+  dry = copy sound[..sound.size - delay]
+  waves.add(edit sound[delay..], dry, 0.25)
 }
 
 pub fn any_command(edit rng: random.Rng) -> Command { Command.all[rng.below(Command.all.size)] }
@@ -201,10 +195,6 @@ pub fn often_extreme(edit rng: random.Rng, low: F64, high: F64) -> F64 {
   low + (high - low) * between(edit rng, -0.125, 1.125).clamp(0.0, 1.0)
 }
 
-fn silence(edit rng: random.Rng, shortest: F64, longest: F64) -> List<F64> {
+fn silence(edit rng: random.Rng, shortest: F64, longest: F64) -> Sound {
   List.filled(samples_in(often_extreme(edit rng, shortest, longest)), 0.0)
-}
-
-pub fn samples_in(seconds: F64) -> Size {
-  Size((seconds * F64(sample_rate)).round().to_int() else panic("it's finite"))
 }
