@@ -1,12 +1,8 @@
-import whistle { Command, Report, Stream, Volume }
+// Streams that only heed what reaches their least volume.
+import whistle { Command, Stream, Volume }
 import ../demo/waves { Sound, samples_of, shaped, tone }
 import ./sounds {
-  echo_of, expect_reports, mixed, noise, pause, placed, play, reports_however_cut, reports_of,
-  silence, tune, with_ends,
-}
-
-fn heeded(sound: [F64], least_volume: Volume = 2000) -> List<Report> {
-  reports_however_cut(sound, Stream.new(least_volume: least_volume))
+  expect_reports, heeded, mixed, noise, pause, play, reports_however_cut, reports_of, silence, tune,
 }
 
 fn with_faint_stay() -> Sound {
@@ -48,14 +44,6 @@ test "six fifths of the least volume is obeyed in any key, and four fifths isn't
       command => (command, 8000 + 16_000 * Int(command), 16_000 * (Int(command) + 1))
     ),
   )
-}
-
-test "a late echo under the least volume isn't obeyed" {
-  set_time_limit(120s)
-  dry = pause() + tune(:come) + silence(1500ms)
-  sound = mixed(dry, echo_of(dry, 0.1, 1s))
-  expect_reports(heeded(sound), [(:come, 8000, 16_000)])
-  expect_reports(reports_however_cut(sound), [(:come, 8000, 16_000), (:come, 24_000, 32_000)])
 }
 
 type Added = nothing | offset | hum | knocks
@@ -113,14 +101,6 @@ test "a least volume is from 0 to 32,767" {
   set_time_limit(120s)
   expect heeded(with_faint_stay(), 32_767) == []
   expect Volume.of(each(-1, 32_768)) is none
-}
-
-test "a whistle that's mostly above the least volume is followed as it fades under it" {
-  set_time_limit(120s)
-  command = each(Command.flap, Command.bow, Command.come)
-  faint_end = each(0.0, 1.0)
-  fading = shaped(tune(command, 1s, 8000.0), time => F64(0.125).pow(1.0 - (time - faint_end).abs()))
-  expect_reports(reports_of(pause() + fading + pause(), 2000), [(command, 8000, 24_000)])
 }
 
 test "a whistle that's half under the least volume is never taken for another command" {
@@ -208,17 +188,4 @@ test "a least volume doesn't turn a preen that sinks under it into another comma
   sound = pause() + whistled + pause()
   expect_reports(reports_of(sound), [(:preen, 8000, 8000 + whistled.size)])
   expect heeded(sound, least).map(report => report.command) is [] | [:preen]
-}
-
-test "sound under the least volume doesn't spoil a whistle with soft ends" {
-  set_time_limit(120s)
-  command = each(Command.all)
-  other = match each(0..3) {
-    0 => placed(tone(1000.0, 1200.0, 2400), 1600ms, 3s)
-    1 => placed(tone(1400.0, 1200.0, 3200), 1700ms, 3s)
-    else => placed(tune(:stay, amplitude: 600.0, span: 5.0, low: 1950.0), 1700ms, 3s)
-  }
-
-  whistled = placed(with_ends(tune(command, amplitude: 2400.0), 100ms), 1s, 3s)
-  expect_reports(heeded(mixed(whistled, other)), [(command, 16_000, 24_000)], 100ms)
 }

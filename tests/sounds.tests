@@ -1,7 +1,7 @@
 // Plain sounds to make recordings and streams of, and ways to play them to the parrot.
 import random
 import whistle { Command, Listener, Report, Stream, Volume }
-import ../demo/waves { Sound, samples_in, samples_of, scaled }
+import ../demo/waves { Sound, rounded, samples_in, samples_of, scaled, sweep }
 
 fn size_of(time: Duration) -> Size { samples_in(time.float_seconds()) }
 
@@ -86,4 +86,27 @@ pub fn expect_reports(reports: [Report], expected: [(Command, Int, Int)], slack:
   for at, (_, start, end) in expected {
     expect max((reports[at].start - start).abs(), (reports[at].end - end).abs()) <= size_of(slack)
   }
+}
+
+// Plays each note for the same time. A note is in semitones above 1,000 Hz, and none is a rest.
+pub fn notes_of(notes: [Int?]) -> Sound {
+  wave =
+    sweep(1000.0, 6400, played => { F64(try notes[rounded((played * F64(notes.size)).floor())]) })
+
+  scaled(wave, 9000.0)
+}
+
+pub fn heeded(sound: [F64], least_volume: Volume = 2000) -> List<Report> {
+  reports_however_cut(sound, Stream.new(least_volume: least_volume))
+}
+
+// Puts a whistle of 0.5 s, with soft ends, from 1 s to 1.5 s of a sound of 2.5 s.
+pub fn softly(whistled: [F64], ends: Duration) -> Sound {
+  placed(with_ends(whistled, ends), 1s, 2500ms)
+}
+
+// Expects both ways to obey a whistle that was placed by `softly`.
+pub fn expect_obeyed(sound: [F64], command: Command, ends: Duration) {
+  expect_reports(reports_however_cut(sound), [(command, 16_000, 24_000)], ends)
+  expect answer_to(sound) == command
 }

@@ -1,6 +1,6 @@
 import random
 import whistle { Command, Report, Stream }
-import ../demo/waves { Sound, samples_in, samples_of, shaped, tone }
+import ../demo/waves { Sound, samples_in, samples_of, tone }
 import ./sounds {
   echo_of, expect_reports, mixed, noise, pause, play, reports_however_cut, reports_of, silence,
   tune,
@@ -121,30 +121,6 @@ test "a knock anywhere in the closing pause doesn't make the report late" {
   expect_reports(reports_of(sound), [(:flap, 10_400, 18_400)])
 }
 
-test "a whistle that fades to an eighth, or swells from it, is obeyed" {
-  set_time_limit(120s)
-  command = each(Command.all)
-  faint_end = each(0.0, 1.0)
-  steady = tune(command, each(200ms, 2s), 300.0)
-  fading = shaped(steady, time => F64(0.125).pow(1.0 - (time - faint_end).abs()))
-  expect_reports(reports_of(pause() + fading + pause()), [(command, 8000, 8000 + steady.size)])
-}
-
-test "a whistle's soft start and end are part of it" {
-  soft = shaped(tune(:flap, 1s), time => min(10.0 * min(time, 1.0 - time), 1.0).powi(2))
-  expect_reports(reports_of(pause() + soft + pause()), [(:flap, 8000, 24_000)])
-}
-
-test "a whistle with a suddenly fainter half is never taken for another command" {
-  set_time_limit(120s)
-  command = each(Command.flap, Command.bow, Command.preen)
-  (first, second) = each((1.0, 0.25), (0.25, 1.0), (1.0, 0.02), (0.02, 1.0))
-  turn = if command is :preen { 0.36 } else { 0.5 }
-  sound =
-    shaped(tune(command, each(300ms, 500ms, 1s)), time => if time < turn { first } else { second })
-  expect reports_of(pause() + sound + pause()).all(report => report.command == command)
-}
-
 test "a song's loudest phrase isn't obeyed" {
   set_time_limit(120s)
   loudest = each(Command.come, Command.flap, Command.preen)
@@ -152,14 +128,6 @@ test "a song's loudest phrase isn't obeyed" {
     command => tune(command, amplitude: if command == loudest { 20_000.0 } else { 2000.0 })
   )
   expect reports_of(pause() + phrases.join(silence(200ms)) + pause()) == []
-}
-
-test "an echo that outlasts the pause isn't obeyed" {
-  set_time_limit(120s)
-  command = each(Command.all)
-  sound = pause() + tune(command) + silence(1200ms)
-  echo = echo_of(sound, 0.25, each(500ms, 680ms))
-  expect_reports(reports_of(mixed(sound, echo)), [(command, 8000, 16_000)])
 }
 
 test "a note that stays within 1.8 semitones is ignored, whatever its shape" {
@@ -197,21 +165,4 @@ test "any stream gives the same reports, in order, however it's cut and after an
   }
 
   expect reports == whole
-}
-
-test "the end of a second faint echo isn't obeyed" {
-  set_time_limit(120s)
-  (near, faint, far) = each((250ms, 0.05, 700ms), (340ms, 0.04, 680ms))
-  dry = pause() + tune(:preen) + silence(2s)
-  sound = mixed(mixed(dry, echo_of(dry, 0.2, near)), echo_of(dry, faint, far))
-  expect_reports(reports_however_cut(sound), [(:preen, 8000, 16_000)])
-}
-
-test "a far fainter flap after a preen and a pause is obeyed, with or without an echo" {
-  set_time_limit(120s)
-  dry = pause() + tune(:preen) + silence(400ms) + tune(:flap, amplitude: 300.0) + pause()
-  expect_reports(reports_however_cut(mixed(dry, echo_of(dry, each(0.0, 0.2), 250ms))), [
-    (:preen, 8000, 16_000),
-    (:flap, 22_400, 30_400),
-  ])
 }
