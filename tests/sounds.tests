@@ -110,3 +110,7 @@ pub fn expect_obeyed(sound: [F64], command: Command, ends: Duration) {
   expect_reports(reports_however_cut(sound), [(command, 16_000, 24_000)], ends)
   expect answer_to(sound) == command
 }
+
+pub fn every_command() -> Sound {
+  pause() + Command.all.flat_map(command => tune(command) + pause())
+}

@@ -1,13 +1,9 @@
+// A stream's pauses and reports, however it's cut into pieces or restarted.
 import random
 import whistle { Command, Report, Stream }
-import ../demo/waves { Sound, samples_in, samples_of, tone }
+import ../demo/waves { Sound, samples_in, samples_of }
 import ./sounds {
-  echo_of, expect_reports, mixed, noise, pause, play, reports_however_cut, reports_of, silence,
-  tune,
-}
-
-fn every_command() -> Sound {
-  pause() + Command.all.flat_map(command => tune(command) + pause())
+  every_command, expect_reports, noise, pause, play, reports_however_cut, reports_of, silence, tune,
 }
 
 test "each command is reported once, in order and in time" {
@@ -25,26 +21,6 @@ test "each command is reported once, in order and in time" {
   expect reports_of(sound[..24_000]) == reports[..1]
   var wide = Stream.new(:wide)
   expect play(edit wide, samples_of(sound)) == reports
-}
-
-type Nuisance = offset | hum | whine | hiss | echo | knocks
-
-test "the room loses no command, and adds none" {
-  set_time_limit(120s)
-  sound = every_command()
-  added = match each(Nuisance.all) {
-    :offset => List.filled(sound.size, 8000.0)
-    :hum => tone(50.0, 6000.0, sound.size)
-    :whine => tone(1400.0, 600.0, sound.size)
-    :hiss => noise(1000, sound.size)
-    :echo => echo_of(sound, 0.2, 100ms)
-    :knocks => {
-      loud = noise(30_000, sound.size)
-      List.filled_by(sound.size, at => if 3840 <= at % 16_000 < 4160 { loud[at] } else { 0.0 })
-    }
-  }
-
-  expect reports_however_cut(mixed(sound, added)).map(report => report.command) == Command.all
 }
 
 test "each whistle is judged at its own volume, after a pause of just 0.4 s" {
@@ -100,27 +76,6 @@ test "a restart drops half a whistle, and counts from zero again" {
   expect reports == reports_of(sound)
 }
 
-test "a held note is ignored, and a small cuckoo's call is chime or is ignored" {
-  set_time_limit(120s)
-  sound = pause() + tone(1200.0, 6000.0, 8000) + pause() + tune(:chime, span: 3.0) + pause()
-  reports = reports_however_cut(sound)
-  expect_reports(reports, if reports.is_empty() { [] } else { [(:chime, 24_000, 32_000)] })
-}
-
-test "a knock anywhere in the closing pause doesn't make the report late" {
-  set_time_limit(120s)
-  gap = each(100ms, 330ms, 350ms, 360ms, 450ms)
-  knock = noise(32_000, samples_in(0.05))
-  sound = pause()
-    + knock
-    + silence(100ms)
-    + tune(:flap, amplitude: 300.0)
-    + silence(gap)
-    + knock
-    + silence(450ms - gap)
-  expect_reports(reports_of(sound), [(:flap, 10_400, 18_400)])
-}
-
 test "a song's loudest phrase isn't obeyed" {
   set_time_limit(120s)
   loudest = each(Command.come, Command.flap, Command.preen)
@@ -128,11 +83,6 @@ test "a song's loudest phrase isn't obeyed" {
     command => tune(command, amplitude: if command == loudest { 20_000.0 } else { 2000.0 })
   )
   expect reports_of(pause() + phrases.join(silence(200ms)) + pause()) == []
-}
-
-test "a note that stays within 1.8 semitones is ignored, whatever its shape" {
-  set_time_limit(120s)
-  expect reports_of(pause() + tune(each(Command.all), span: each(0.5, 1.8)) + pause()) == []
 }
 
 test "any stream gives the same reports, in order, however it's cut and after any restart" (
