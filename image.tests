@@ -121,3 +121,28 @@ test "a changed image is refused, unless it's exactly the image of another netwo
     }
   }
 }
+
+fn refusal_text(image: [u8]) -> Text {
+  _ = load(image) catch problem { return "{problem}" }
+  "accepted"
+}
+
+test "an image that's too short for a layer is cut short, however it begins" {
+  expect refusal_text(List.filled(10, u8(0))) == "the image is cut short"
+  expect refusal_text(List.filled(11, u8(0))) == "the image doesn't begin with TRT1"
+}
+
+test "a refusal says which byte or layer is at fault" {
+  first = PlainLayer { neurons: [Neuron { weights: [1, 1] }] }
+  image = pack([first, PlainLayer { neurons: [Neuron { weights: [-1], bias: 5 }], shift: 1 }])
+  expect image.size == 22
+  expect refusal_text(image + [u8(0)]) == "there's more data after the last layer, at byte 22"
+
+  too_wide = PlainLayer { neurons: [Neuron { weights: [-1, 1], bias: 5 }], shift: 1 }
+  _ = pack([first, too_wide]) catch problem {
+    expect "{problem}" == "a neuron in layer 1 doesn't have one weight for each input"
+    return
+  }
+
+  panic("it was packed")
+}

@@ -30,6 +30,16 @@ test "a network, worked by hand" {
   expect outputs_of(layers, [[9, 2, 5]]) == [[-4 + 2]]
 }
 
+test "a hidden value is held between 0 and 32,767, and a shift rounds down" {
+  layers = [
+    PlainLayer { neurons: [Neuron { weights: [1, 1] }] },
+    PlainLayer { neurons: [Neuron { weights: [-1], bias: 5 }], shift: 1 },
+  ]
+
+  expect outputs_of(layers, [[32_767, 32_767], [3, 4], [-3, -4]], each(Vectors.all))
+    == [[-16_379], [1], [5]]
+}
+
 test "each run matches plain arithmetic, whatever ran before it" (seed: u32) {
   var rng = random.new(seed)
   layers = plain.any_layers(edit rng)

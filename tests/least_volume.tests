@@ -189,3 +189,11 @@ test "a least volume doesn't turn a preen that sinks under it into another comma
   expect_reports(reports_of(sound), [(:preen, 8000, 8000 + whistled.size)])
   expect heeded(sound, least).map(report => report.command) is [] | [:preen]
 }
+
+test "a song's phrases under the least volume are silence, so its loud one is obeyed" {
+  set_time_limit(120s)
+  phrase = silence(100ms) + tune(:flap, amplitude: 1200.0)
+  sound = pause() + tune(:come) + List.filled(5, phrase).join([]) + pause()
+  expect reports_of(sound) == []
+  expect_reports(heeded(sound), [(:come, 8000, 16_000)])
+}

@@ -5,8 +5,8 @@ import ../demo/scenes { Scene }
 import ../demo/waves { samples_in, tone }
 import ../plain
 import ./sounds {
-  answer_to, beep, echo_of, every_command, expect_reports, mixed, noise, pause, reports_however_cut,
-  reports_of, silence, tune,
+  answer_to, beep, echo_of, every_command, expect_reports, mixed, noise, pause, placed,
+  reports_however_cut, reports_of, silence, tune,
 }
 
 test "a whistle is obeyed in spite of a faint beep before it" {
@@ -66,4 +66,13 @@ test "a knock anywhere in the closing pause doesn't make the report late" {
     + knock
     + silence(450ms - gap)
   expect_reports(reports_of(sound), [(:flap, 10_400, 18_400)])
+}
+
+test "a loud knock loses a recording's command, but not a stream's" {
+  set_time_limit(120s)
+  command = each(Command.all)
+  knock = List.filled_by(320, at => if at % 16 < 8 { 30_000.0 } else { -30_000.0 })
+  sound = mixed(placed(tune(command), 1s, 2s), placed(knock, 500ms, 2s))
+  expect answer_to(sound) is none
+  expect_reports(reports_of(sound), [(command, 16_000, 24_000)])
 }

@@ -3,7 +3,8 @@ import random
 import whistle { Command, Report, Stream }
 import ../demo/waves { Sound, samples_in, samples_of }
 import ./sounds {
-  every_command, expect_reports, noise, pause, play, reports_however_cut, reports_of, silence, tune,
+  answer_to, every_command, expect_reports, noise, pause, play, reports_however_cut, reports_of,
+  silence, tune,
 }
 
 test "each command is reported once, in order and in time" {
@@ -43,6 +44,22 @@ test "the longest and the shortest whistles are obeyed" {
   set_time_limit(120s)
   sound = pause() + tune(:chime, 2s) + pause() + tune(:bow, 200ms) + pause()
   expect_reports(reports_however_cut(sound), [(:chime, 8000, 40_000), (:bow, 48_000, 51_200)])
+}
+
+test "a whistle of 3 s is obeyed in a recording, but is too long for a stream" {
+  set_time_limit(120s)
+  command = each(Command.all)
+  sound = pause() + tune(command, 3s) + pause()
+  expect answer_to(sound) == command
+
+  // The other two have a rest, which at this length is about as long as a pause.
+  if command is not :chime | :preen { expect reports_of(sound) == [] }
+}
+
+// README.md gives this as a limit.
+test "a preen of 3 s rests for a whole pause, so a stream reports its two halves" {
+  expect reports_of(pause() + tune(:preen, 3s) + pause()).map(report => report.command)
+    == [Command.come, :flap]
 }
 
 test "no part of a song is obeyed" {

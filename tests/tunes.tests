@@ -95,3 +95,10 @@ test "a held note is ignored, and a small cuckoo's call is chime or is ignored" 
   reports = reports_however_cut(sound)
   expect_reports(reports, if reports.is_empty() { [] } else { [(:chime, 24_000, 32_000)] })
 }
+
+test "a whistle that's mostly below or above the range is ignored" {
+  set_time_limit(120s)
+  sound = pause() + tune(each(Command.all), low: each(400.0, 2200.0)) + pause()
+  expect answer_to(sound) is none
+  expect reports_of(sound) == []
+}
