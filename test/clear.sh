@@ -4,5 +4,5 @@ set -e
 work=$(mktemp -d)
 trap 'rm -r "$work"' EXIT
 
-stet build test/rooms/clear.stet -o "$work/clear"
+stet build test/rates/clear.stet -o "$work/clear"
 "$work/clear"

@@ -1,8 +1,8 @@
 // Plays clear whistles of any length and key, and fails unless the parrot nearly always obeys.
 import parallel
 import random
-import whistle { Command, Listener, Stream, Volume, sample_rate }
-import ./judge
+import whistle { Command, Listener, Volume, sample_rate }
+import ./trials
 import ./rooms { any_command, often_extreme }
 import ../../demo/made_up { between }
 import ../../demo/waves { Sound, add, ramped, samples_in, samples_of, shaped, tone }
@@ -74,8 +74,7 @@ fn count_mistakes(trial: Trial) -> Mistakes {
 }
 
 fn commands_in(sound: [F64], least_volume: Volume) -> List<Command> {
-  var stream = Stream.new(least_volume: least_volume)
-  judge.play(edit stream, sound).map(heard => heard.report.command)
+  trials.heard_with(least_volume, sound).map(heard => heard.report.command)
 }
 
 fn record(edit rng: random.Rng, trial: Trial) -> Take {

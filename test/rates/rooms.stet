@@ -1,42 +1,60 @@
 // Made-up streams of two whistles, of any length, key and volume, with something in their way.
 import math { pi }
 import random
-import whistle { Command, Report, sample_rate }
+import whistle { Command, Report, Volume, sample_rate }
 import ../../demo/made_up { between }
-import ../../demo/waves { Sound, add_tone, samples_in, shaped, whistled }
+import ../../demo/waves { Sound, add_tone, rounded, samples_in, shaped, whistled }
+import ./trials { Mistakes, Take, Trial }
 
-// Of every 1,000 whistles, the most that may be missed, wrong, off by over 30 ms, or late.
-pub table Room        | max_missed: Int | max_wrong: Int | max_misplaced: Int | max_late: Int {
-  clean               | 0               | 0              | 0                  | 0
-  knocks              | 0               | 0              | 0                  | 0
-  thuds               | 0               | 0              | 0                  | 0
-  hum                 | 0               | 0              | 0                  | 0
-  noise               | 0               | 0              | 0                  | 0
-  whine               | 0               | 0              | 0                  | 0
-  beep                | 0               | 0              | 0                  | 0
-  echo                | 3               | 0              | 0                  | 0
-  song                | 0               | 0              | 0                  | 0
-  fade                | 0               | 0              | 0                  | 0
-  soft_ends           | 0               | 0              | 0                  | 0
-  soft_ends_and_whine | 5               | 0              | 100                | 0
-  soft_ends_and_echo  | 10              | 1              | 100                | 0
-  late_echo           | 5               | 0              | 0                  | 0
-  all_at_once         | 30              | 1              | 10                 | 1
-  whine_and_noise     | 10              | 0              | 0                  | 0
+pub type Room =
+  | clean
+  | song
+  | knocks
+  | thuds
+  | hum
+  | noise
+  | whine
+  | beep
+  | whine_and_noise
+  | all_at_once
+  | echo
+  | late_echo
+  | soft_ends
+  | soft_ends_and_whine
+  | soft_ends_and_echo
+  | fade
+  | deep_fade
+  | fade_into_noise
+  | drop
 
-  // These are beyond what the parrot follows.
-  deep_fade           | 1000            | 10             | 1000               | 0
-  fade_into_noise     | 1000            | 10             | 1000               | 0
-  drop                | 1000            | 10             | 1000               | 0
+// It has 2,000 whistles.
+pub fn trial(room: Room, allowed: Mistakes) -> Trial {
+  Trial(room.name, 1000, record(_, room), allowed)
 }
 
-// Sound, and the whistles that are in it, with their greatest amplitudes.
-pub data Take { sound: Sound, whistles: List<Report>, faintest: F64, loudest: F64 }
+pub const heeded_take_count = 500
 
-// Returns the start and end of each.
-pub fn Take.pauses(self) -> List<(Int, Int)> {
-  starts = [0] + @whistles.map(whistle => whistle.end)
-  ends = @whistles.map(whistle => whistle.start) + [@sound.size]
+// It has 1,000 whistles. The least volume is from `low` to `high` times the fainter one's
+// amplitude.
+pub fn heeded(room: Room, low: F64, high: F64, allowed: Mistakes) -> Trial {
+  name = "{room.name}, with a least volume of {low} to {high}"
+  Trial(name, heeded_take_count, record_heeded(_, room, low, high), allowed)
+}
+
+pub fn record_heeded(edit rng: random.Rng, room: Room, low: F64, high: F64) -> Take {
+  played = record(edit rng, room)
+  Take {
+    ..played,
+    least_volume: volume_of((played.faintest * between(edit rng, low, high)).floor()),
+  }
+}
+
+pub fn volume_of(amplitude: F64) -> Volume { rounded(amplitude) }
+
+// Returns the start and end of each, in a sound of this size.
+pub fn pauses(whistles: [Report], size: Size) -> List<(Int, Int)> {
+  starts = [0] + whistles.map(whistle => whistle.end)
+  ends = whistles.map(whistle => whistle.start) + [size]
   List.filled_by(starts.size, at => (starts[at], ends[at]))
 }
 
@@ -65,10 +83,8 @@ pub fn record(edit rng: random.Rng, room: Room) -> Take {
   sound += silence(edit rng, 0.6, 0.6)
   match room {
     :knocks | :thuds => {
-      ends = [0] + whistles.map(whistle => whistle.end)
-      starts = whistles.map(whistle => whistle.start) + [sound.size]
-      for at, end in ends {
-        add_knock(edit rng, edit sound[end..starts[at]], room is :thuds)
+      for (start, end) in pauses(whistles, sound.size) {
+        add_knock(edit rng, edit sound[start..end], room is :thuds)
       }
     }
 
