@@ -2,7 +2,7 @@
 // them.
 import parallel
 import random
-import whistle { Report, Stream, Volume, sample_rate }
+import whistle { Command, Listener, Report, Stream, Volume, sample_rate }
 import ../../demo/waves { Sound, samples_of }
 
 // A sound, the whistles in it that should be obeyed, and the stream's least volume.
@@ -17,7 +17,8 @@ pub data Take {
 }
 
 pub data Mistakes {
-  // Whistles that a stream didn't report.
+  // Whistles that `hear` ignored, and those that a stream didn't report.
+  unheard: Int = 0,
   missed: Int = 0,
 
   // Commands that nobody whistled.
@@ -32,12 +33,13 @@ pub data Mistakes {
 pub const unlimited = Int.max_value()
 
 // The limits of a trial that doesn't ask where a report is, or when it comes.
-pub fn untimed(missed: Int = 0, wrong: Int = 0) -> Mistakes {
-  Mistakes { missed, wrong, misplaced: unlimited, late: unlimited }
+pub fn untimed(unheard: Int = 0, missed: Int = 0, wrong: Int = 0) -> Mistakes {
+  Mistakes { unheard, missed, wrong, misplaced: unlimited, late: unlimited }
 }
 
 pub fn Mistakes.are_within(self, allowed: Mistakes) -> Bool {
-  @missed <= allowed.missed
+  @unheard <= allowed.unheard
+    and @missed <= allowed.missed
     and @wrong <= allowed.wrong
     and @misplaced <= allowed.misplaced
     and @late <= allowed.late
@@ -48,6 +50,7 @@ pub data Trial {
   take_count: Size,
   record: fn(edit random.Rng) -> Take,
   allowed: Mistakes,
+  is_also_recorded: Bool = false,
 }
 
 pub fn Trial.new(
@@ -59,14 +62,20 @@ pub fn Trial.new(
   Trial { name, take_count, record, allowed }
 }
 
+// Has each take played as a recording too, and not just as a stream.
+pub fn Trial.both_ways(self) -> Trial { Trial { ..self, is_also_recorded: true } }
+
 pub data Outcome { name: Text, take_count: Size, made: Mistakes, allowed: Mistakes }
 
 pub fn run(trials: [Trial]) -> List<Outcome> { parallel.map(trials, trial => trial.outcome()) }
 
 fn Trial.outcome(self) -> Outcome {
-  var stream = Stream.new(), rng = random.new(1), made = Mistakes {}
+  var listener = Listener.new(), stream = Stream.new(), rng = random.new(1), made = Mistakes {}
   for _ in 0..@take_count {
     played = @record(edit rng)
+    if @is_also_recorded {
+      made.add_recording(played.whistles.first()?.command, listener.hear(samples_of(played.sound)))
+    }
 
     // The takes that have no least volume share a stream, so that they try its restart too.
     heard = if played.least_volume == 0 {
@@ -97,6 +106,11 @@ fn play(edit stream: Stream, sound: [F64]) -> List<Heard> {
   }
 
   heard
+}
+
+fn Mistakes.add_recording(edit self, whistled: Command?, answer: Command?) {
+  if answer == whistled { return }
+  if answer is none { @unheard += 1 } else { @wrong += 1 }
 }
 
 fn Mistakes.add_stream(edit self, whistles: [Report], heard: [Heard]) {
