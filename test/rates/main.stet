@@ -2,16 +2,25 @@
 import parallel
 import ./echoes
 import ./fades
+import ./faint_tones_and_rests
 import ./least_volume
 import ./other_sounds
 import ./soft_ends
 import ./trials { Outcome }
 import ./tunes
 
-type Subject = tunes | other_sounds | echoes | fades | soft_ends | least_volume
+type Subject =
+  | faint_tones_and_rests
+  | tunes
+  | other_sounds
+  | echoes
+  | fades
+  | soft_ends
+  | least_volume
 
 fn Subject.outcomes(self) -> List<Outcome> {
   match self {
+    :faint_tones_and_rests => faint_tones_and_rests.outcomes()
     :tunes => tunes.outcomes()
     :other_sounds => other_sounds.outcomes()
     :echoes => echoes.outcomes()
@@ -25,7 +34,7 @@ fn main() -> u8 {
   names = Env.args().map(argument => "{argument}")
   subjects = Subject.all.filter(subject => names.is_empty() or names.has(subject.name))
   if subjects.size < names.size {
-    Log.line("usage: rates [{Subject.all.map(subject => subject.name).join(" | ")}]...")
+    Log.line("usage: rates [SUBJECT]..., where the subjects are those in test/rates/main.stet")
     return 2
   }
 

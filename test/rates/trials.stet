@@ -108,7 +108,7 @@ fn play(edit stream: Stream, sound: [F64]) -> List<Heard> {
   heard
 }
 
-fn Mistakes.add_recording(edit self, whistled: Command?, answer: Command?) {
+pub fn Mistakes.add_recording(edit self, whistled: Command?, answer: Command?) {
   if answer == whistled { return }
   if answer is none { @unheard += 1 } else { @wrong += 1 }
 }
