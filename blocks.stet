@@ -2,7 +2,8 @@
 // of 256.
 import ./pitch { block_size, longest_cycle, sample_rate, shortest_cycle }
 
-// An amplitude.
+// An amplitude, which is how high a wave rises. A block's loudness is instead its mean magnitude,
+// which for a sine is 2 / pi of that.
 pub type Volume = Int where 0 <= it <= 32_767
 
 // Its pitch is 0 unless it's a clear tone. It's quiet if it's under the least volume.

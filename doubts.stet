@@ -118,7 +118,7 @@ fn Finder.goes_on_quietly(self, whistle: Span) -> Bool {
     // A tone's first block is only partly filled, so this looks at its second.
     if @block(at - 2).is_tone() or not @block(at - 1).is_tone() { continue }
     loudness = max(@block(at).loudness, @block(at + note_size).loudness)
-    if @block(at).is_quiet and 3 * Int(loudness) > @follower.volume and @takes_up(whistle, at) {
+    if @block(at).is_quiet and 3 * Int(loudness) > @follower.loudness and @takes_up(whistle, at) {
       return true
     }
   }
@@ -186,7 +186,7 @@ fn Finder.is_echo(self, whistle: Span) -> Bool {
     echo = Span { first: max(whistle.first, @oldest() + delay), end: whistle.end }
     if echo.size() < min_glide_size { continue }
     source = Span { first: echo.first - delay, end: echo.end - delay }
-    if is_above_echo(@total_loudness(echo), @total_loudness(source)) { continue }
+    if not is_much_fainter(@total_loudness(echo), @total_loudness(source)) { continue }
     if 2 * @echo_count(echo, delay) >= echo.size() { return true }
   }
 
@@ -198,7 +198,7 @@ fn Finder.was_sounding(self, whistle: Span) -> Bool {
   first = whistle.first - @latest.size() / 4 - note_size
   opening = @block(whistle.first + note_size).loudness
   for at in max(first, @latest.end + note_size)..whistle.first {
-    if @block(at).is_tone() and is_above_echo(@block(at).loudness, opening) { return true }
+    if @block(at).is_tone() and not is_much_fainter(@block(at).loudness, opening) { return true }
   }
 
   false

@@ -60,7 +60,7 @@ pub fn Finder.new() -> Finder {
 
 // Whether the follower's gap is in the sound since the last pause, and isn't yet a pause itself.
 pub spec fn Finder.is_following(self) -> Bool {
-  (if @follower.volume == 0 { @follower.gap == 0 } else { @earliest + @follower.gap < @count })
+  (if @follower.loudness == 0 { @follower.gap == 0 } else { @earliest + @follower.gap < @count })
     and not @follower.has_paused()
 }
 
@@ -179,7 +179,7 @@ fn Finder.follow_back(edit self, end: Size) -> Size {
 // Returns the sound as it was a soft end's length before this tone, going in this direction, if it
 // was a steady note then. That length is about a sixth of the sound so far, up to 0.1 s.
 fn Finder.steady_before(self, at: Size, step: Int, follower: Follower) -> Block? {
-  claim if follower.volume == 0 { result is none }
+  claim if follower.loudness == 0 { result is none }
 
   // The block in which another tone takes over is often no tone, so that one doesn't count.
   size = follower.age / 6 + if follower.last.is_tone() { 1 } else { 2 }
@@ -188,8 +188,8 @@ fn Finder.steady_before(self, at: Size, step: Int, follower: Follower) -> Block?
   (note, before) = (@block(at - size * step), @block(at - 2 * size * step))
   was_fading = 2 * Int(before.loudness) > 3 * Int(note.loudness)
 
-  // The volume can't have slid this far from a note, so that was a knock.
-  is_knock = note.loudness >= 3 * Int(follower.volume)
+  // The loudness can't have slid this far from a note, so that was a knock.
+  is_knock = note.loudness >= 3 * Int(follower.loudness)
   if @block(at).is_tone() and note.is_tone() and not was_fading and not is_knock {
     note
   } else {
@@ -233,7 +233,7 @@ const max_age = 72
 // Follows one sound from its first note, either forward or back.
 type Follower {
   // How loud its notes have just been. Noise never changes it, so a knock hides nothing.
-  volume: u16 = 0,
+  loudness: u16 = 0,
 
   // How many blocks have gone by since it began, and since the last that was part of it.
   age: Size = 0,
@@ -252,22 +252,22 @@ type Follower {
   is_unbroken: Bool = false,
 
   // How loud its latest note was before any soft end, or 0 if it had sunk under the least volume.
-  heeded_volume: u16 = 0,
+  heeded_loudness: u16 = 0,
 }
 
 fn Follower.is_loud(self, block: Block) -> Bool {
-  is_above_echo(block.loudness, @volume) and not @is_silence(block)
+  not is_much_fainter(block.loudness, @loudness) and not @is_silence(block)
 }
 
-// Over two fifths of the volume. An echo of a quarter can cancel that much of a held note, and is
-// then a third as loud as it.
-fn is_above_echo(loudness: Int, volume: Int) -> Bool { 5 * loudness > 2 * volume }
+// Whether it's at most two fifths as loud as the other. That leaves room for an echo of a quarter,
+// which can cancel that much of a held note, and is then a third as loud as it.
+fn is_much_fainter(loudness: Int, other: Int) -> Bool { 5 * loudness <= 2 * other }
 
 // Next to a note that reached the least volume, what's under it is silence. But half of one command
 // can be all of another, so a tune is still followed if it only gradually sinks under it, or if its
 // pitch runs straight on.
 fn Follower.is_silence(self, block: Block) -> Bool {
-  block.is_quiet and 5 * Int(block.loudness) < 4 * Int(@heeded_volume) and not @runs_on(block)
+  block.is_quiet and 5 * Int(block.loudness) < 4 * Int(@heeded_loudness) and not @runs_on(block)
 }
 
 // Whether the pitch moves from the note's about as far as it just did. Another sound seldom does.
@@ -286,8 +286,8 @@ fn Follower.add(edit self, block: Block, earlier: Block?) {
   // A fade is never this quick, so the note is ending. What follows has to be loud enough for the
   // note as it was, and not just for the last of it.
   var is_ending = false
-  if earlier is some(note) and not is_above_echo(block.loudness, note.loudness) {
-    (@volume, is_ending) = (max(@volume, note.loudness), true)
+  if earlier is some(note) and is_much_fainter(block.loudness, note.loudness) {
+    (@loudness, is_ending) = (max(@loudness, note.loudness), true)
   }
 
   is_loud = @is_loud(block)
@@ -300,20 +300,20 @@ fn Follower.add(edit self, block: Block, earlier: Block?) {
 
   is_note = @tone_count == note_size
   @age = min(@age + 1, max_age)
-  if is_note and block.loudness > @volume {
-    if block.loudness > 2 * Int(@volume) { @age = 0 }
-    @volume = block.loudness
-  } else if @tone_count > 0 and block.loudness < @volume and not is_ending {
-    // A short whistle fades quickly. If a long one's volume could fall as fast, it would go on to
+  if is_note and block.loudness > @loudness {
+    if block.loudness > 2 * Int(@loudness) { @age = 0 }
+    @loudness = block.loudness
+  } else if @tone_count > 0 and block.loudness < @loudness and not is_ending {
+    // A short whistle fades quickly. If a long one's loudness could fall as fast, it would go on to
     // follow a room's echoes.
-    @volume =
-      u16(max(Int(block.loudness), @volume - (3 * Int(@volume)).ceil_div(max(@age, min_age))))
+    @loudness =
+      u16(max(Int(block.loudness), @loudness - (3 * Int(@loudness)).ceil_div(max(@age, min_age))))
   }
 
   @heed(block, earlier)
 
   // Loud noise that outlasts a knock is no pause, since it may hide part of the tune.
-  @gap = if is_note or @loud_count > knock_size or @volume == 0 { 0 } else { @gap + 1 }
+  @gap = if is_note or @loud_count > knock_size or @loudness == 0 { 0 } else { @gap + 1 }
 
   // A soft end is part of the sound for as long as the next block is fainter again.
   if @gap == 2 and @trend is :dying and is_fainter(block, @last) { @gap = 1 }
@@ -325,9 +325,9 @@ fn Follower.add(edit self, block: Block, earlier: Block?) {
 fn Follower.heed(edit self, block: Block, earlier: Block?) {
   before = if earlier is some(note) and not note.is_quiet { note.loudness } else { 0 }
   if 4 * Int(block.loudness) < 3 * Int(before) {
-    @heeded_volume = max(@heeded_volume, before)
+    @heeded_loudness = max(@heeded_loudness, before)
   } else if @tone_count == note_size {
-    @heeded_volume = if block.is_quiet { 0 } else { @volume }
+    @heeded_loudness = if block.is_quiet { 0 } else { @loudness }
   }
 }
 

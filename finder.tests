@@ -4,12 +4,12 @@ fn tone(size: Size, loudness: u16 = 4000, hertz: u16 = 1400) -> List<Block> {
 
 fn noise(size: Size, loudness: u16) -> List<Block> { List.filled(size, Block { loudness }) }
 
-fn quiet(size: Size) -> List<Block> { noise(size, 0) }
+fn silence(size: Size) -> List<Block> { noise(size, 0) }
 
 // Plays the blocks from block 100, with a pause after them.
 fn found(sound: [Block]) -> List<(Int, Int)> {
   var finder = Finder.new(), spans = List<(Int, Int)>()
-  for block in quiet(100) + sound + quiet(50) {
+  for block in silence(100) + sound + silence(50) {
     if finder.add(block) is some(Found { whistle, .. }) { spans.push((whistle.first, whistle.end)) }
   }
 
@@ -17,9 +17,9 @@ fn found(sound: [Block]) -> List<(Int, Int)> {
 }
 
 test "a rest is inside a whistle, and a pause separates two of any volumes" {
-  expect found(tone(30) + quiet(39) + tone(30)) == [(100, 199)]
+  expect found(tone(30) + silence(39) + tone(30)) == [(100, 199)]
   (first, second) = each((u16(20_000), u16(190)), (u16(190), u16(20_000)))
-  expect found(tone(30, first) + quiet(48) + tone(30, second)) == [(100, 130), (178, 208)]
+  expect found(tone(30, first) + silence(48) + tone(30, second)) == [(100, 130), (178, 208)]
 }
 
 test "a chirp or a song is no whistle" {
@@ -28,9 +28,9 @@ test "a chirp or a song is no whistle" {
 }
 
 test "a knock is no part of a whistle, but a longer noise is" {
-  knock = quiet(11) + noise(8, 30_000) + quiet(11)
+  knock = silence(11) + noise(8, 30_000) + silence(11)
   expect found(knock + tone(30) + knock + knock + tone(30)) == [(130, 160), (220, 250)]
-  expect found(tone(30) + quiet(11) + noise(9, 30_000)) == [(100, 150)]
+  expect found(tone(30) + silence(11) + noise(9, 30_000)) == [(100, 150)]
 }
 
 test "a knock that passes for a tone for a moment doesn't hide the whistle after it" {
@@ -45,7 +45,7 @@ test "a fainter tone on either side is no part of a whistle, however long it is"
 
 test "a fainter tone in a rest isn't drawn" {
   var finder = Finder.new(), grid = [i16(7); feature_count]
-  for block in quiet(50) + tone(14) + tone(4, 1000) + tone(14, hertz: 700) + quiet(50) {
+  for block in silence(50) + tone(14) + tone(4, 1000) + tone(14, hertz: 700) + silence(50) {
     if finder.add(block) is some(Found { whistle, .. }) { finder.draw(whistle, edit grid) }
   }
 
@@ -58,7 +58,7 @@ test "a fainter tone in a rest isn't drawn" {
 test "positions stay right for years, and it stops listening before they could overflow" {
   start = each(1 << 25, 1 << 40, max_count - 200)
   var finder = Finder { ..Finder.new(), count: start }, spans = List<Span>()
-  for block in quiet(100) + tone(30) + quiet(100) + tone(30) + quiet(50) {
+  for block in silence(100) + tone(30) + silence(100) + tone(30) + silence(50) {
     if finder.add(block) is some(Found { whistle, .. }) { spans.push(whistle) }
   }
 

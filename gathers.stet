@@ -87,36 +87,36 @@ inline fn add_entries(table: Table, bytes: [u8], edit sums: [i32]) {
 }
 
 // The most outputs whose sums fit in one vector of 64 bytes.
-pub const max_narrow = 16
+pub const max_few_outputs = 16
 
-// Does the same for so few outputs that their sums can stay in a register.
-pub simd fn multiply_narrow(weights: [u8], inputs: [i16], edit sums: [i32]) {
-  require 1 <= sums.size <= max_narrow
+// Does the same for `:wide`, when there are so few outputs that their sums can stay in a register.
+pub simd fn multiply_few(weights: [u8], inputs: [i16], edit sums: [i32]) {
+  require 1 <= sums.size <= max_few_outputs
   proved require model.is_layer(weights, inputs, sums.size)
   claim are_products(sums, weights, inputs, groups_in(inputs))
   claim never panics
 
   simd.enable_gathers()
   simd512.enable()
-  var table: Table = [0; 256], totals = [i32(0); max_narrow]
+  var table: Table = [0; 256], totals = [i32(0); max_few_outputs]
   spec var covered = 0
   for start in 0..inputs.size by chunks.size {
     invariant 5 * covered == start
 
     // The lanes past the last output look up the byte 0, so they stay at zero.
-    invariant every k in 0..max_narrow {
+    invariant every k in 0..max_few_outputs {
       totals[k] == if k < sums.size { product(weights, sums.size, inputs, k, covered) } else { 0 }
     }
 
     chunk = chunks.read(inputs, start)
-    var groups = chunks.used_groups(chunk), chunk_totals = [i32(0); max_narrow]
+    var groups = chunks.used_groups(chunk), chunk_totals = [i32(0); max_few_outputs]
     spec var done = covered
     for pass in 0..chunks.group_count {
-      invariant every k in 0..max_narrow {
+      invariant every k in 0..max_few_outputs {
         -pass * max_group_sum <= chunk_totals[k] <= pass * max_group_sum
       }
 
-      invariant every k in 0..max_narrow {
+      invariant every k in 0..max_few_outputs {
         totals[k] + chunk_totals[k]
           == if k < sums.size { product(weights, sums.size, inputs, k, done) } else { 0 }
       }
@@ -130,22 +130,22 @@ pub simd fn multiply_narrow(weights: [u8], inputs: [i16], edit sums: [i32]) {
       proof model.skip_silence(weights, sums.size, inputs, done, group)
       proof model.group_is_inside(weights, sums.size, inputs, sums.size, group)
       trits.fill_table(chunk[at..][..group_size + 1], edit table)
-      bytes = lanes.Lanes<max_narrow>.load_partial(weights, group * sums.size, sums.size)
-      var entries: [GroupSum; max_narrow] = [0; max_narrow]
-      for k in 0..max_narrow { entries[k] = table[bytes[k]] }
-      prove every k in 0..max_narrow {
+      bytes = lanes.Lanes<max_few_outputs>.load_partial(weights, group * sums.size, sums.size)
+      var entries: [GroupSum; max_few_outputs] = [0; max_few_outputs]
+      for k in 0..max_few_outputs { entries[k] = table[bytes[k]] }
+      prove every k in 0..max_few_outputs {
         totals[k] + chunk_totals[k] + entries[k]
           == if k < sums.size { product(weights, sums.size, inputs, k, group + 1) } else { 0 }
       }
 
-      for k in 0..max_narrow { chunk_totals[k] += entries[k] }
+      for k in 0..max_few_outputs { chunk_totals[k] += entries[k] }
       spec done = group + 1
     }
 
     spec covered += chunks.group_count
     proof chunks.none_are_left(groups, inputs, start, done)
     proof model.skip_silence(weights, sums.size, inputs, done, covered)
-    for k in 0..max_narrow { totals[k] += chunk_totals[k] }
+    for k in 0..max_few_outputs { totals[k] += chunk_totals[k] }
   }
 
   proof model.skip_silence(weights, sums.size, inputs, groups_in(inputs), covered)

@@ -111,8 +111,8 @@ pub fn Matrix.multiply(self, inputs: [i16], edit sums: [i32], vectors: Vectors =
   // A table is quicker to build in memory, but quicker to read from registers that can hold it.
   if vectors is :narrow {
     gathers.multiply(@bytes, inputs, edit sums)
-  } else if sums.size <= gathers.max_narrow {
-    gathers.multiply_narrow(@bytes, inputs, edit sums)
+  } else if sums.size <= gathers.max_few_outputs {
+    gathers.multiply_few(@bytes, inputs, edit sums)
   } else {
     shuffles.multiply(@bytes, inputs, edit sums)
   }

@@ -27,7 +27,7 @@ test "the layout and a product, worked by hand" {
 test "every small shape multiplies exactly, and reads back" (seed: u32) {
   var rng = random.new(seed)
   for input_count in 1..=11 {
-    for output_count in 1..=gathers.max_narrow + 1 {
+    for output_count in 1..=gathers.max_few_outputs + 1 {
       rows = List.filled_by(output_count, _ => plain.any_weights(edit rng, input_count))
       expect_plain_product(rows, plain.any_inputs(edit rng, input_count))
 

@@ -250,7 +250,7 @@ fn Stretch.follow(
   claim never panics
 
   size = within.end - within.first
-  var block: Int = peak, last_heard: Int = peak, volume: Loudness = 0
+  var block: Int = peak, last_heard: Int = peak, envelope: Loudness = 0
   var ending: Size = 0, is_soft = false
   while within.first <= block < within.end {
     decreases if step > 0 { within.end - block } else { block + 1 }
@@ -258,21 +258,21 @@ fn Stretch.follow(
     invariant if step > 0 { peak <= last_heard <= block } else { block <= last_heard <= peak }
 
     // A tune's rests are short. After a longer gap, only loud sound counts.
-    if (block - last_heard).abs() > size / 5 { volume = loudness(recording, peak) }
+    if (block - last_heard).abs() > size / 5 { envelope = loudness(recording, peak) }
     level = loudness(recording, block)
-    if level > volume / max_drop {
+    if level > envelope / max_drop {
       is_ending = ends_after(recording, block, step * soft_size, whine)
       if ending == 0 {
         // This lets it fall to a thirtieth in half of the sound's length. Much faster, and it would
         // follow a room's echoes as they die away.
-        volume = max(level, volume - 7 * volume / size)
+        envelope = max(level, envelope - 7 * envelope / size)
         if is_ending or block % tone_spacing == 0 { @listen_for_tone(recording, block, whine) }
       }
 
-      // The volume is held while a note ends, or it would slide down to whatever comes next.
+      // The envelope is held while a note ends, or it would slide down to whatever comes next.
       if is_ending { ending = soft_size + 1 }
-      volume = max(volume, level)
-      is_soft = ending > 0 and 2 * level < volume
+      envelope = max(envelope, level)
+      is_soft = ending > 0 and 2 * level < envelope
       last_heard = block
       (@first, @end) = (min(@first, block), max(@end, block + 1))
     }
@@ -352,7 +352,7 @@ inline fn steady_background(recording: [i16]) -> Int {
 fn swells(from: Loudness, to: Loudness) -> Bool { 5 * from < 4 * to and to < max_drop * from }
 
 // Whether it's barely above the background for all of its first or last twelfth. Then more of the
-// tune may be hidden, and half of one command can be the whole of another. One quiet block says
+// tune may be hidden, and half of one command can be the whole of another. One faint block says
 // little, since echoes make the volume waver. A soft end hides nothing, since it was heard to go
 // lower.
 inline fn Stretch.fades_away(self, recording: [i16]) -> Bool {

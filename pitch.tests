@@ -34,7 +34,7 @@ test "the silence around a tune is left out, and a rest inside it is kept" {
     == List.filled(7, 12) + [-1, -1] + List.filled(7, 0)
 }
 
-test "a click doesn't hide a quieter whistle" {
+test "a click doesn't hide a fainter whistle" {
   var recording = silence(2048) + tone(1400.0, 4096, 2000.0)
   recording[100] = 32_767
   expect bands_heard(recording) == List.filled(16, 12)
@@ -66,7 +66,7 @@ test "a sound of just a few blocks may end in a fainter tone" {
   _ = bands_heard(tone(1400.0, each(1..6) * 128) + tone(700.0, 256, 4000.0))
 }
 
-test "a quieter note is kept, unless it's suddenly under a third as loud" {
+test "a fainter note is kept, unless it's suddenly under a third as loud" {
   loud = silence(1024) + tone(1400.0, 2048, 30_000.0)
   expect bands_heard(loud + tone(700.0, 2048, 10_500.0) + silence(1024))
     == List.filled(8, 12) + List.filled(8, 0)
@@ -78,14 +78,14 @@ fn fading_note() -> List<i16> {
   samples_of(shaped(waves.tone(1400.0, 30_000.0, 3584), played => (-5.12 * played).exp2()))
 }
 
-test "a far quieter note is kept if the whistle fades to it, unless there's a long gap" {
+test "a far fainter note is kept if the whistle fades to it, unless there's a long gap" {
   faint = tone(700.0, 3584, 900.0)
   expect bands_heard(fading_note() + silence(1024) + faint)
     == List.filled(7, 12) + [-1, -1] + List.filled(7, 0)
   expect bands_heard(fading_note() + silence(2048) + faint) == List.filled(16, 12)
 }
 
-test "a quiet whine on both sides of a whistle is left out" {
+test "a faint whine on both sides of a whistle is left out" {
   whine = tone(700.0, 2048, 1000.0)
   expect bands_heard(whine + tone(1400.0, 4096) + whine) == List.filled(16, 12)
 }

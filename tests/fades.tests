@@ -77,12 +77,12 @@ test "a faint beep long before a fading flap doesn't make it pass for a rise" {
 }
 
 // The volumes of a whistle that fades, swells, does both, or dips.
-fn changing_volumes(quietest: F64, noise: F64) -> List<Volumes> {
+fn changing_volumes(faintest: F64, noise: F64) -> List<Volumes> {
   [
-    Volumes { middle: quietest.sqrt(), end: quietest, noise },
-    Volumes { start: quietest, middle: quietest.sqrt(), noise },
-    Volumes { start: quietest, end: quietest, noise },
-    Volumes { middle: quietest, noise },
+    Volumes { middle: faintest.sqrt(), end: faintest, noise },
+    Volumes { start: faintest, middle: faintest.sqrt(), noise },
+    Volumes { start: faintest, end: faintest, noise },
+    Volumes { middle: faintest, noise },
   ]
 }
 
@@ -111,8 +111,8 @@ fn count_missed(volumes: Volumes) -> Int {
 
 test "a whistle is obeyed however its volume changes, while it stays clear of the noise" {
   set_time_limit(120s)
-  quietest = 1.0 / each(3.0, 8.0, 25.0)
-  for volumes in changing_volumes(quietest, 0.3 * quietest) { expect count_missed(volumes) == 0 }
+  faintest = 1.0 / each(3.0, 8.0, 25.0)
+  for volumes in changing_volumes(faintest, 0.3 * faintest) { expect count_missed(volumes) == 0 }
 }
 
 test "a whistle that fades into the noise is missed, rather than taken for another" {

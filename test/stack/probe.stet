@@ -16,7 +16,7 @@ export fn multiply(inputs: [i16], edit sums: [i32], is_wide: Bool) {
   }
 }
 
-// The parrot's first layer is wide and its second is narrow, so this takes every way of
+// The parrot's first layer has many outputs and its second has few, so this takes every way of
 // multiplying.
 export fn run(inputs: [i16], edit outputs: [i32], is_wide: Bool) {
   network = parrots_network()
