@@ -111,43 +111,6 @@ fn Finder.goes_on_faintly(self, whistle: Span) -> Bool {
   true
 }
 
-// Whether the tune is taken up after a rest by a tone that's under the least volume, but too loud
-// to be an echo. The report may be due just as that begins.
-fn Finder.goes_on_quietly(self, whistle: Span) -> Bool {
-  for at in whistle.end + note_size..@count - note_size {
-    // A tone's first block is only partly filled, so this looks at its second.
-    if @block(at - 2).is_tone() or not @block(at - 1).is_tone() { continue }
-    loudness = max(@block(at).loudness, @block(at + note_size).loudness)
-    if @block(at).is_quiet and 3 * Int(loudness) > @follower.loudness and @takes_up(whistle, at) {
-      return true
-    }
-  }
-
-  false
-}
-
-// Whether the whistle and the tone that begins here may be the start of one command. Only a rise or
-// a fall is the start of another.
-fn Finder.takes_up(self, whistle: Span, first: Size) -> Bool {
-  (opening, closing) = (@block(whistle.first + 1).hertz, @block(whistle.end - 2).hertz)
-  if is_near(opening, closing) { return false }
-
-  // A flap or a bow runs straight on.
-  (start, rest) = (@block(first).hertz, first - whistle.end)
-  if rest <= 2 {
-    return is_within_semitone(min(start, closing), max(start, closing))
-  }
-
-  // A preen rests, and then rises again from where it began, by more than a beep wavers.
-  4 * rest > whistle.size()
-    and opening < closing
-    and is_near(start, opening)
-    and 101 * Int(start) < 100 * Int(@block(first + note_size).hertz)
-}
-
-// Whether two pitches are within about two semitones.
-fn is_near(a: Int, b: Int) -> Bool { 7 * max(a, b) <= 8 * min(a, b) }
-
 // Returns the smooth glide that ends here, if there is one. It looks no further back than `limit`.
 fn Finder.glide_until(self, end: Size, limit: Size) -> Span? {
   var first = end - 1
@@ -168,56 +131,4 @@ fn glides_to(from: Block, to: Block) -> Bool {
   from.is_tone()
     and is_about(from.loudness, to.loudness)
     and is_within_semitone(min(from.hertz, to.hertz), max(from.hertz, to.hertz))
-}
-
-fn is_within_semitone(low: u16, high: u16) -> Bool { 100 * Int(high) <= 106 * Int(low) }
-
-// Whether this is the rest of a much fainter echo of the latest whistle, which began before that
-// one's pause was over. Such an echo can seem to begin later, if it rests as the pause ends or is
-// garbled by another.
-fn Finder.is_echo(self, whistle: Span) -> Bool {
-  // Soft ends blur both of these.
-  shortest_delay = max(whistle.end - @latest.end - knock_size, 1)
-  longest_delay = max(@latest.size(), whistle.size()) + pause_size + 2
-  if whistle.end - @latest.end >= longest_delay or not @was_sounding(whistle) { return false }
-
-  for delay in shortest_delay..=longest_delay {
-    // The start of the latest whistle may no longer be remembered.
-    echo = Span { first: max(whistle.first, @oldest() + delay), end: whistle.end }
-    if echo.size() < min_glide_size { continue }
-    source = Span { first: echo.first - delay, end: echo.end - delay }
-    if not is_much_fainter(@total_loudness(echo), @total_loudness(source)) { continue }
-    if 2 * @echo_count(echo, delay) >= echo.size() { return true }
-  }
-
-  false
-}
-
-// Whether a tone that's too loud for a whine led up to it, but for a rest of the latest whistle's.
-fn Finder.was_sounding(self, whistle: Span) -> Bool {
-  first = whistle.first - @latest.size() / 4 - note_size
-  opening = @block(whistle.first + note_size).loudness
-  for at in max(first, @latest.end + note_size)..whistle.first {
-    if @block(at).is_tone() and not is_much_fainter(@block(at).loudness, opening) { return true }
-  }
-
-  false
-}
-
-fn Finder.total_loudness(self, span: Span) -> Int {
-  var total = 0
-  for at in span.first..span.end { total += @block(at).loudness }
-  total
-}
-
-// Counts the blocks that have the pitch that was heard this long before. A real delay isn't a whole
-// number of blocks, so a pitch may lie between those of two, or 1% beyond.
-fn Finder.echo_count(self, span: Span, delay: Size) -> Int {
-  var match_count = 0
-  for at in span.first..span.end {
-    (a, b) = (Int(@block(at - delay).hertz), Int(@block(at - delay + 1).hertz))
-    if 99 * min(a, b) <= 100 * Int(@block(at).hertz) <= 101 * max(a, b) { match_count += 1 }
-  }
-
-  match_count
 }
