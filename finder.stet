@@ -10,7 +10,7 @@ part finder/follower
 part finder/least_volume
 part finder/soft_ends
 
-import ./blocks { Block, Packed }
+import ./blocks { Block, Hertz, Packed }
 import ./pitch { band_count, feature_count, min_clarity, slice_count }
 
 // These are all in blocks, of 8 ms each.
@@ -65,8 +65,11 @@ pub fn Finder.new() -> Finder {
 
 // Whether the follower's gap is in the sound since the last pause, and isn't yet a pause itself.
 pub spec fn Finder.is_following(self) -> Bool {
-  (if @follower.loudness == 0 { @follower.gap == 0 } else { @earliest + @follower.gap < @count })
-    and not @follower.has_paused()
+  (if @follower.envelope.loudness == 0 {
+    @follower.gap == 0
+  } else {
+    @earliest + @follower.gap < @count
+  }) and not @follower.has_paused()
 }
 
 // Whether it remembers no tone that reached the least volume.

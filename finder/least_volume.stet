@@ -17,34 +17,54 @@ fn Finder.is_quiet(self, span: Span) -> Bool {
   quiet_count >= loud_count
 }
 
-// Next to a note that reached the least volume, what's under it is silence. But half of one command
-// can be all of another, so a tune is still followed if it only gradually sinks under it, or if its
-// pitch runs straight on.
-fn Follower.is_silence(self, block: Block) -> Bool {
-  block.is_quiet and 5 * Int(block.loudness) < 4 * Int(@heeded_loudness) and not @runs_on(block)
+// What a follower keeps for the least volume's sake.
+type Heed {
+  // How loud the latest note was before any soft end, or 0 if it had sunk under the least volume.
+  loudness: u16 = 0,
+  course: Course = Course {},
 }
 
-// Whether the pitch moves from the note's about as far as it just did. Another sound seldom does.
-fn Follower.runs_on(self, block: Block) -> Bool {
-  block.is_tone()
-    and (@tone_count > 0 or @is_unbroken)
-    and (Int(@step_to(block)) - @pitch_step).abs() <= block.hertz / 100 + @pitch_step / 4
+// Next to a note that reached the least volume, a quiet block is silence. But a tune is still
+// followed if it only gradually sinks under the least volume, or if its pitch runs straight on.
+fn Heed.is_silence(self, block: Block) -> Bool {
+  block.is_quiet and is_step_down(block.loudness, @loudness) and not @course.runs_on(block)
 }
 
-fn Follower.step_to(self, block: Block) -> u16 {
-  max(block.hertz, @last.hertz) - min(block.hertz, @last.hertz)
-}
+// Whether it's under four fifths as loud as the note. README.md promises that sound of four fifths
+// of the least volume is silence, and that's under four fifths of any note that's loud enough.
+fn is_step_down(loudness: Int, note: Int) -> Bool { 5 * loudness < 4 * note }
 
-// A beep under the least volume may be nearly as loud as the note, so here a far smaller drop marks
-// a soft end.
-fn Follower.heed(edit self, block: Block, earlier: Block?) {
+// The arguments are as in `Follower.add`. The last two have already taken in this block.
+fn Heed.add(edit self, block: Block, earlier: Block?, streak: Streak, envelope: Envelope) {
+  @course.add(block, streak)
+
+  // A quiet beep may be nearly as loud as the note, so here a drop of a quarter is enough to mark a
+  // soft end, where `ending_note` needs three fifths.
   before = if earlier is some(note) and not note.is_quiet { note.loudness } else { 0 }
   if 4 * Int(block.loudness) < 3 * Int(before) {
-    @heeded_loudness = max(@heeded_loudness, before)
-  } else if @tone_count == note_size {
-    @heeded_loudness = if block.is_quiet { 0 } else { @loudness }
+    @loudness = max(@loudness, before)
+  } else if streak.is_note() {
+    @loudness = if block.is_quiet { 0 } else { envelope.loudness }
   }
 }
+
+// The last block's pitch, how far it moved, and whether it was a loud tone or ran on from one.
+type Course { hertz: Hertz = 0, step: u16 = 0, is_unbroken: Bool = false }
+
+fn Course.add(edit self, block: Block, streak: Streak) {
+  is_unbroken = streak.is_tone() or @runs_on(block)
+  self = Course { hertz: block.hertz, step: @step_to(block), is_unbroken }
+}
+
+// Whether the pitch moves about as far as it just did, which another sound's seldom does. A
+// measured pitch may be off by 1%, and a glide may change its pace by a quarter.
+fn Course.runs_on(self, block: Block) -> Bool {
+  block.is_tone()
+    and @is_unbroken
+    and (Int(@step_to(block)) - @step).abs() <= block.hertz / 100 + @step / 4
+}
+
+fn Course.step_to(self, block: Block) -> u16 { max(block.hertz, @hertz) - min(block.hertz, @hertz) }
 
 // Whether the tune is taken up after a rest by a tone that's under the least volume, but too loud
 // to be an echo. The report may be due just as that begins.
@@ -53,7 +73,9 @@ fn Finder.goes_on_quietly(self, whistle: Span) -> Bool {
     // A tone's first block is only partly filled, so this looks at its second.
     if @block(at - 2).is_tone() or not @block(at - 1).is_tone() { continue }
     loudness = max(@block(at).loudness, @block(at + note_size).loudness)
-    if @block(at).is_quiet and 3 * Int(loudness) > @follower.loudness and @takes_up(whistle, at) {
+    if @block(at).is_quiet
+        and 3 * Int(loudness) > @follower.envelope.loudness
+        and @takes_up(whistle, at) {
       return true
     }
   }
