@@ -107,14 +107,15 @@ pub fn Finder.add(edit self, block: Block) -> Found? {
   @follower.add(block, @steady_before(@count - 1, 1, @follower))
   if not @follower.has_paused() { return none }
 
-  found = @whistle_until(@count - @follower.gap)
+  found = @close_sound(@count - @follower.gap)
   (@earliest, @follower) = (@count, Follower {})
   found
 }
 
-// Returns the sound that ends here, if it's a whistle with a pause on both sides. Without `simd`,
-// it's inlined, and its locals stay on the stack while the network runs.
-simd fn Finder.whistle_until(edit self, end: Size) -> Found? {
+// Judges the sound that ends here, remembers what the next one's verdict needs, and returns it if
+// it's a whole whistle. Without `simd`, it's inlined, and its locals stay on the stack while the
+// network runs.
+simd fn Finder.close_sound(edit self, end: Size) -> Found? {
   proved require 0 < end <= @count, @count - end <= pause_size + knock_size
   claim @count == old @count and @earliest == old @earliest
   claim if (old self).is_hushed() { @is_hushed() and result is none }
@@ -126,52 +127,96 @@ simd fn Finder.whistle_until(edit self, end: Size) -> Found? {
 
   claim never panics
 
-  whistle = Span { first: @follow_back(end), end }
-  if whistle.first < max(@earliest, lead_size) { return none }
-  if not (min_size <= whistle.size() <= max_size) { return none }
-  if @is_quiet(whistle) or @is_echo(whistle) { return none }
+  trace = @follow_back(end)
+  @silence_strays(trace, end)
 
-  @latest = whistle
-  if @goes_on_quietly(whistle) { @unfinished_until = @count + pause_size }
-  if whistle.first < @unfinished_until { return none }
-  if @begins_faintly(whistle) or @goes_on_faintly(whistle) { return none }
-  Found { whistle, every_tone: @with_faint_tones(whistle) }
+  sound = Span { first: trace.first, end }
+  verdict = @verdict_on(sound)
+  if verdict is not :no_whistle { @latest = sound }
+  if verdict is :unfinished { @unfinished_until = @count + pause_size }
+  if verdict is :whole {
+    Found { whistle: sound, every_tone: @with_faint_tones(sound) }
+  } else {
+    none
+  }
+}
+
+type Verdict =
+  | no_whistle
+  | unfinished  // Its tune may be going on under the least volume.
+  | partial     // It may be part of a longer tune in some other way.
+  | whole
+
+fn Finder.verdict_on(self, sound: Span) -> Verdict {
+  if not @fits_whistle(sound) or @is_quiet(sound) or @is_echo(sound) {
+    :no_whistle
+  } else if @goes_on_quietly(sound) {
+    :unfinished
+  } else if sound.first < @unfinished_until or @begins_faintly(sound) or @goes_on_faintly(sound) {
+    :partial
+  } else {
+    :whole
+  }
+}
+
+// Whether it has a whistle's length, and began after a pause.
+fn Finder.fits_whistle(self, sound: Span) -> Bool {
+  sound.first >= max(@earliest, lead_size) and min_size <= sound.size() <= max_size
 }
 
 fn Finder.oldest(self) -> Size { max(@count - history_size, 0) }
 
 fn Finder.block(self, at: Size) -> Block { @history[at % history_size].unpacked() }
 
-// Returns where the sound that ends here began, and silences any fainter tones in its rests. If it
-// was already going as the last pause ended, that's before `earliest`.
-fn Finder.follow_back(edit self, end: Size) -> Size {
-  claim result <= end and @count == old @count and @earliest == old @earliest
-  claim if (old self).is_hushed() { @is_hushed() }
+// What's learned by following a sound back from its end.
+type Trace {
+  // Where it began. If it was already going as the last pause ended, that's before `earliest`.
+  first: Size,
+
+  // For each place in the history, whether it's in one of the sound's rests and too faint to count.
+  is_stray: [Bool; history_size] = [false; history_size],
+}
+
+fn Finder.follow_back(self, end: Size) -> Trace {
+  claim result.first <= end
   claim never panics
 
-  var follower = Follower {}, first = end, soft_first = end
+  var trace = Trace { first: end }, follower = Follower {}, rest_end = end
   for at in reverse max(@earliest - 1, @oldest())..end {
     before = follower
-    follower.add(@block(at), @steady_before(at, -1, follower))
+
+    // A stray tone isn't a note of the sound, so nothing is its soft end.
+    follows_stray = trace.is_stray[(at + follower.soft_size()) % history_size]
+    follower.add(@block(at), if follows_stray { none } else { @steady_before(at, -1, follower) })
     if follower.has_paused() { break }
-    soft_first = min(soft_first, at + follower.gap)
+    trace.first = min(trace.first, at + follower.gap)
     if follower.gap > 0 { continue }
 
-    for rest in at + 1..first {
-      block = @block(rest)
-      if not before.is_loud(block) {
-        @history[rest % history_size] = Block { ..block, hertz: 0 }.packed()
-      }
+    // This block is part of the sound, so any gap that it closes was a rest.
+    for rest in at + 1..rest_end {
+      trace.is_stray[rest % history_size] = not before.is_loud(@block(rest))
     }
 
-    first = at
+    rest_end = at
   }
 
-  soft_first
+  trace
+}
+
+// Forgets the pitch of the tones in a sound's rests, so that they aren't drawn as part of its tune.
+fn Finder.silence_strays(edit self, trace: Trace, end: Size) {
+  claim @count == old @count and @earliest == old @earliest
+  claim if (old self).is_hushed() { @is_hushed() }
+
+  for at in trace.first..end {
+    if trace.is_stray[at % history_size] {
+      @history[at % history_size] = Block { ..@block(at), hertz: 0 }.packed()
+    }
+  }
 }
 
 // Fills a grid from these blocks, as `pitch.features` does from a recording. It's `simd` for the
-// same reason as `whistle_until`.
+// same reason as `close_sound`.
 pub simd fn Finder.draw(self, span: Span, edit grid: [i16]) {
   require grid.size == feature_count, 0 < span.size() <= history_size
   claim never panics
