@@ -148,7 +148,7 @@ type Verdict =
   | whole
 
 fn Finder.verdict_on(self, sound: Span) -> Verdict {
-  if not @fits_whistle(sound) or @is_quiet(sound) or @is_echo(sound) {
+  if not @fits_whistle(sound) or @is_quiet(sound) or @is_late_echo(sound) {
     :no_whistle
   } else if @goes_on_quietly(sound) {
     :unfinished
@@ -167,6 +167,11 @@ fn Finder.fits_whistle(self, sound: Span) -> Bool {
 fn Finder.oldest(self) -> Size { max(@count - history_size, 0) }
 
 fn Finder.block(self, at: Size) -> Block { @history[at % history_size].unpacked() }
+
+// Its first blocks may be only partly filled, so this is from just after them.
+fn Finder.opening_loudness(self, whistle: Span) -> u16 {
+  @block(whistle.first + note_size).loudness
+}
 
 // What's learned by following a sound back from its end.
 type Trace {

@@ -47,7 +47,7 @@ fn Finder.with_faint_tones(self, whistle: Span) -> Span {
   claim whistle.end <= result.end <= max(whistle.end, @count)
 
   var first = whistle.first, end = whistle.end
-  opening = @block(whistle.first + note_size).loudness
+  opening = @opening_loudness(whistle)
   for at in reverse max(@earliest - pause_size, @oldest())..whistle.first {
     if first - at > pause_size { break }
 
@@ -67,7 +67,7 @@ fn Finder.with_faint_tones(self, whistle: Span) -> Span {
   }
 }
 
-// Whether the tones in these blocks are all within a semitone.
+// Whether the tones in these blocks, if there are any, are all within a semitone.
 fn Finder.is_held(self, first: Int, end: Int) -> Bool {
   var lowest = u16.max_value(), highest = u16(0)
   for at in first..end {
@@ -77,8 +77,11 @@ fn Finder.is_held(self, first: Int, end: Int) -> Bool {
     }
   }
 
-  is_within_semitone(lowest, highest)
+  highest < lowest or is_within_semitone(lowest, highest)
 }
+
+// A whine's pitch jitters in noise, while a tune turns in under this percentage of its blocks.
+const max_turn_percent = 20
 
 // In blocks. A room's jumble of echoes is seldom smooth for this long.
 const min_glide_size = 12
@@ -101,14 +104,8 @@ fn Finder.begins_faintly(self, whistle: Span) -> Bool {
 // volume only counts if it takes up the whistle's tune.
 fn Finder.goes_on_faintly(self, whistle: Span) -> Bool {
   glide = @glide_until(@count, whistle.end) else return false
-
   if @is_quiet(glide) and not @takes_up(whistle, glide.first) { return false }
-
-  for delay in glide.end - whistle.end..=glide.first - whistle.first + 1 {
-    if 5 * @echo_count(glide, delay) >= 4 * glide.size() { return false }
-  }
-
-  true
+  not @is_echo_of(glide, whistle)
 }
 
 // Returns the smooth glide that ends here, if there is one. It looks no further back than `limit`.
@@ -117,18 +114,17 @@ fn Finder.glide_until(self, end: Size, limit: Size) -> Span? {
   while first > limit and glides_to(@block(first - 1), @block(first)) { first -= 1 }
   if end - first < min_glide_size or @is_held(first, end) { return none }
 
-  // A whine's pitch jitters in noise, while a tune seldom turns.
   var turn_count = 0
   for at in first + 1..end - 1 {
     (before, hertz, after) = (@block(at - 1).hertz, @block(at).hertz, @block(at + 1).hertz)
     if not (before < hertz < after or before > hertz > after) { turn_count += 1 }
   }
 
-  if 5 * turn_count < end - first { Span { first, end } } else { none }
+  if 100 * turn_count < max_turn_percent * (end - first) { Span { first, end } } else { none }
 }
 
 fn glides_to(from: Block, to: Block) -> Bool {
   from.is_tone()
     and is_about(from.loudness, to.loudness)
-    and is_within_semitone(min(from.hertz, to.hertz), max(from.hertz, to.hertz))
+    and is_within_semitone(from.hertz, to.hertz)
 }

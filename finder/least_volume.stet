@@ -3,7 +3,7 @@
 
 part of finder
 
-// Whether at least half of its tones are under the least volume.
+// Whether at least half of its tones are quiet.
 fn Finder.is_quiet(self, span: Span) -> Bool {
   claim if @is_hushed() { result }
 
@@ -73,11 +73,10 @@ fn Finder.goes_on_quietly(self, whistle: Span) -> Bool {
     // A tone's first block is only partly filled, so this looks at its second.
     if @block(at - 2).is_tone() or not @block(at - 1).is_tone() { continue }
     loudness = max(@block(at).loudness, @block(at + note_size).loudness)
-    if @block(at).is_quiet
-        and 3 * Int(loudness) > @follower.envelope.loudness
-        and @takes_up(whistle, at) {
-      return true
-    }
+
+    // An echo of a quarter is at most a third as loud as the note that it partly cancels.
+    outdoes_echo = 3 * Int(loudness) > @follower.envelope.loudness
+    if @block(at).is_quiet and outdoes_echo and @takes_up(whistle, at) { return true }
   }
 
   false
@@ -91,11 +90,10 @@ fn Finder.takes_up(self, whistle: Span, first: Size) -> Bool {
 
   // A flap or a bow runs straight on.
   (start, rest) = (@block(first).hertz, first - whistle.end)
-  if rest <= 2 {
-    return is_within_semitone(min(start, closing), max(start, closing))
-  }
+  if rest <= 2 { return is_within_semitone(start, closing) }
 
-  // A preen rests, and then rises again from where it began, by more than a beep wavers.
+  // A preen rests for two fifths as long as its first rise, so this asks for over a quarter. Then
+  // it rises again from where it began, by more than the 1% that a beep wavers.
   4 * rest > whistle.size()
     and opening < closing
     and is_near(start, opening)
