@@ -12,6 +12,7 @@ part finder/soft_ends
 
 import ./blocks { Block, Hertz, Packed }
 import ./pitch { band_count, feature_count, min_clarity, slice_count }
+import ./extents { Found, Span }
 
 // These are all in blocks, of 8 ms each.
 const pause_size = 45  // Longer than a rest of 0.3 s, and shorter than a pause of 0.4 s.
@@ -26,21 +27,6 @@ const history_size = max_size + 2 * pause_size + knock_size
 
 // Positions in samples fit an Int for this many blocks, which take 9 million years.
 const max_count = 1 << 55
-
-// Blocks that are counted from the stream's beginning.
-pub data Span { first: Size, end: Size }
-
-pub fn Span.size(self) -> Int { @end - @first }
-
-// A whistle, and the most that it could really have been, with the faint tones around it.
-pub data Found { whistle: Span, every_tone: Span }
-
-pub spec fn Found.is_in(self, finder: Finder) -> Bool {
-  @every_tone.first <= @whistle.first
-    and @whistle.end <= @every_tone.end <= finder.count
-    and min_size <= @whistle.size() <= max_size
-    and @every_tone.size() <= history_size
-}
 
 pub type Finder {
   // A ring of the latest blocks.
@@ -61,6 +47,14 @@ pub type Finder {
 
 pub fn Finder.new() -> Finder {
   Finder { history: List.filled(history_size, Block {}.packed()) }
+}
+
+// Whether the finder still remembers all of it, and the whistle has a whistle's length.
+pub spec fn Finder.holds(self, found: Found) -> Bool {
+  found.every_tone.first <= found.whistle.first
+    and found.whistle.end <= found.every_tone.end <= @count
+    and min_size <= found.whistle.size() <= max_size
+    and found.every_tone.size() <= history_size
 }
 
 // Whether the follower's gap is in the sound since the last pause, and isn't yet a pause itself.
@@ -92,7 +86,7 @@ pub fn Finder.add(edit self, block: Block) -> Found? {
   claim @count == min(old @count + 1, max_count)
   claim if (old self).is_hushed() and block.is_quiet { @is_hushed() and result is none }
   claim if result is some(found) {
-    found.is_in(self)
+    @holds(found)
       and max(old @earliest, lead_size) <= found.whistle.first
       and found.whistle.end <= @earliest
       and @count - found.whistle.end <= pause_size + knock_size
@@ -120,9 +114,7 @@ simd fn Finder.close_sound(edit self, end: Size) -> Found? {
   claim @count == old @count and @earliest == old @earliest
   claim if (old self).is_hushed() { @is_hushed() and result is none }
   claim if result is some(found) {
-    found.is_in(self)
-      and max(@earliest, lead_size) <= found.whistle.first
-      and end <= found.whistle.end
+    @holds(found) and max(@earliest, lead_size) <= found.whistle.first and end <= found.whistle.end
   }
 
   claim never panics
@@ -134,11 +126,8 @@ simd fn Finder.close_sound(edit self, end: Size) -> Found? {
   verdict = @verdict_on(sound)
   if verdict is not :no_whistle { @latest = sound }
   if verdict is :unfinished { @unfinished_until = @count + pause_size }
-  if verdict is :whole {
-    Found { whistle: sound, every_tone: @with_faint_tones(sound) }
-  } else {
-    none
-  }
+  if verdict is not :whole { return none }
+  Found { whistle: sound, every_tone: @with_faint_tones(sound) }
 }
 
 type Verdict =

@@ -5,6 +5,7 @@
 // starts, how long it lasts or how loud it is.
 import cpu/simd512
 import ./cycles { Level }
+import ./extents { Found, Span }
 
 pub const sample_rate = 16_000
 pub const slice_count = cycles.slice_count
@@ -31,10 +32,10 @@ pub const min_clarity = 50
 // has a tone, the cell for its band gets the percentage of the slice for which the tone was steady.
 // Every other cell gets 0.
 //
-// It returns a doubt if the grid leaves out faint tones.
-pub simd fn features(recording: [i16], edit grid: [i16]) -> Doubt? {
+// It returns what the grid was drawn from.
+pub simd fn features(recording: [i16], edit grid: [i16]) -> Source {
   require grid.size == feature_count
-  claim if result is some(doubt) { doubt.is_in(recording) }
+  claim is_in(result.found.whistle, recording) and is_in(result.found.every_tone, recording)
   claim never allocates
   claim never panics
   claim terminates
@@ -44,39 +45,30 @@ pub simd fn features(recording: [i16], edit grid: [i16]) -> Doubt? {
 
   simd512.enable()
   (whistle, every_tone) = find_whistle(recording)
-  if whistle.first == whistle.end or whistle.fades_away(recording) {
-    grid.fill(0)
-    return none
+  is_clear = whistle.first < whistle.end and not whistle.fades_away(recording)
+  span = if is_clear { whistle.span() } else { Span { first: 0, end: 0 } }
+  draw(recording, span, whistle.level_beside(every_tone), edit grid)
+  found = Found { whistle: span, every_tone: every_tone.span() }
+  Source {
+    found,
+    has_doubt: is_clear and every_tone != whistle,
+    faint_level: every_tone.background,
   }
-
-  whistle.draw(recording, edit grid, hides_tones: every_tone.background < whistle.background)
-  if every_tone == whistle { none } else { Doubt { whistle, every_tone } }
 }
 
-// What was taken for the whistle, and the most that it could really have been.
-pub type Doubt { whistle: Stretch, every_tone: Stretch }
+// What a recording's grid was drawn from.
+pub data Source {
+  found: Found,
 
-pub spec fn Doubt.is_in(self, recording: [i16]) -> Bool {
-  @whistle.is_in(recording) and @every_tone.is_in(recording)
+  // Whether the grid leaves out faint tones, which may all be in the whistle's rests.
+  has_doubt: Bool,
+
+  // The level at which `draw` shows those too.
+  faint_level: Level,
 }
 
-// Draws the whistle with more and more of the faint tones on each side, and then with all of them,
-// until a grid passes the test. The nearer ones may be tune, even if the rest are an echo or a
-// beep.
-pub fn Doubt.any_grid(self, recording: [i16], edit grid: [i16], passes: fn([i16]) -> Bool) -> Bool {
-  require grid.size == feature_count
-  proved require @is_in(recording)
-
-  for step in [-1, 1] {
-    var stretch = Stretch { ..@whistle, background: @every_tone.background }
-    while stretch.grow(step, @every_tone) {
-      stretch.draw(recording, edit grid)
-      if passes(grid) { return true }
-    }
-  }
-
-  @every_tone.draw(recording, edit grid)
-  passes(grid)
+pub spec fn is_in(span: Span, recording: [i16]) -> Bool {
+  span.first <= span.end <= recording.size / block_size
 }
 
 // The blocks from the first that's louder than the background to the last.
@@ -90,48 +82,37 @@ type Stretch {
 
 type Background = Level where it <= 32_768 / max_drop
 
-spec fn Stretch.is_in(self, recording: [i16]) -> Bool {
-  @first <= @end <= recording.size / block_size
+fn Stretch.span(self) -> Span { Span { first: @first, end: @end } }
+
+spec fn Stretch.is_in(self, recording: [i16]) -> Bool { is_in(@span(), recording) }
+
+// Returns the level that the whistle's cycles have to pass. If fainter tones were left out, that's
+// a quarter above its background. A tone's peaks are half as high again as its loudness, so one
+// that's under the background could otherwise still be drawn in a rest.
+fn Stretch.level_beside(self, every_tone: Stretch) -> Level {
+  if every_tone.background < @background { @background + @background / 4 } else { @background }
 }
 
-// Fills the grid as `features` does, from this stretch of the recording.
-simd fn Stretch.draw(self, recording: [i16], edit grid: [i16], hides_tones: Bool = false) {
+// Fills the grid as `features` does, from the cycles in these blocks that pass this level.
+pub simd fn draw(recording: [i16], span: Span, level: Level, edit grid: [i16]) {
   require grid.size == feature_count
-  proved require @is_in(recording)
+  proved require is_in(span, recording)
+  claim if span.size() == 0 { grid.all(cell => cell == 0) }
   claim never panics
 
   simd512.enable()
   grid.fill(0)
-  if @first == @end { return }
+  if span.size() == 0 { return }
 
-  samples = recording[@first * block_size..@end * block_size]
+  samples = recording[span.first * block_size..span.end * block_size]
   slice_size = samples.size / slice_count
-
-  // A tone's peaks are half as high again as its loudness, so one that's under the background could
-  // still be drawn in a rest.
-  margin = if hides_tones { @background / 4 } else { 0 }
-  steady = cycles.find_steady(samples, @background + margin)
+  steady = cycles.find_steady(samples, level)
   for slice in 0..slice_count {
     clarity = 100 * steady.times[slice] / slice_size
     if clarity < min_clarity { continue }
     band = band_of(sample_rate * steady.counts[slice] / steady.times[slice]) else continue
     grid[slice * band_count + band] = i16(clarity)
   }
-}
-
-// Makes it a sixth longer on one side, which is about as far off as a template can be and still
-// match. Returns false if there's no room.
-fn Stretch.grow(edit self, step: Int, within: Stretch) -> Bool {
-  extra = (@end - @first) / 6 + 1
-  if step < 0 and @first > within.first {
-    @first = max(@first - extra, within.first)
-  } else if step > 0 and @end < within.end {
-    @end = min(@end + extra, within.end)
-  } else {
-    return false
-  }
-
-  true
 }
 
 // Sound is no part of the whistle if it's this many times fainter than the whistle just was.

@@ -95,10 +95,12 @@ test "a doubt is tried with more and more of each side, and then with both" {
   faint_after = tone(1980.0, 7 * 128, 1800.0)
   recording = faint_before + tone(1400.0, 22 * 128) + faint_after
   var grid = [i16(0); feature_count], ends = List<(Int, Int)>()
-  doubt = features(recording, edit grid) else panic("faint tones were left out")
-  has_passed = doubt.any_grid(recording, edit grid, wider => {
-    first = wider.find_where(cell => cell > 0) else panic("it has a tone")
-    last = wider.find_last_where(cell => cell > 0) else panic("it has a tone")
+  source = features(recording, edit grid)
+  expect source.has_doubt
+  has_passed = source.found.any_wider(span => {
+    draw(recording, span, source.faint_level, edit grid)
+    first = grid.find_where(cell => cell > 0) else panic("it has a tone")
+    last = grid.find_last_where(cell => cell > 0) else panic("it has a tone")
     ends.push((first % band_count, last % band_count))
     false
   })

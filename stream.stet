@@ -121,7 +121,7 @@ fn Stream.end_block(edit self) -> Report? {
 
   found = try @finder.add(block)
   report = Report {
-    command: try @listener.command_in(found, @finder),
+    command: try @listener.command_of(found, @finder),
     start: found.whistle.first * block_size,
     end: found.whistle.end * block_size,
   }
@@ -130,19 +130,12 @@ fn Stream.end_block(edit self) -> Report? {
   report
 }
 
-// It has the same rules as `Listener.hear`.
-fn Listener.command_in(edit self, found: Found, source: Finder) -> Command? {
-  proved require found.is_in(source)
+fn Listener.command_of(edit self, found: Found, source: Finder) -> Command? {
+  proved require source.holds(found)
   claim never panics
 
-  var grid = [i16(0); feature_count], scores = [i32(0); Command.all.size]
+  var grid = [i16(0); feature_count]
   source.draw(found.whistle, edit grid)
-  best = try @judge(grid, edit scores)
-  best_score = scores[best]
-  is_unclear = source.any_wider_grid(found, edit grid, wider => {
-    @runner.run(wider, edit scores)
-    has_rival(scores, best, best_score)
-  })
-
-  if is_unclear { none } else { Command.all[best] }
+  has_doubt = found.every_tone != found.whistle
+  @command_in(edit grid, found, has_doubt, (span, edit wider) => source.draw(span, edit wider))
 }

@@ -9,10 +9,11 @@ pub module
 part stream
 
 import ./blocks { overlap, stays_under, window_size }
-import ./finder { Finder, Found }
+import ./finder { Finder }
 import ./parrot { Neuron, PlainLayer, Runner, Trit, Vectors }
 import ./pitch { block_size }
 import ./runner { value_in }
+import ./extents { Found, Span }
 
 pub const sample_rate = pitch.sample_rate
 
@@ -127,22 +128,32 @@ pub fn Listener.hear(edit self, recording: [i16]) -> Command? {
     has_tune(grid_of(recording)) and (old self).scores_highest(grid_of(recording), Int(command))
   }
 
-  var grid = [i16(0); feature_count], scores = [i32(0); Command.all.size]
-  faint_tones = pitch.features(recording, edit grid)
+  var grid = [i16(0); feature_count]
+  source = pitch.features(recording, edit grid)
+  @command_in(edit grid, source.found, source.has_doubt, (span, edit wider) => {
+    pitch.draw(recording, span, source.faint_level, edit wider)
+  })
+}
+
+// Returns the command in a whistle's grid, from a recording or a stream. If the grid leaves out
+// faint tones, `has_doubt` is true, and `draw` fills it again from wider spans, with those in.
+inline fn Listener.command_in(
+  edit self,
+  edit grid: [i16],
+  found: Found,
+  has_doubt: Bool,
+  draw: fn(Span, edit [i16]),
+) -> Command? {
+  var scores = [i32(0); Command.all.size]
   best = try @judge(grid, edit scores)
+  best_score = scores[best]
+  is_unclear = has_doubt and found.any_wider(span => {
+    draw(span, edit grid)
+    @runner.run(grid, edit scores)
+    has_rival(scores, best, best_score)
+  })
 
-  // Faint tones may have been part of the whistle, and half of one command can be all of another.
-  if faint_tones is some(doubt) {
-    best_score = scores[best]
-    is_unclear = doubt.any_grid(recording, edit grid, wider => {
-      @runner.run(wider, edit scores)
-      has_rival(scores, best, best_score)
-    })
-
-    if is_unclear { return none }
-  }
-
-  Command.all[best]
+  if is_unclear { none } else { Command.all[best] }
 }
 
 // Scores the grid, and returns the position of the command that it clearly shows, if any.

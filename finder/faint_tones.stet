@@ -1,45 +1,8 @@
-// The faint tones around a whistle may be an echo, a beep or a whine. But they may be more of its
-// tune, and half of one command can be all of another.
+// The fainter tones in a whistle's pauses may be more of its tune, and half of one command can be
+// all of another. Some glides stop the whistle here, and the rest is left to the network, by
+// `Found.any_wider`.
 
 part of finder
-
-// Draws the whistle with more and more of the faint tones on each side, and then with all of them,
-// until a grid passes the test. It grows as `pitch.Doubt` does for a recording.
-pub fn Finder.any_wider_grid(
-  self,
-  found: Found,
-  edit grid: [i16],
-  passes: fn([i16]) -> Bool,
-) -> Bool {
-  require grid.size == feature_count
-  proved require found.is_in(self)
-
-  if found.every_tone == found.whistle { return false }
-  for step in [-1, 1] {
-    var span = found.whistle
-    while span.grow(step, found.every_tone) {
-      @draw(span, edit grid)
-      if passes(grid) { return true }
-    }
-  }
-
-  @draw(found.every_tone, edit grid)
-  passes(grid)
-}
-
-// Makes it a sixth longer on one side. Returns false if there's no room.
-fn Span.grow(edit self, step: Int, within: Span) -> Bool {
-  extra = @size() / 6 + 1
-  if step < 0 and @first > within.first {
-    @first = max(@first - extra, within.first)
-  } else if step > 0 and @end < within.end {
-    @end = min(@end + extra, within.end)
-  } else {
-    return false
-  }
-
-  true
-}
 
 // Takes in the tones on each side, unless they're one held note, as a beep or a whine is.
 fn Finder.with_faint_tones(self, whistle: Span) -> Span {
@@ -88,7 +51,7 @@ const min_glide_size = 12
 
 // Whether a fainter tune leads up to the whistle. One that was going as the last pause ended may be
 // a late echo of the sound before, and one that's under the least volume is left to
-// `any_wider_grid`.
+// `Found.any_wider`.
 fn Finder.begins_faintly(self, whistle: Span) -> Bool {
   limit = max(@earliest, @oldest())
   for end in max(whistle.first - pause_size, limit) + 1..=whistle.first {
