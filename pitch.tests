@@ -95,7 +95,7 @@ test "a doubt is tried with more and more of each side, and then with both" {
   faint_after = tone(1980.0, 7 * 128, 1800.0)
   recording = faint_before + tone(1400.0, 22 * 128) + faint_after
   var grid = [i16(0); feature_count], ends = List<(Int, Int)>()
-  source = features(recording, edit grid)
+  source = features(recording, edit grid) else panic("it has a whistle")
   expect source.has_doubt
   has_passed = source.found.any_wider(span => {
     draw(recording, span, source.faint_level, edit grid)

@@ -129,7 +129,7 @@ pub fn Listener.hear(edit self, recording: [i16]) -> Command? {
   }
 
   var grid = [i16(0); feature_count]
-  source = pitch.features(recording, edit grid)
+  source = try pitch.features(recording, edit grid)
   @command_in(edit grid, source.found, source.has_doubt, (span, edit wider) => {
     pitch.draw(recording, span, source.faint_level, edit wider)
   })
