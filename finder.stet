@@ -11,8 +11,8 @@ part finder/least_volume
 part finder/soft_ends
 
 import ./blocks { Block, Hertz, Packed }
-import ./pitch { band_count, feature_count, min_clarity, slice_count }
 import ./extents { Found, Span }
+import ./pitch { band_count, feature_count, min_clarity, slice_count }
 
 // These are all in blocks, of 8 ms each.
 const pause_size = 45  // Longer than a rest of 0.3 s, and shorter than a pause of 0.4 s.

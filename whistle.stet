@@ -9,11 +9,11 @@ pub module
 part stream
 
 import ./blocks { overlap, stays_under, window_size }
+import ./extents { Found, Span }
 import ./finder { Finder }
 import ./parrot { Neuron, PlainLayer, Runner, Trit, Vectors }
 import ./pitch { block_size }
 import ./runner { value_in }
-import ./extents { Found, Span }
 
 pub const sample_rate = pitch.sample_rate
 

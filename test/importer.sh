@@ -9,7 +9,20 @@ cd "$work"
 stet new . tool empty
 stet add "$package" toys/parrot
 
-# Writes a program that loads README.md's first network, and runs this line on its layer.
+# Prints the nth block of this kind in README.md.
+readme_block() {
+  awk -v fence='```'"$1" -v n="$2" '/^```/ { inside = $0 == fence && ++seen == n; next } inside' \
+    "$package/README.md"
+}
+
+# Each of README.md's programs prints what it's said to.
+for n in 1 2; do
+  readme_block stet $n > src/main.stet
+  stet run > printed.txt
+  readme_block text $n | diff - printed.txt
+done
+
+# Writes a program that loads README.md's network, and runs this line on its layer.
 write_program() {
   cat > src/main.stet <<END
 import toys/parrot { Neuron, PlainLayer }
